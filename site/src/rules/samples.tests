@@ -1,0 +1,13 @@
+import ./looks { Look }
+import ./tally { Tally }
+
+pub const small_coral = Look { coat: :coral, build: :small }
+pub const large_coral = Look { coat: :coral, build: :large }
+pub const small_azure = Look { coat: :azure, build: :small }
+pub const large_azure = Look { coat: :azure, build: :large }
+
+pub fn tally_of(looks: [Look]) -> Tally {
+  var counted = Tally {}
+  for look in looks { counted = counted.plus(look) }
+  counted
+}
