@@ -1,0 +1,52 @@
+// The whole simulation. It knows nothing of the GPU or the page.
+import math { tau }
+import random { Rng }
+import shading { Vec2, direction }
+import ../rules/looks { Build, Coat, Look }
+import ./geometry { Shore, random_place_near }
+import ./population { Population }
+import ./swimming
+
+const first_shoals = 9
+const first_shoal_size = 55
+
+pub data Pond { shore: Shore, fishes: Population, rng: Rng, time: F64 = 0 }
+
+pub fn Pond.empty(shore: Shore, seed: Int) -> Pond {
+  Pond { shore, fishes: Population(), rng: random.new(seed) }
+}
+
+// A pond with a ring of shoals, each of them well mixed.
+pub fn Pond.stocked(shore: Shore, seed: Int) -> Pond {
+  var pond = Pond.empty(shore, seed)
+  for k in 0..first_shoals {
+    outward = direction(F32(k) / F32(first_shoals) * tau)
+    distance: F32 = if k % 3 == 0 { 0.14 } else { 0.3 }
+    assorted = List.filled_by(first_shoal_size, _ => random_look(edit pond.rng))
+    pond.add_shoal(assorted, outward * shore.size * distance, outward.perpendicular())
+  }
+
+  pond
+}
+
+fn random_look(edit rng: Rng) -> Look {
+  Look { coat: Coat.all[rng.below(Coat.all.size)], build: Build.all[rng.below(Build.all.size)] }
+}
+
+pub fn Pond.add_shoal(edit self, newcomers: [Look], center: Vec2, heading: Vec2) {
+  first = @fishes.size()
+  for look in newcomers {
+    at = random_place_near(center, 10, edit @rng)
+    @fishes.pour(look, at, heading, edit @rng)
+  }
+
+  @fishes.split_off(List.filled_by(newcomers.size, k => first + k), heading, edit @rng)
+}
+
+// Moves everything on by one short step. The page uses 1/60 of a second.
+pub fn Pond.step(edit self, seconds: F32) {
+  @time += seconds
+  nearby = @fishes.neighbors()
+  swimming.steer_shoals(edit @fishes, @shore, seconds)
+  swimming.move_fish(edit @fishes, nearby, @shore, seconds)
+}

@@ -1,0 +1,67 @@
+// All the fish: the roster, with a body for each of its members and a course for each of its
+// shoals.
+import random { Rng }
+import shading { Vec2 }
+import ../rules/looks { Look }
+import ../rules/roster { Roster }
+import ./course { Course }
+import ./neighbors { Neighbors }
+import ./swimmer { Swimmer }
+
+pub type Population {
+  pub readonly roster: Roster,
+  pub swimmers: List<Swimmer> = [],
+  pub courses: List<Course> = [],
+}
+
+pub fn Population.new() -> Population { Population { roster: Roster() } }
+
+pub fn Population.size(self) -> Int { @swimmers.size }
+
+pub fn Population.shoal_of(self, fish: Int) -> Int { @roster.members[fish].shoal }
+
+pub fn Population.neighbors(self) -> Neighbors { Neighbors(@swimmers.map(body => body.at)) }
+
+pub fn Population.pour(edit self, look: Look, at: Vec2, heading: Vec2, edit rng: Rng) {
+  shoal = @roster.pour(look)
+  @swimmers.push(Swimmer {
+    at,
+    heading,
+    length: swimmer.length_of(look.build),
+    stroke: F32(rng.below(6)),
+  })
+
+  @set_course(shoal, Course(at, heading, 1, 0, new_seed(edit rng)))
+}
+
+// Makes these fish a shoal of their own, which sets off from where they are.
+pub fn Population.split_off(edit self, parted: [Int], heading: Vec2, edit rng: Rng) {
+  if parted.is_empty() { return }
+  shoal = @roster.split_off(parted)
+  summary = @summaries()[shoal]
+  @set_course(
+    shoal,
+    Course(summary.center, heading, summary.size, summary.fear, new_seed(edit rng)),
+  )
+}
+
+fn new_seed(edit rng: Rng) -> Int { rng.below(1_000_000_000) }
+
+fn Population.set_course(edit self, shoal: Int, take laid: Course) {
+  if shoal == @courses.size { @courses.push(laid) } else { @courses[shoal] = laid }
+}
+
+// How many fish a shoal has, with their mean place and their mean fear.
+pub data Summary { size: Int, center: Vec2 = Vec2.zero(), fear: F32 = 0 }
+
+// There's one for each of the roster's shoals, including the empty ones.
+pub fn Population.summaries(self) -> List<Summary> {
+  var summaries = @roster.shoals.map(counted => Summary { size: counted.size })
+  for fish, body in @swimmers {
+    edit summary = summaries[@shoal_of(fish)]
+    summary.center += body.at / F32(summary.size)
+    summary.fear += body.fear / F32(summary.size)
+  }
+
+  summaries
+}

@@ -1,0 +1,44 @@
+// One fish's body. Its look and its shoal are in the roster.
+import math { tau }
+import shading { Vec2, clamp, mix, modulo }
+import ../rules/looks { Build }
+import ./geometry { turn_toward }
+
+// `stroke` is the angle that the tail has reached in its beat, and `fear` runs from 0 to 1.
+pub data Swimmer {
+  at: Vec2,
+  heading: Vec2,
+  length: F32,
+  speed: F32 = 0,
+  stroke: F32 = 0,
+  fear: F32 = 0,
+}
+
+pub table length_of(build: Build) -> F32 {
+  :small  => 2.3
+  :medium => 3.1
+  :large  => 4.1
+}
+
+const top_speed: F32 = 34
+
+// A fish can only swim forward, so it turns toward the velocity that it wants.
+pub fn Swimmer.swim(edit self, wanted: Vec2, seconds: F32) {
+  turn = geometry.angle_between(@heading, wanted).abs()
+  @heading = turn_toward(@heading, wanted, min(turn, 1) * mix(4.5, 9, @fear) * seconds)
+  @speed = mix(@speed, clamp(wanted.length(), 2, top_speed), min(4 * seconds, 1))
+  @at += @heading * (@speed * seconds)
+  @stroke = modulo(@stroke + (5 + 3 * @speed / @length) * seconds, tau)
+}
+
+// How hard a neighbor's nearness pushes this fish, from 0 to 1. Frightened fish put up with less
+// room.
+pub fn Swimmer.push_from(self, neighbor: Swimmer) -> Vec2 {
+  offset = @at - neighbor.at
+  room = (@length + neighbor.length) * mix(0.42, 0.32, @fear)
+  if offset.length_squared() >= room * room { return Vec2.zero() }
+  offset.normalize_or_zero() * (1 - offset.length() / room)
+}
+
+// No neighbor that's farther than this pushes at all.
+pub const elbow_room: F32 = 3.5

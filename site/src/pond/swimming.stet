@@ -1,0 +1,38 @@
+// Where the shoals head, and how each fish keeps up.
+import shading { Vec2 }
+import ./geometry { Shore }
+import ./neighbors { Neighbors }
+import ./population { Population }
+import ./swimmer
+
+pub fn steer_shoals(edit fishes: Population, shore: Shore, seconds: F32) {
+  for shoal, summary in fishes.summaries() {
+    if summary.size == 0 { continue }
+    edit course = fishes.courses[shoal]
+    urge = shore.push_at(course.head + course.heading * 8, 16) * 7
+    course.advance(urge, summary.size, summary.fear, seconds)
+  }
+}
+
+pub fn move_fish(edit fishes: Population, nearby: Neighbors, shore: Shore, seconds: F32) {
+  for fish in 0..fishes.size() {
+    member = fishes.roster.members[fish]
+    jostle = jostle_on(fishes, fish, nearby)
+    following = fishes.courses[member.shoal].velocity_for(member.number, fishes.swimmers[fish].at)
+    edit body = fishes.swimmers[fish]
+    body.swim(following + jostle * 3 + shore.push_at(body.at, 4) * 20, seconds)
+
+    // Most of a jostle slides the fish sideways, since turning for each one would make it twitch.
+    body.at = shore.keep_inside(body.at + jostle * (7 * seconds), 0)
+  }
+}
+
+fn jostle_on(fishes: Population, fish: Int, nearby: Neighbors) -> Vec2 {
+  body = fishes.swimmers[fish]
+  var jostle = Vec2.zero()
+  nearby.each_within(swimmer.elbow_room, body.at, other => {
+    jostle += body.push_from(fishes.swimmers[other])
+  })
+
+  jostle
+}

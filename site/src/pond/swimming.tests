@@ -1,0 +1,24 @@
+import shading { vec2 }
+import ../rules/samples { small_coral }
+import ./pond { Pond }
+import ./trials { landscape, run_for }
+
+test "a shoal travels, keeps together and stays off the shore" {
+  var pond = Pond.empty(Shore(each(0.45, 1.6, 3.0)), 1)
+  pond.add_shoal(List.filled(40, small_coral), vec2(0, 0), vec2(1, 0))
+  for _ in 0..20 {
+    before = pond.fishes.summaries()[pond.fishes.shoal_of(0)].center
+    run_for(edit pond, 3)
+    center = pond.fishes.summaries()[pond.fishes.shoal_of(0)].center
+    expect (center - before).length() > 5
+    expect pond.fishes.swimmers.all(body => (body.at - center).length() < 20)
+    expect pond.shore.keep_inside(center, 4) == center
+  }
+}
+
+test "no fish is left on land when the window changes shape" {
+  var pond = Pond.stocked(landscape, 1)
+  pond.shore = Shore(0.45)
+  run_for(edit pond, 1)
+  expect pond.fishes.swimmers.all(body => body.at.x.abs() <= pond.shore.size.x / 2)
+}

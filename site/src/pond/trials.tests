@@ -1,0 +1,16 @@
+import ./geometry { Shore }
+import ./pond { Pond }
+
+// This is 160 units by 100.
+pub const landscape = Shore(1.6)
+
+const steps_per_second = 30
+pub const step_seconds: F32 = 1.0 / F32(steps_per_second)
+
+pub fn run_for(edit pond: Pond, seconds: Int) {
+  for _ in 0..seconds * steps_per_second { pond.step(step_seconds) }
+}
+
+pub fn shoal_sizes(pond: Pond) -> List<Int> {
+  pond.fishes.roster.shoals.map(counted => counted.size).filter(size => size > 0).sorted()
+}
