@@ -1,0 +1,29 @@
+import shading { vec2 }
+import test_tabs { open_tab }
+import ./rules/looks { Coat, Look }
+import ./viewing { coat_of, color_at, first_pond, open_pond }
+
+with test_tabs
+
+test "fish of every coat are drawn where they swim, in their own colors" {
+  (tab, fishes) = (open_pond(), first_pond().fishes)
+  for coat in Coat.all {
+    large = fishes.roster.members.filter(member => member.look == Look { coat, build: :large })
+    seen = large[..10].count(member => {
+      // No coat has a marking on this part of the head.
+      body = fishes.swimmers[member.number - 1]
+      side: F32 = if coat == :azure { 0.08 } else { 0 }
+      along: F32 = if coat == :azure { 0.2 } else { 0.36 }
+      coat_of(color_at(tab, body.at + vec2(along, side).rotate(body.heading) * body.length)) == coat
+    })
+
+    // Some are hidden under other fish.
+    expect seen >= 5
+  }
+
+  expect coat_of(color_at(tab, vec2(65, -30))) is none
+}
+
+test "a browser without WebGPU is told so" {
+  expect open_tab("/").is_visible("This pond needs a browser that has WebGPU.")
+}

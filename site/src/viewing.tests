@@ -1,0 +1,36 @@
+// Helpers for tests that look at the picture. The page is given a seed, so a test can make the same
+// pond for itself to learn where things should be.
+import shading { Vec2 }
+import test_tabs { BrowserTab, TestColor, css, open_blank_tab, wait }
+import ./pond/pond { Pond }
+import ./pond/trials { landscape }
+import ./rules/looks { Coat }
+
+const pixels_per_unit = 6.0
+
+pub fn open_pond() -> BrowserTab {
+  tab = open_blank_tab()
+  tab.add_gpu()
+  tab.resize(960, 600)
+  tab.visit("/?seed=1")
+  wait(50ms)
+  tab
+}
+
+pub fn first_pond() -> Pond { Pond.stocked(landscape, 1) }
+
+pub fn color_at(tab: BrowserTab, at: Vec2) -> TestColor {
+  pixel = (at + landscape.size / 2).to_f64() * pixels_per_unit
+  tab.color_at(css("canvas"), pixel.x, pixel.y)
+}
+
+// The coat that has this color, if any does.
+pub fn coat_of(color: TestColor) -> Coat? {
+  TestColor { r, g, b, .. } = color
+  if min(r, min(g, b)) > 170 and (r - b).abs() < 35 { return :pearl }
+  if r > 170 and g < 120 and b < 110 { return :coral }
+  if r > 170 and g > 140 and b < 90 { return :gold }
+  if b > 180 and r < 110 { return :azure }
+  if b > 170 and r > 130 and g < 125 { return :violet }
+  none
+}
