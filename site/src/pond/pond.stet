@@ -3,8 +3,11 @@ import math { tau }
 import random { Rng }
 import shading { Vec2, direction }
 import ../rules/looks { Build, Coat, Look }
+import ../rules/sorting
 import ./geometry { Shore, random_place_near }
+import ./meetings
 import ./population { Population }
+import ./splits
 import ./swimming
 
 const first_shoals = 9
@@ -43,10 +46,14 @@ pub fn Pond.add_shoal(edit self, newcomers: [Look], center: Vec2, heading: Vec2)
   @fishes.split_off(List.filled_by(newcomers.size, k => first + k), heading, edit @rng)
 }
 
+pub fn Pond.percent_sorted(self) -> Int? { sorting.percent_sorted(@fishes.roster.shoals) }
+
 // Moves everything on by one short step. The page uses 1/60 of a second.
 pub fn Pond.step(edit self, seconds: F32) {
   @time += seconds
   nearby = @fishes.neighbors()
-  swimming.steer_shoals(edit @fishes, @shore, seconds)
+  meetings.compare_shoals(edit @fishes, nearby, edit @rng, seconds)
+  splits.fork_large_shoals(edit @fishes, edit @rng, seconds)
+  swimming.steer_shoals(edit @fishes, nearby, @shore, seconds)
   swimming.move_fish(edit @fishes, nearby, @shore, seconds)
 }

@@ -3,10 +3,11 @@
 import random { Rng }
 import shading { Vec2 }
 import ../rules/looks { Look }
+import ../rules/risk { max_fear }
 import ../rules/roster { Roster }
 import ./course { Course }
 import ./neighbors { Neighbors }
-import ./swimmer { Swimmer }
+import ./swimmer { Choice, Swimmer }
 
 pub type Population {
   pub readonly roster: Roster,
@@ -32,6 +33,11 @@ pub fn Population.pour(edit self, look: Look, at: Vec2, heading: Vec2, edit rng:
   })
 
   @set_course(shoal, Course(at, heading, 1, 0, new_seed(edit rng)))
+}
+
+pub fn Population.consider(edit self, fish: Int, other: Int) {
+  fear = (@swimmers[fish].fear * F32(max_fear)).round().to_int_clamped(0, max_fear)
+  @swimmers[fish].choice = Choice { verdict: @roster.consider(fish, other, fear) }
 }
 
 // Makes these fish a shoal of their own, which sets off from where they are.

@@ -2,7 +2,8 @@
 import math { tau }
 import shading { Vec2, clamp, mix, modulo }
 import ../rules/looks { Build }
-import ./geometry { turn_toward }
+import ../rules/risk { Verdict }
+import ./geometry { angle_between, turn_toward }
 
 // `stroke` is the angle that the tail has reached in its beat, and `fear` runs from 0 to 1.
 pub data Swimmer {
@@ -12,7 +13,11 @@ pub data Swimmer {
   speed: F32 = 0,
   stroke: F32 = 0,
   fear: F32 = 0,
+  choice: Choice? = none,
 }
+
+// The latest comparison that a fish made, and how many seconds ago.
+pub data Choice { verdict: Verdict, age: F32 = 0 }
 
 pub table length_of(build: Build) -> F32 {
   :small  => 2.3
@@ -24,11 +29,12 @@ const top_speed: F32 = 34
 
 // A fish can only swim forward, so it turns toward the velocity that it wants.
 pub fn Swimmer.swim(edit self, wanted: Vec2, seconds: F32) {
-  turn = geometry.angle_between(@heading, wanted).abs()
+  turn = angle_between(@heading, wanted).abs()
   @heading = turn_toward(@heading, wanted, min(turn, 1) * mix(4.5, 9, @fear) * seconds)
   @speed = mix(@speed, clamp(wanted.length(), 2, top_speed), min(4 * seconds, 1))
   @at += @heading * (@speed * seconds)
   @stroke = modulo(@stroke + (5 + 3 * @speed / @length) * seconds, tau)
+  if edit @choice is some(made) { made.age += seconds }
 }
 
 // How hard a neighbor's nearness pushes this fish, from 0 to 1. Frightened fish put up with less

@@ -1,17 +1,31 @@
 // Where the shoals head, and how each fish keeps up.
-import shading { Vec2 }
-import ./geometry { Shore }
+import shading { Vec2, smoothstep }
+import ./geometry { Shore, shorten_to }
 import ./neighbors { Neighbors }
 import ./population { Population }
 import ./swimmer
 
-pub fn steer_shoals(edit fishes: Population, shore: Shore, seconds: F32) {
+pub fn steer_shoals(edit fishes: Population, nearby: Neighbors, shore: Shore, seconds: F32) {
   for shoal, summary in fishes.summaries() {
     if summary.size == 0 { continue }
+    swerve = swerve_of(fishes, shoal, nearby) * smoothstep(8, 24, F32(summary.size))
     edit course = fishes.courses[shoal]
-    urge = shore.push_at(course.head + course.heading * 8, 16) * 7
+    urge = shore.push_at(course.head + course.heading * 8, 16) * 7 + swerve
     course.advance(urge, summary.size, summary.fear, seconds)
   }
+}
+
+// A shoal turns to pass alongside one that's in its way, so that the two can be told apart.
+fn swerve_of(fishes: Population, shoal: Int, nearby: Neighbors) -> Vec2 {
+  course = fishes.courses[shoal]
+  var away = Vec2.zero()
+  nearby.each_within(11, course.head + course.heading * 6, fish => {
+    if fishes.shoal_of(fish) != shoal {
+      away += (course.head - fishes.swimmers[fish].at).normalize_or_zero()
+    }
+  })
+
+  shorten_to(away * 0.15, 1.8)
 }
 
 pub fn move_fish(edit fishes: Population, nearby: Neighbors, shore: Shore, seconds: F32) {

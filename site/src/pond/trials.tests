@@ -14,3 +14,7 @@ pub fn run_for(edit pond: Pond, seconds: Int) {
 pub fn shoal_sizes(pond: Pond) -> List<Int> {
   pond.fishes.roster.shoals.map(counted => counted.size).filter(size => size > 0).sorted()
 }
+
+pub fn frighten_all(edit pond: Pond, fear: F32) {
+  for edit body in pond.fishes.swimmers { body.fear = fear }
+}

@@ -1,0 +1,24 @@
+// Shoals meet, and their fish choose between them.
+import random { Rng }
+import shading { mix, smoothstep }
+import ./neighbors { Neighbors }
+import ./population { Population }
+
+// A fish can judge another shoal when one of that shoal's fish is this near.
+const sight: F32 = 13
+
+pub fn compare_shoals(edit fishes: Population, nearby: Neighbors, edit rng: Rng, seconds: F32) {
+  for fish in 0..fishes.size() {
+    if not rng.chance(glances_per_second(fishes, fish) * seconds) { continue }
+    strangers = nearby.within(sight, fishes.swimmers[fish].at)
+      .filter(other => fishes.shoal_of(other) != fishes.shoal_of(fish))
+    if rng.choice(strangers) is some(stranger) { fishes.consider(fish, fishes.shoal_of(stranger)) }
+  }
+}
+
+// A fish that's frightened or short of company keeps looking around. A contented one seldom does,
+// which is why the pond sorts quickly and blends slowly.
+fn glances_per_second(fishes: Population, fish: Int) -> F32 {
+  loneliness = smoothstep(12, 1, F32(fishes.roster.shoals[fishes.shoal_of(fish)].size))
+  mix(0.08, 1.6, max(fishes.swimmers[fish].fear, loneliness))
+}

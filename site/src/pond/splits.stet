@@ -1,0 +1,28 @@
+// Shoals come apart. A split goes only by where the fish are, and never by how they look.
+import random { Rng }
+import shading { Vec2, mix, smoothstep }
+import ./population { Population }
+
+// A shoal that's too large to hold together soon forks. Fear holds a larger one together.
+pub fn fork_large_shoals(edit fishes: Population, edit rng: Rng, seconds: F32) {
+  for shoal, summary in fishes.summaries() {
+    largest = mix(75, 190, smoothstep(0.05, 0.4, summary.fear))
+    if F32(summary.size) > largest and rng.chance(0.3 * seconds) {
+      cut(edit fishes, shoal, summary.center, fishes.courses[shoal].heading, edit rng)
+    }
+  }
+}
+
+// Cuts a shoal along a line, and the two parts veer away from it. A line that misses does nothing.
+pub fn cut(edit fishes: Population, shoal: Int, through: Vec2, along: Vec2, edit rng: Rng) {
+  rightward = along.perpendicular()
+  var left = List<Int>(), right = List<Int>()
+  for fish, body in fishes.swimmers {
+    if fishes.shoal_of(fish) != shoal { continue }
+    if (body.at - through).dot(rightward) > 0 { right.push(fish) } else { left.push(fish) }
+  }
+
+  if left.is_empty() or right.is_empty() { return }
+  fishes.split_off(left, (along - rightward).normalize_or_zero(), edit rng)
+  fishes.split_off(right, (along + rightward).normalize_or_zero(), edit rng)
+}

@@ -1,0 +1,27 @@
+import shading { vec2 }
+import ../rules/samples { small_coral }
+import ./pond { Pond }
+import ./trials { landscape, shoal_sizes }
+
+fn one_shoal(size: Size) -> Pond {
+  var pond = Pond.empty(landscape, 1)
+  pond.add_shoal(List.filled(size, small_coral), vec2(0, 0), vec2(1, 0))
+  pond
+}
+
+test "a cut parts the fish on one side of the line from those on the other" {
+  var pond = one_shoal(50)
+  line: F32 = each(-30.0, -4.0, 0.0, 30.0)
+  cut(edit pond.fishes, pond.fishes.shoal_of(0), vec2(0, line), vec2(1, 0), edit pond.rng)
+  for fish, body in pond.fishes.swimmers {
+    is_with_first = (body.at.y > line) == (pond.fishes.swimmers[0].at.y > line)
+    expect (pond.fishes.shoal_of(fish) == pond.fishes.shoal_of(0)) == is_with_first
+  }
+}
+
+test "a calm shoal forks only if it's too large" {
+  (size, parts) = each((75, 1), (100, 2))
+  var pond = one_shoal(size)
+  for _ in 0..60 { fork_large_shoals(edit pond.fishes, edit pond.rng, 1) }
+  expect shoal_sizes(pond).size == parts and shoal_sizes(pond).sum() == size
+}
