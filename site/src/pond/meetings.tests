@@ -1,7 +1,7 @@
 import shading { vec2 }
 import ../rules/samples { small_azure, small_coral }
 import ./pond { Pond }
-import ./trials { frighten_all, landscape, run_for, shoal_sizes }
+import ./trials { frighten_all, keep_pike_resting, landscape, run_for, shoal_sizes }
 
 // Two shoals that each have five fish of the other's coat, after a long time to think it over.
 fn after_meeting(apart: F32, fear: F32) -> Pond {
@@ -32,6 +32,7 @@ test "shoals that are out of each other's sight trade nobody" {
 
 test "fear alone sorts a mixed pond, with no fish eaten" {
   var pond = Pond.stocked(landscape, each(1, 2, 3))
+  keep_pike_resting(edit pond)
   expect pond.percent_sorted() is some(0..=3)
   for _ in 0..80 {
     frighten_all(edit pond, 0.7)

@@ -4,8 +4,11 @@ import random { Rng }
 import shading { Vec2, direction }
 import ../rules/looks { Build, Coat, Look }
 import ../rules/sorting
+import ./fright
 import ./geometry { Shore, random_place_near }
+import ./hunt { Hunt }
 import ./meetings
+import ./pike { Pike }
 import ./population { Population }
 import ./splits
 import ./swimming
@@ -13,10 +16,10 @@ import ./swimming
 const first_shoals = 9
 const first_shoal_size = 55
 
-pub data Pond { shore: Shore, fishes: Population, rng: Rng, time: F64 = 0 }
+pub data Pond { shore: Shore, fishes: Population, hunt: Hunt, rng: Rng, time: F64 = 0 }
 
 pub fn Pond.empty(shore: Shore, seed: Int) -> Pond {
-  Pond { shore, fishes: Population(), rng: random.new(seed) }
+  Pond { shore, fishes: Population(), hunt: Hunt { pike: Pike(shore) }, rng: random.new(seed) }
 }
 
 // A pond with a ring of shoals, each of them well mixed.
@@ -51,9 +54,14 @@ pub fn Pond.percent_sorted(self) -> Int? { sorting.percent_sorted(@fishes.roster
 // Moves everything on by one short step. The page uses 1/60 of a second.
 pub fn Pond.step(edit self, seconds: F32) {
   @time += seconds
+  for edit body in @fishes.swimmers { fright.update_fear(edit body, @hunt.pike, seconds) }
+
   nearby = @fishes.neighbors()
   meetings.compare_shoals(edit @fishes, nearby, edit @rng, seconds)
   splits.fork_large_shoals(edit @fishes, edit @rng, seconds)
   swimming.steer_shoals(edit @fishes, nearby, @shore, seconds)
-  swimming.move_fish(edit @fishes, nearby, @shore, seconds)
+  swimming.move_fish(edit @fishes, nearby, @shore, @hunt.pike, seconds)
+
+  // This comes last, since eating a fish leaves `nearby` out of date.
+  @hunt.step(edit @fishes, @shore, edit @rng, seconds)
 }

@@ -23,6 +23,16 @@ pub fn Population.shoal_of(self, fish: Int) -> Int { @roster.members[fish].shoal
 
 pub fn Population.neighbors(self) -> Neighbors { Neighbors(@swimmers.map(body => body.at)) }
 
+// This measures to every fish. For many places, `neighbors` is quicker.
+pub fn Population.within(self, radius: F32, center: Vec2) -> List<Int> {
+  var found = List<Int>()
+  for fish, body in @swimmers {
+    if (body.at - center).length() <= radius { found.push(fish) }
+  }
+
+  found
+}
+
 pub fn Population.pour(edit self, look: Look, at: Vec2, heading: Vec2, edit rng: Rng) {
   shoal = @roster.pour(look)
   @swimmers.push(Swimmer {
@@ -49,6 +59,11 @@ pub fn Population.split_off(edit self, parted: [Int], heading: Vec2, edit rng: R
     shoal,
     Course(summary.center, heading, summary.size, summary.fear, new_seed(edit rng)),
   )
+}
+
+pub fn Population.remove_eaten(edit self, fish: Int) {
+  @roster.remove_eaten(fish)
+  _ = @swimmers.swap_remove(fish)
 }
 
 fn new_seed(edit rng: Rng) -> Int { rng.below(1_000_000_000) }

@@ -6,7 +6,7 @@ import ./population { Population }
 // A shoal that's too large to hold together soon forks. Fear holds a larger one together.
 pub fn fork_large_shoals(edit fishes: Population, edit rng: Rng, seconds: F32) {
   for shoal, summary in fishes.summaries() {
-    largest = mix(75, 190, smoothstep(0.05, 0.4, summary.fear))
+    largest = mix(75, 150, smoothstep(0.05, 0.4, summary.fear))
     if F32(summary.size) > largest and rng.chance(0.3 * seconds) {
       cut(edit fishes, shoal, summary.center, fishes.courses[shoal].heading, edit rng)
     }

@@ -1,7 +1,9 @@
 // Where the shoals head, and how each fish keeps up.
 import shading { Vec2, smoothstep }
+import ./fright
 import ./geometry { Shore, shorten_to }
 import ./neighbors { Neighbors }
+import ./pike { Pike }
 import ./population { Population }
 import ./swimmer
 
@@ -28,13 +30,20 @@ fn swerve_of(fishes: Population, shoal: Int, nearby: Neighbors) -> Vec2 {
   shorten_to(away * 0.15, 1.8)
 }
 
-pub fn move_fish(edit fishes: Population, nearby: Neighbors, shore: Shore, seconds: F32) {
+pub fn move_fish(
+  edit fishes: Population,
+  nearby: Neighbors,
+  shore: Shore,
+  hunter: Pike,
+  seconds: F32,
+) {
   for fish in 0..fishes.size() {
     member = fishes.roster.members[fish]
     jostle = jostle_on(fishes, fish, nearby)
     following = fishes.courses[member.shoal].velocity_for(member.number, fishes.swimmers[fish].at)
     edit body = fishes.swimmers[fish]
-    body.swim(following + jostle * 3 + shore.push_at(body.at, 4) * 20, seconds)
+    avoiding = fright.escape_from(hunter, body.at) + shore.push_at(body.at, 4) * 20
+    body.swim(following + avoiding + jostle * 3, seconds)
 
     // Most of a jostle slides the fish sideways, since turning for each one would make it twitch.
     body.at = shore.keep_inside(body.at + jostle * (7 * seconds), 0)

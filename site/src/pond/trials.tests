@@ -18,3 +18,5 @@ pub fn shoal_sizes(pond: Pond) -> List<Int> {
 pub fn frighten_all(edit pond: Pond, fear: F32) {
   for edit body in pond.fishes.swimmers { body.fear = fear }
 }
+
+pub fn keep_pike_resting(edit pond: Pond) { pond.hunt.pike.mood_seconds_left = 1e6 }

@@ -1,0 +1,79 @@
+// The pike stalks the shoals, and strikes at the most conspicuous fish in reach.
+import random { Rng }
+import shading { Vec2, mix }
+import ../rules/tally { max_oddness }
+import ./geometry { Shore }
+import ./pike { Pike }
+import ./population { Population }
+import ./splits
+
+const longest_strike: F32 = 0.6
+const bite_radius: F32 = 2.2
+
+// Nothing else removes a fish, so `prey` keeps its position in the roster for the whole strike.
+pub type Jaws = ready | striking(prey: Int, seconds_left: F32) | recovering(seconds_left: F32)
+
+pub data Hunt { pike: Pike, jaws: Jaws = :ready, misses: Int = 0 }
+
+pub fn Hunt.step(edit self, edit fishes: Population, shore: Shore, edit rng: Rng, seconds: F32) {
+  @pike.pass_time(seconds)
+  @move_pike(fishes, shore, seconds)
+  match @jaws {
+    :ready => if @target(fishes) is some(prey) { @jaws = :striking(prey, longest_strike) }
+    :striking(prey, left) if left > 0 and not @can_bite(fishes, prey) =>
+      @jaws = :striking(prey, left - seconds)
+    :striking(prey, _) => @snap(edit fishes, prey, edit rng)
+    :recovering(left) => @jaws = if left > 0 { :recovering(left - seconds) } else { :ready }
+  }
+}
+
+// The fish that the pike is striking at, or would if it were ready.
+pub fn Hunt.target(self, fishes: Population) -> Int? {
+  if @jaws is :striking(prey, _) { return prey }
+  if not @pike.is_hunting { return none }
+  fishes.roster.most_conspicuous(fishes.within(pike.reach, @pike.reach_center()))
+}
+
+fn Hunt.move_pike(edit self, fishes: Population, shore: Shore, seconds: F32) {
+  if @jaws is :striking(prey, _) {
+    @pike.dart_at(fishes.swimmers[prey].at, seconds)
+  } else if not @pike.is_hunting {
+    @pike.drift_to(pike.lair(shore), seconds)
+  } else if @pike.lure is some(lure) {
+    @pike.circle(shore.keep_inside(lure, 10), 11, seconds)
+  } else {
+    @pike.circle(shore.keep_inside(best_hunting(fishes), 22), 17, seconds)
+  }
+}
+
+// Left to itself, the pike haunts the shoal that has the most oddness in it.
+fn best_hunting(fishes: Population) -> Vec2 {
+  var oddness = List.filled(fishes.roster.shoals.size, 0)
+  for fish, member in fishes.roster.members {
+    oddness[member.shoal] += fishes.roster.oddness_of(fish)
+  }
+
+  member = fishes.roster.members.max_by(other => oddness[other.shoal]) else return Vec2.zero()
+  fishes.summaries()[member.shoal].center
+}
+
+fn Hunt.can_bite(self, fishes: Population, prey: Int) -> Bool {
+  (fishes.swimmers[prey].at - @pike.snout()).length() < bite_radius
+}
+
+// Whether or not it catches anything, the strike cuts its prey's shoal in two.
+fn Hunt.snap(edit self, edit fishes: Population, prey: Int, edit rng: Rng) {
+  shoal = fishes.shoal_of(prey)
+  if @can_bite(fishes, prey) and rng.chance(catch_chance(fishes.roster.oddness_of(prey))) {
+    fishes.remove_eaten(prey)
+    @jaws = :recovering(4.5)
+  } else {
+    @misses += 1
+    @jaws = :recovering(3.5)
+  }
+
+  splits.cut(edit fishes, shoal, @pike.snout(), @pike.heading, edit rng)
+}
+
+// The pike loses track of a fish that looks like all the others.
+fn catch_chance(oddness: Int) -> F32 { mix(0.03, 0.98, F32(oddness) / F32(max_oddness)) }

@@ -1,0 +1,93 @@
+import shading { vec2 }
+import ../rules/samples { large_azure, large_coral, small_azure, small_coral }
+import ./pond { Pond }
+import ./trials { landscape, run_for, step_seconds }
+
+test "the pike passes over a nearer fish for an odder one, but not for one out of reach" {
+  var pond = Pond.empty(landscape, 1)
+  center = pond.hunt.pike.reach_center()
+  pond.add_shoal(
+    [large_azure, large_coral, small_azure] + List.filled(9, small_coral),
+    center,
+    vec2(1, 0),
+  )
+  for edit body in pond.fishes.swimmers { body.at = center }
+  pond.fishes.swimmers[0].at = center + vec2(9.1, 0)
+  pond.fishes.swimmers[2].at = center + vec2(8.9, 0)
+  expect pond.hunt.target(pond.fishes) is none
+
+  pond.hunt.pike.lead_to(center)
+  expect pond.hunt.target(pond.fishes) == 2
+}
+
+// This looks at each companion, and doesn't use the roster's tallies.
+fn plain_oddness(fishes: Population, fish: Int) -> Int {
+  own = fishes.roster.members[fish]
+  companions = fishes.roster.members.filter(other => other.shoal == own.shoal and other != own)
+  if companions.is_empty() { return 1000 }
+  coats = companions.count(other => other.look.coat != own.look.coat)
+  builds = companions.sum(other => (Int(other.look.build) - Int(own.look.build)).abs())
+  (coats * 750 + builds * 125) / companions.size
+}
+
+fn expect_oddest_in_reach(pond: Pond, prey: Int) {
+  for fish, body in pond.fishes.swimmers {
+    if (body.at - pond.hunt.pike.reach_center()).length() <= 9 {
+      expect plain_oddness(pond.fishes, fish) <= plain_oddness(pond.fishes, prey)
+    } else {
+      expect fish != prey
+    }
+  }
+}
+
+test "in a whole hunt, each strike is at the oddest fish in reach, and no other is eaten" {
+  var pond = Pond.stocked(landscape, each(1, 2, 3)), strikes = 0
+  while pond.time < 85.0 {
+    (jaws, members) = (copy pond.hunt.jaws, copy pond.fishes.roster.members)
+    pond.step(step_seconds)
+    if jaws is :ready and pond.hunt.jaws is :striking(prey, _) {
+      strikes += 1
+      expect_oddest_in_reach(pond, prey)
+    }
+
+    if pond.fishes.size() != members.size {
+      expect pond.fishes.size() == members.size - 1
+      expect jaws is :striking(prey, _)
+        and pond.fishes.roster.members.all(left => left.number != members[prey].number)
+    }
+  }
+
+  expect strikes >= 8 and strikes == pond.fishes.roster.eaten + pond.hunt.misses
+  expect pond.fishes.roster.eaten > 0 and pond.hunt.misses > 0
+  expect pond.percent_sorted() is some(85..=100)
+}
+
+test "the pike seldom catches a fish among its likes, and nearly always one that's unlike them" {
+  (look, fewest, most) = each((small_coral, 0, 10), (large_azure, 90, 100))
+  var eaten = 0
+  for seed in 0..100 {
+    var pond = Pond.empty(landscape, seed)
+    pond.add_shoal([look, small_coral, small_coral], vec2(0, 0), vec2(1, 0))
+    pond.fishes.swimmers[0].at = pond.hunt.pike.snout()
+    pond.hunt.snap(edit pond.fishes, 0, edit pond.rng)
+    eaten += pond.fishes.roster.eaten
+  }
+
+  expect fewest <= eaten <= most
+}
+
+test "the pike circles where it's led, and goes home a while after it's let go" {
+  var pond = Pond.empty(landscape, 1)
+  for second in 0..20 {
+    pond.hunt.pike.lead_to(vec2(40, -20))
+    run_for(edit pond, 1)
+    if second >= 10 {
+      expect 8 < (pond.hunt.pike.snout() - vec2(40, -20)).length() < 14
+    }
+  }
+
+  pond.hunt.pike.lead_to(none)
+  run_for(edit pond, 60)
+  expect (pond.hunt.pike.snout() - pike.lair(landscape)).length() < 12
+    and pond.hunt.pike.menace == 0
+}
