@@ -1,7 +1,7 @@
 import shading { vec2 }
 import test_tabs { open_tab }
 import ./rules/looks { Coat, Look }
-import ./viewing { coat_of, color_at, first_pond, open_pond }
+import ./viewing { coat_of, color_at, first_pond, is_olive, open_pond }
 
 with test_tabs
 
@@ -22,6 +22,12 @@ test "fish of every coat are drawn where they swim, in their own colors" {
   }
 
   expect coat_of(color_at(tab, vec2(65, -30))) is none
+}
+
+test "the pike lies at its lair, olive from its head to its tail" {
+  (tab, spine) = (open_pond(), first_pond().hunt.pike.spine)
+  for joint in [1, 4, 8] { expect is_olive(color_at(tab, spine[joint])) }
+  expect not is_olive(color_at(tab, spine[1] + vec2(3, 4)))
 }
 
 test "a browser without WebGPU is told so" {

@@ -34,3 +34,5 @@ pub fn coat_of(color: TestColor) -> Coat? {
   if b > 170 and r > 130 and g < 125 { return :violet }
   none
 }
+
+pub fn is_olive(color: TestColor) -> Bool { color.g > color.r > color.b + 12 }

@@ -5,6 +5,7 @@ import graphics { Frame }
 import shading { Camera2d, rgb }
 import ../pond/pond { Pond }
 import ./fish
+import ./hunter
 
 pub fn draw(pond: Pond, canvas: HTMLCanvasElement) {
   frame = Frame.new(canvas)
@@ -20,5 +21,6 @@ pub fn draw(pond: Pond, canvas: HTMLCanvasElement) {
       figure => figure.quad(),
       (pixel, figure) => figure.color_at(pixel.uv, pixel_size),
     )
+    hunter.draw(edit pass, pond.hunt.pike, pixel_size, color => color)
   })
 }
