@@ -1,26 +1,34 @@
 // The path that a shoal follows. An unseen head explores the pond and leaves a trail, and each fish
 // keeps to its own station along that trail.
-import shading { Vec2, clamp, direction, mix, noise, random, saturate, sqrt, vec2 }
+import shading { Vec2, clamp, direction, mix, noise, random, saturate, smoothstep, sqrt, vec2 }
 import ./geometry { angle_between, shorten_to }
 
 const trail_points = 32
 const trail_spacing: F32 = 3
 
-// `trail` runs back from the head. `size` and `fear` follow the shoal's own, and `seed` makes each
-// course wander in its own way.
+// `trail` runs back from the head. `size` follows the shoal's, and `tension` its fear. `seed` makes
+// each course wander in its own way.
 pub type Course {
   pub readonly head: Vec2,
   pub readonly heading: Vec2,
   trail: Deque<Vec2>,
   size: F32,
-  fear: F32,
+  tension: F32,
   seed: Int,
   age: F32 = 0,
 }
 
 // A straight course, laid so that the shoal's middle is at `center`.
 pub fn Course.new(center: Vec2, heading: Vec2, size: Int, fear: F32, seed: Int) -> Course {
-  var course = Course { head: center, heading, trail: Deque(), size: F32(size), fear, seed }
+  var course = Course {
+    head: center,
+    heading,
+    trail: Deque(),
+    size: F32(size),
+    tension: tension_at(fear),
+    seed,
+  }
+
   course.head += heading * (course.length() / 2)
   for k in 1..=trail_points {
     course.trail.push_back(course.head - heading * (F32(k) * trail_spacing))
@@ -30,22 +38,24 @@ pub fn Course.new(center: Vec2, heading: Vec2, size: Int, fear: F32, seed: Int) 
 }
 
 // Fear draws a slow, loose cloud out into a quick, narrow ribbon.
-fn Course.speed(self) -> F32 { mix(5.5, 13, @fear) }
+fn tension_at(fear: F32) -> F32 { smoothstep(0, 0.65, fear) }
+
+fn Course.speed(self) -> F32 { mix(5.5, 12, @tension) }
 
 fn Course.length(self) -> F32 {
-  mix(3.6 * sqrt(@size), min(2 * sqrt(@size) + 0.55 * @size, 85), @fear)
+  mix(3.6 * sqrt(@size), min(2 * sqrt(@size) + 0.55 * @size, 85), @tension)
 }
 
-fn Course.half_width(self) -> F32 { mix(1.05, 0.42, @fear) * sqrt(@size) }
+fn Course.half_width(self) -> F32 { mix(1.05, 0.36, @tension) * sqrt(@size) }
 
 // Moves the head on. It meanders unless `urge` is much longer than 1.
 pub fn Course.advance(edit self, urge: Vec2, size: Int, fear: F32, seconds: F32) {
-  (@size, @fear) = (F32(size), fear)
+  (@size, @tension) = (F32(size), tension_at(fear))
   @age += seconds
   whim = noise(vec2(@age * 0.45, F32(@seed % 1000))) * 2.4 - 1.2
   turn = angle_between(@heading, @heading.rotate(direction(whim)) + urge)
   stride = @speed() * seconds
-  @heading = @heading.rotate(direction(clamp(turn, -1, 1) * stride * 0.115)).normalize_or_zero()
+  @heading = @heading.rotate(direction(clamp(turn, -1, 1) * stride * 0.1)).normalize_or_zero()
   @head += @heading * stride
   if (@head - @trail[0]).length() >= 2 * trail_spacing {
     @trail.push_front(@head.mix(@trail[0], 0.5))
@@ -80,5 +90,5 @@ pub fn Course.velocity_for(self, number: Int, at: Vec2) -> Vec2 {
   // A fish that's far from its station makes straight for it.
   nearness = saturate(1.4 - (station - at).length() / 16)
   waypoint.forward * (@speed() * nearness)
-    + shorten_to((station - at) * mix(0.5, 1.5, @fear), @speed() * (1.8 - nearness))
+    + shorten_to((station - at) * mix(0.5, 1.5, @tension), @speed() * (1.8 - nearness))
 }

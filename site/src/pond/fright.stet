@@ -25,7 +25,8 @@ pub fn escape_from(hunter: Pike, at: Vec2) -> Vec2 {
   away * mix(14, 30, hunter.menace)
 }
 
-fn away_from(threat: Vec2, radius: F32, at: Vec2) -> Vec2 {
+// A push that grows from 0 at `radius` to 1 near the threat.
+pub fn away_from(threat: Vec2, radius: F32, at: Vec2) -> Vec2 {
   offset = at - threat
   if offset.length_squared() > radius * radius { return Vec2.zero() }
   offset.normalize_or_zero() * smoothstep(radius, radius * 0.3, offset.length())

@@ -59,7 +59,7 @@ pub fn Pond.step(edit self, seconds: F32) {
   nearby = @fishes.neighbors()
   meetings.compare_shoals(edit @fishes, nearby, edit @rng, seconds)
   splits.fork_large_shoals(edit @fishes, edit @rng, seconds)
-  swimming.steer_shoals(edit @fishes, nearby, @shore, seconds)
+  swimming.steer_shoals(edit @fishes, nearby, @shore, @hunt.pike, seconds)
   swimming.move_fish(edit @fishes, nearby, @shore, @hunt.pike, seconds)
 
   // This comes last, since eating a fish leaves `nearby` out of date.

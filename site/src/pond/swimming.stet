@@ -7,12 +7,20 @@ import ./pike { Pike }
 import ./population { Population }
 import ./swimmer
 
-pub fn steer_shoals(edit fishes: Population, nearby: Neighbors, shore: Shore, seconds: F32) {
+pub fn steer_shoals(
+  edit fishes: Population,
+  nearby: Neighbors,
+  shore: Shore,
+  hunter: Pike,
+  seconds: F32,
+) {
   for shoal, summary in fishes.summaries() {
     if summary.size == 0 { continue }
     swerve = swerve_of(fishes, shoal, nearby) * smoothstep(8, 24, F32(summary.size))
     edit course = fishes.courses[shoal]
-    urge = shore.push_at(course.head + course.heading * 8, 16) * 7 + swerve
+    ahead = course.head + course.heading * 8
+    dread = fright.away_from(hunter.snout(), 24, course.head) * 2
+    urge = shore.push_at(ahead, 16) * 9 + dread + swerve
     course.advance(urge, summary.size, summary.fear, seconds)
   }
 }

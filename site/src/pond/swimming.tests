@@ -1,7 +1,7 @@
 import shading { vec2 }
 import ../rules/samples { small_coral }
 import ./pond { Pond }
-import ./trials { keep_pike_resting, landscape, run_for }
+import ./trials { frighten_all, keep_pike_resting, landscape, run_for }
 
 test "a calm shoal travels, keeps together and stays off the shore" {
   var pond = Pond.empty(Shore(each(0.45, 1.6, 3.0)), 1)
@@ -22,4 +22,20 @@ test "no fish is left on land when the window changes shape" {
   pond.shore = Shore(0.45)
   run_for(edit pond, 1)
   expect pond.fishes.swimmers.all(body => body.at.x.abs() <= pond.shore.size.x / 2)
+}
+
+test "fear draws a shoal out into a ribbon" {
+  (fear, shortest, longest) = each((F32(0), 20, 40), (F32(0.7), 55, 80))
+  var pond = Pond.empty(landscape, 1), length: F32 = 0
+  keep_pike_resting(edit pond)
+  pond.add_shoal(List.filled(75, small_coral), vec2(0, 0), vec2(1, 0))
+  for _ in 0..30 {
+    frighten_all(edit pond, fear)
+    run_for(edit pond, 1)
+    for one in pond.fishes.swimmers {
+      for other in pond.fishes.swimmers { length = max(length, (one.at - other.at).length()) }
+    }
+  }
+
+  expect F32(shortest) < length < F32(longest)
 }
