@@ -39,12 +39,13 @@ task play {
     if @has_gpu != true { continue }
 
     pond.shore = fit_to_window(canvas)
+    time_before = pond.time
     while unspent >= step_seconds {
       pond.step(F32(step_seconds))
       unspent -= step_seconds
     }
 
-    scene.draw(pond, canvas)
+    scene.draw(pond, canvas, F32(pond.time - time_before))
   }
 }
 

@@ -1,7 +1,7 @@
 import shading { vec2 }
 import test_tabs { open_tab }
 import ./rules/looks { Coat, Look }
-import ./viewing { coat_of, color_at, first_pond, is_olive, open_pond }
+import ./viewing { brightness, coat_of, color_at, first_pond, is_olive, open_pond, skip }
 
 with test_tabs
 
@@ -28,6 +28,14 @@ test "the pike lies at its lair, olive from its head to its tail" {
   (tab, spine) = (open_pond(), first_pond().hunt.pike.spine)
   for joint in [1, 4, 8] { expect is_olive(color_at(tab, spine[joint])) }
   expect not is_olive(color_at(tab, spine[1] + vec2(3, 4)))
+}
+
+test "the water is darker where it's deep, and darkens as the fish take fright" {
+  tab = open_pond()
+  (shallow, deep) = (color_at(tab, vec2(76, -46)), color_at(tab, vec2(0, 0)))
+  expect shallow.g > deep.g + 20 and deep.b > deep.r + 40
+  skip(tab, 20s)
+  expect brightness(color_at(tab, vec2(76, -46))) < brightness(shallow) * 2 / 3
 }
 
 test "a browser without WebGPU is told so" {

@@ -36,3 +36,14 @@ pub fn coat_of(color: TestColor) -> Coat? {
 }
 
 pub fn is_olive(color: TestColor) -> Bool { color.g > color.r > color.b + 12 }
+
+// Lets time pass without drawing, which is much quicker, and then draws a few frames.
+pub fn skip(tab: BrowserTab, time: Duration) {
+  tab.set_gpu_drawing(false)
+  tab.set_frame_rate(15)
+  wait(time)
+  tab.set_gpu_drawing(true)
+  wait(200ms)
+}
+
+pub fn brightness(color: TestColor) -> Int { color.r + color.g + color.b }

@@ -1,26 +1,88 @@
 // Puts the picture together, from the bed of the pond up to its surface.
 import browser
 import gpu
-import graphics { Frame }
-import shading { Camera2d, rgb }
+import graphics { Frame, RenderPass, Texture }
+import shading { Quad, black, smoothstep, transparent }
 import ../pond/pond { Pond }
-import ./fish
+import ./bed
+import ./fish { Figure }
 import ./hunter
+import ./water { Water, shadow_offset }
 
-pub fn draw(pond: Pond, canvas: HTMLCanvasElement) {
-  frame = Frame.new(canvas)
-  camera = Camera2d { top_left: pond.shore.size * -0.5, size: pond.shore.size }
-  pixel_size = camera.size.y / F32(frame.height)
+// `seconds` is how much of the pond's time has passed since the last frame.
+pub fn draw(pond: Pond, canvas: HTMLCanvasElement, seconds: F32) {
+  var frame = Frame.new(canvas)
+  water = Water(pond, frame.height)
   figures = gpu.Buffer.of(fish.figures_of(pond.fishes))
+  shadows = render_shadows(edit frame, water, pond, figures)
+  wakes = render_wakes(edit frame, water, figures, seconds)
 
-  frame.render_to_screen(rgb(0.005, 0.05, 0.06), (edit pass) => {
-    pass.camera = camera
+  frame.render_to_screen(black, (edit pass) => {
+    pass.camera = water.camera()
+    draw_lit_bed(edit pass, water, shadows, wakes)
     pass.draw_quads(
       figures,
       :alpha,
       figure => figure.quad(),
-      (pixel, figure) => figure.color_at(pixel.uv, pixel_size),
+      (pixel, figure) => figure.color_at(pixel.uv, water.pixel_size),
     )
-    hunter.draw(edit pass, pond.hunt.pike, pixel_size, color => color)
+    hunter.draw(edit pass, pond.hunt.pike, water.pixel_size, color => color)
+  })
+}
+
+fn draw_lit_bed(edit pass: RenderPass, water: Water, shadows: Texture, wakes: Texture) {
+  bed.draw(edit pass, water)
+  pass.fill_with_alpha(:multiply, pixel => {
+    shadow = pixel.sample(shadows, pixel.uv - shadow_offset / water.size).a
+    water.light_at(pixel.position_2d(), shadow).opaque()
+  })
+
+  pass.fill_with_alpha(:add, pixel => (water.haze() + pixel.sample(wakes, pixel.uv).rgb()).opaque())
+}
+
+// Only this picture's alpha is used. It's small, which softens the shadows.
+fn render_shadows(
+  edit frame: Frame,
+  water: Water,
+  pond: Pond,
+  figures: gpu.Buffer<Figure>,
+) -> Texture {
+  (width, height) = water.extent_at(2.5)
+  frame.render_to_texture(width, height, transparent, (edit pass) => {
+    pass.camera = water.camera()
+    pass.draw_quads(
+      figures,
+      :alpha,
+      figure => figure.quad(),
+      (pixel, figure) => figure.color_at(pixel.uv, 0.6),
+    )
+    hunter.draw(edit pass, pond.hunt.pike, 0.8, color => color)
+  })
+}
+
+// A frightened fish leaves a fading streak of its color. Where a shoal is all one coat, the streaks
+// run together into a ribbon.
+fn render_wakes(
+  edit frame: Frame,
+  water: Water,
+  figures: gpu.Buffer<Figure>,
+  seconds: F32,
+) -> Texture {
+  (width, height) = water.extent_at(6)
+  kept = (seconds * -1.1).exp()
+  frame.render_to_persistent_texture(0, width, height, (edit pass, before) => {
+    pass.camera = water.camera()
+    pass.fill(pixel => pixel.sample(before, pixel.uv).rgb() * kept)
+    pass.draw_quads(
+      figures,
+      :alpha,
+      figure => Quad.square(figure.body.at, figure.body.length * 0.3),
+      (pixel, figure) => {
+        strength = 0.02 + 0.26 * smoothstep(0, 0.6, figure.body.fear)
+        (figure.color * strength).with_alpha(
+          smoothstep(0.5, 0, (pixel.uv - 0.5).length()) * min(seconds * 16, 1)
+        )
+      },
+    )
   })
 }

@@ -21,6 +21,8 @@ pub fn Population.size(self) -> Int { @swimmers.size }
 
 pub fn Population.shoal_of(self, fish: Int) -> Int { @roster.members[fish].shoal }
 
+pub fn Population.mean_fear(self) -> F32 { @swimmers.sum(body => body.fear) / F32(max(@size(), 1)) }
+
 pub fn Population.neighbors(self) -> Neighbors { Neighbors(@swimmers.map(body => body.at)) }
 
 // This measures to every fish. For many places, `neighbors` is quicker.
