@@ -1,7 +1,7 @@
 // The path that a shoal follows. An unseen head explores the pond and leaves a trail, and each fish
 // keeps to its own station along that trail.
 import shading { Vec2, clamp, direction, mix, noise, random, saturate, smoothstep, sqrt, vec2 }
-import ./geometry { angle_between, shorten_to }
+import ./geometry { Shore, angle_between, shorten_to }
 
 const trail_points = 32
 const trail_spacing: F32 = 3
@@ -61,6 +61,13 @@ pub fn Course.advance(edit self, urge: Vec2, size: Int, fear: F32, seconds: F32)
     @trail.push_front(@head.mix(@trail[0], 0.5))
     _ = @trail.pop_back()
   }
+}
+
+// A course that was laid near the shore may have its head on land, so this slides all of it back.
+pub fn Course.keep_afloat(edit self, shore: Shore) {
+  shift = shore.keep_inside(@head, 4) - @head
+  @head += shift
+  for k in 0..@trail.size { @trail[k] += shift }
 }
 
 // A point of the trail, and the way that it runs there.

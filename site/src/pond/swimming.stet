@@ -20,8 +20,9 @@ pub fn steer_shoals(
     edit course = fishes.courses[shoal]
     ahead = course.head + course.heading * 8
     dread = fright.away_from(hunter.snout(), 24, course.head) * 2
-    urge = shore.push_at(ahead, 16) * 9 + dread + swerve
+    urge = shore.push_at(ahead, 18) * 9 - course.head / shore.size + dread + swerve
     course.advance(urge, summary.size, summary.fear, seconds)
+    course.keep_afloat(shore)
   }
 }
 

@@ -39,3 +39,14 @@ test "fear draws a shoal out into a ribbon" {
 
   expect F32(shortest) < length < F32(longest)
 }
+
+test "the pike doesn't pin the fish against the shore" {
+  var pond = Pond.stocked(Shore(each(0.45, 1.6)), each(1, 2)), pinned = 0
+  for _ in 0..70 {
+    run_for(edit pond, 1)
+    pinned += pond.fishes.swimmers.count(body => pond.shore.keep_inside(body.at, 3) != body.at)
+  }
+
+  // On average, under one fish in a hundred is there.
+  expect pinned * 100 < 70 * pond.fishes.size()
+}
