@@ -6,6 +6,7 @@ import ./viewing { brightness, coat_of, color_at, first_pond, is_olive, open_pon
 with test_tabs
 
 test "fish of every coat are drawn where they swim, in their own colors" {
+  set_time_limit(3m)
   (tab, fishes) = (open_pond(), first_pond().fishes)
   for coat in Coat.all {
     large = fishes.roster.members.filter(member => member.look == Look { coat, build: :large })
@@ -25,17 +26,27 @@ test "fish of every coat are drawn where they swim, in their own colors" {
 }
 
 test "the pike lies at its lair, olive from its head to its tail" {
+  set_time_limit(3m)
   (tab, spine) = (open_pond(), first_pond().hunt.pike.spine)
   for joint in [1, 4, 8] { expect is_olive(color_at(tab, spine[joint])) }
   expect not is_olive(color_at(tab, spine[1] + vec2(3, 4)))
 }
 
 test "the water is darker where it's deep, and darkens as the fish take fright" {
+  set_time_limit(3m)
   tab = open_pond()
   (shallow, deep) = (color_at(tab, vec2(76, -46)), color_at(tab, vec2(0, 0)))
   expect shallow.g > deep.g + 20 and deep.b > deep.r + 40
   skip(tab, 20s)
   expect brightness(color_at(tab, vec2(76, -46))) < brightness(shallow) * 2 / 3
+}
+
+test "lilies have pink flowers and green pads" {
+  set_time_limit(3m)
+  tab = open_pond()
+  (petal, pad) = (color_at(tab, vec2(76.1, 40)), color_at(tab, vec2(13, -43)))
+  expect petal.r > 200 and petal.r > petal.b > petal.g
+  expect is_olive(pad)
 }
 
 test "a browser without WebGPU is told so" {

@@ -17,6 +17,8 @@ table colors_of(coat: Coat) -> (u32, u32) {
 const body_colors = Coat.all.map(coat => srgb(colors_of(coat).0))
 const marking_colors = Coat.all.map(coat => srgb(colors_of(coat).1))
 
+pub fn color_of(coat: Coat) -> Rgb { body_colors[Int(coat)] }
+
 pub data Figure { body: Swimmer, coat: Coat, color: Rgb, marking: Rgb }
 
 pub fn figures_of(fishes: Population) -> List<Figure> {
@@ -25,7 +27,7 @@ pub fn figures_of(fishes: Population) -> List<Figure> {
     Figure {
       body: fishes.swimmers[fish],
       coat,
-      color: body_colors[Int(coat)],
+      color: color_of(coat),
       marking: marking_colors[Int(coat)],
     }
   })
@@ -75,9 +77,9 @@ fn depth_in_marking(coat: Coat, at: Vec2) -> F32 {
   }
 }
 
-// `pixel_size` is in the pond's units.
-pub fn Figure.color_at(self, uv: Vec2, pixel_size: F32) -> Rgba {
-  (at, blur) = (@place_at(uv), 0.6 * pixel_size / @body.length)
+// `softness` is the width of an edge, in the pond's units.
+pub fn Figure.color_at(self, uv: Vec2, softness: F32) -> Rgba {
+  (at, blur) = (@place_at(uv), softness / @body.length)
   (body, fins) = cover_at(at, blur)
   marked = smoothstep(-blur, blur, depth_in_marking(@coat, at))
   eye = smoothstep(blur, -blur, (vec2(at.x, abs(at.y)) - vec2(0.88, 0.08)).length() - 0.026)

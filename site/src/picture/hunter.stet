@@ -6,8 +6,8 @@ import ../pond/pike { Pike, joint_count, joint_spacing }
 
 const strip_half_width: F32 = 3.8
 
-// `paint` is given the pike's own color at each pixel, and returns the one to draw.
-pub fn draw(edit pass: RenderPass, hunter: Pike, pixel_size: F32, paint: pure fn(Rgba) -> Rgba) {
+// `blur` is the width of an edge.
+pub fn draw(edit pass: RenderPass, hunter: Pike, blur: F32) {
   (camera, corners) = (pass.camera, strip_of(hunter))
   pass.draw(
     :triangle_strip,
@@ -15,7 +15,7 @@ pub fn draw(edit pass: RenderPass, hunter: Pike, pixel_size: F32, paint: pure fn
     1,
     :alpha,
     (k, _) => (camera.project(corners[k].in_pond), corners[k].on_pike),
-    (_, at, _) => paint(color_at(at, pixel_size * 0.7)),
+    (_, at, _) => color_at(at, blur),
   )
 }
 

@@ -7,27 +7,63 @@ import ../pond/pond { Pond }
 import ./bed
 import ./fish { Figure }
 import ./hunter
+import ./lilies { Lily, lilies_in }
+import ./ripples
 import ./water { Water, shadow_offset }
 
-// `seconds` is how much of the pond's time has passed since the last frame.
+// What one frame shows. `seconds` is how much of the pond's time has passed since the last.
+type Scene {
+  pond: read Pond,
+  seconds: F32,
+  water: Water,
+  figures: gpu.Buffer<Figure>,
+  lilies: gpu.Buffer<Lily>,
+}
+
 pub fn draw(pond: Pond, canvas: HTMLCanvasElement, seconds: F32) {
   var frame = Frame.new(canvas)
   water = Water(pond, frame.height)
   figures = gpu.Buffer.of(fish.figures_of(pond.fishes))
-  shadows = render_shadows(edit frame, water, pond, figures)
-  wakes = render_wakes(edit frame, water, figures, seconds)
+  scene = Scene { pond, seconds, water, figures, lilies: gpu.Buffer.of(lilies_in(water)) }
+  underwater = scene.render_underwater(edit frame)
+  slopes = ripples.render_slopes(edit frame, water, pond.splashes)
 
   frame.render_to_screen(black, (edit pass) => {
     pass.camera = water.camera()
-    draw_lit_bed(edit pass, water, shadows, wakes)
-    pass.draw_quads(
-      figures,
-      :alpha,
-      figure => figure.quad(),
-      (pixel, figure) => figure.color_at(pixel.uv, water.pixel_size),
-    )
-    hunter.draw(edit pass, pond.hunt.pike, water.pixel_size, color => color)
+    pass.fill(pixel => ripples.look_through(pixel, water, slopes, underwater))
+    scene.draw_lilies(edit pass, water.pixel_size * 0.7)
   })
+}
+
+fn Scene.render_underwater(self, edit frame: Frame) -> Texture {
+  shadows = @render_shadows(edit frame)
+  wakes = render_wakes(edit frame, @water, @figures, @seconds)
+  frame.render_to_texture(frame.width, frame.height, transparent, (edit pass) => {
+    pass.camera = @water.camera()
+    draw_lit_bed(edit pass, @water, shadows, wakes)
+    @draw_animals(edit pass, @water.pixel_size * 0.55)
+    ripples.draw_scales(edit pass, @pond.splashes)
+  })
+}
+
+fn Scene.draw_animals(self, edit pass: RenderPass, blur: F32) {
+  pass.draw_quads(
+    @figures,
+    :alpha,
+    figure => figure.quad(),
+    (pixel, figure) => figure.color_at(pixel.uv, blur),
+  )
+  hunter.draw(edit pass, @pond.hunt.pike, blur)
+}
+
+fn Scene.draw_lilies(self, edit pass: RenderPass, blur: F32) {
+  light = @water.daylight().opaque()
+  pass.draw_quads(
+    @lilies,
+    :alpha,
+    lily => lily.quad(),
+    (pixel, lily) => lily.color_at(pixel.position_2d(), blur) * light,
+  )
 }
 
 fn draw_lit_bed(edit pass: RenderPass, water: Water, shadows: Texture, wakes: Texture) {
@@ -41,22 +77,12 @@ fn draw_lit_bed(edit pass: RenderPass, water: Water, shadows: Texture, wakes: Te
 }
 
 // Only this picture's alpha is used. It's small, which softens the shadows.
-fn render_shadows(
-  edit frame: Frame,
-  water: Water,
-  pond: Pond,
-  figures: gpu.Buffer<Figure>,
-) -> Texture {
-  (width, height) = water.extent_at(2.5)
+fn Scene.render_shadows(self, edit frame: Frame) -> Texture {
+  (width, height) = @water.extent_at(2.5)
   frame.render_to_texture(width, height, transparent, (edit pass) => {
-    pass.camera = water.camera()
-    pass.draw_quads(
-      figures,
-      :alpha,
-      figure => figure.quad(),
-      (pixel, figure) => figure.color_at(pixel.uv, 0.6),
-    )
-    hunter.draw(edit pass, pond.hunt.pike, 0.8, color => color)
+    pass.camera = @water.camera()
+    @draw_animals(edit pass, 0.35)
+    @draw_lilies(edit pass, 0.5)
   })
 }
 

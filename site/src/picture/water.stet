@@ -36,6 +36,8 @@ pub fn Water.depth_at(self, at: Vec2) -> F32 {
   smoothstep(1.35, 0.05, (scaled * scaled).length() + (noise(at * 0.05 + 9) - 0.5) * 0.55)
 }
 
+pub fn Water.daylight(self) -> Rgb { rgb(1, 1, 1).mix(rgb(0.28, 0.33, 0.55), @gloom) }
+
 // The light that comes back from the bed, where `shadow` of the sun is hidden.
 pub fn Water.light_at(self, at: Vec2, shadow: F32) -> Rgb {
   depth = @depth_at(at)
@@ -45,7 +47,7 @@ pub fn Water.light_at(self, at: Vec2, shadow: F32) -> Rgb {
 
   // Water absorbs red first, so the shallows are green and the middle is blue.
   lit * (rgb(0.75, 0, 0.12) + rgb(3.2, 1.25, 0.5) * depth).map(absorbed => exp(-absorbed))
-    * rgb(1, 1, 1).mix(rgb(0.28, 0.33, 0.55), @gloom)
+    * @daylight()
 }
 
 // The light that the water itself scatters.

@@ -5,6 +5,7 @@ import ../rules/tally { max_oddness }
 import ./geometry { Shore }
 import ./pike { Pike }
 import ./population { Population }
+import ./splash { Splash }
 import ./splits
 
 const longest_strike: F32 = 0.6
@@ -15,16 +16,25 @@ pub type Jaws = ready | striking(prey: Int, seconds_left: F32) | recovering(seco
 
 pub data Hunt { pike: Pike, jaws: Jaws = :ready, misses: Int = 0 }
 
-pub fn Hunt.step(edit self, edit fishes: Population, shore: Shore, edit rng: Rng, seconds: F32) {
+// Returns a splash if a strike has just ended.
+pub fn Hunt.step(
+  edit self,
+  edit fishes: Population,
+  shore: Shore,
+  edit rng: Rng,
+  seconds: F32,
+) -> Splash? {
   @pike.pass_time(seconds)
   @move_pike(fishes, shore, seconds)
   match @jaws {
     :ready => if @target(fishes) is some(prey) { @jaws = :striking(prey, longest_strike) }
     :striking(prey, left) if left > 0 and not @can_bite(fishes, prey) =>
       @jaws = :striking(prey, left - seconds)
-    :striking(prey, _) => @snap(edit fishes, prey, edit rng)
+    :striking(prey, _) => return @snap(edit fishes, prey, edit rng)
     :recovering(left) => @jaws = if left > 0 { :recovering(left - seconds) } else { :ready }
   }
+
+  none
 }
 
 // The fish that the pike is striking at, or would if it were ready.
@@ -62,9 +72,11 @@ fn Hunt.can_bite(self, fishes: Population, prey: Int) -> Bool {
 }
 
 // Whether or not it catches anything, the strike cuts its prey's shoal in two.
-fn Hunt.snap(edit self, edit fishes: Population, prey: Int, edit rng: Rng) {
+fn Hunt.snap(edit self, edit fishes: Population, prey: Int, edit rng: Rng) -> Splash {
   shoal = fishes.shoal_of(prey)
+  var splash = Splash { at: @pike.snout(), radius: 20 }
   if @can_bite(fishes, prey) and rng.chance(catch_chance(fishes.roster.oddness_of(prey))) {
+    splash.scales = fishes.roster.members[prey].look.coat
     fishes.remove_eaten(prey)
     @jaws = :recovering(4.5)
   } else {
@@ -73,6 +85,7 @@ fn Hunt.snap(edit self, edit fishes: Population, prey: Int, edit rng: Rng) {
   }
 
   splits.cut(edit fishes, shoal, @pike.snout(), @pike.heading, edit rng)
+  splash
 }
 
 // The pike loses track of a fish that looks like all the others.

@@ -69,7 +69,8 @@ test "the pike seldom catches a fish among its likes, and nearly always one that
     var pond = Pond.empty(landscape, seed)
     pond.add_shoal([look, small_coral, small_coral], vec2(0, 0), vec2(1, 0))
     pond.fishes.swimmers[0].at = pond.hunt.pike.snout()
-    pond.hunt.snap(edit pond.fishes, 0, edit pond.rng)
+    splash = pond.hunt.snap(edit pond.fishes, 0, edit pond.rng)
+    expect (splash.scales == look.coat) == (pond.fishes.roster.eaten == 1)
     eaten += pond.fishes.roster.eaten
   }
 

@@ -10,13 +10,21 @@ import ./hunt { Hunt }
 import ./meetings
 import ./pike { Pike }
 import ./population { Population }
+import ./splash { Splash }
 import ./splits
 import ./swimming
 
 const first_shoals = 9
 const first_shoal_size = 55
 
-pub data Pond { shore: Shore, fishes: Population, hunt: Hunt, rng: Rng, time: F64 = 0 }
+pub data Pond {
+  shore: Shore,
+  fishes: Population,
+  hunt: Hunt,
+  rng: Rng,
+  splashes: List<Splash> = [],
+  time: F64 = 0,
+}
 
 pub fn Pond.empty(shore: Shore, seed: Int) -> Pond {
   Pond { shore, fishes: Population(), hunt: Hunt { pike: Pike(shore) }, rng: random.new(seed) }
@@ -54,6 +62,7 @@ pub fn Pond.percent_sorted(self) -> Int? { sorting.percent_sorted(@fishes.roster
 // Moves everything on by one short step. The page uses 1/60 of a second.
 pub fn Pond.step(edit self, seconds: F32) {
   @time += seconds
+  splash.spread(edit @splashes, seconds)
   for edit body in @fishes.swimmers { fright.update_fear(edit body, @hunt.pike, seconds) }
 
   nearby = @fishes.neighbors()
@@ -63,5 +72,5 @@ pub fn Pond.step(edit self, seconds: F32) {
   swimming.move_fish(edit @fishes, nearby, @shore, @hunt.pike, seconds)
 
   // This comes last, since eating a fish leaves `nearby` out of date.
-  @hunt.step(edit @fishes, @shore, edit @rng, seconds)
+  if @hunt.step(edit @fishes, @shore, edit @rng, seconds) is some(ring) { @splashes.push(ring) }
 }
