@@ -2,8 +2,12 @@
 import browser
 import gpu
 import graphics
+import widgets/tooltips { Tooltips }
+import ./page/controls
+import ./page/toolbar { Toolbar }
 import ./picture/scene
 import ./pond/geometry { Shore }
+import ./pond/hand
 import ./pond/pond { Pond }
 
 const step_seconds = 1.0 / 60.0
@@ -39,13 +43,28 @@ task play {
     if @has_gpu != true { continue }
 
     pond.shore = fit_to_window(canvas)
+    restart_if_asked(edit pond)
     time_before = pond.time
     while unspent >= step_seconds {
-      pond.step(F32(step_seconds))
+      if not controls.is_paused { advance(edit pond) }
       unspent -= step_seconds
     }
 
     scene.draw(pond, canvas, F32(pond.time - time_before))
+  }
+}
+
+fn advance(edit pond: Pond) {
+  touch = controls.take_touch(pond.shore)
+  hand.apply(edit pond, touch, F32(step_seconds))
+  pond.step(F32(step_seconds))
+}
+
+fn restart_if_asked(edit pond: Pond) {
+  restart = controls.take_restart() else return
+  pond = match restart {
+    :empty => Pond.empty(pond.shore, choose_seed())
+    :stocked => Pond.stocked(pond.shore, choose_seed())
   }
 }
 
@@ -61,14 +80,24 @@ fn fit_to_window(canvas: HTMLCanvasElement) -> Shore {
 }
 
 view Page() {
-  <main>
+  <main class="dark">
     <canvas
       role="img"
       aria-label="A pond seen from above, with shoals of colored fish and a pike."
       on.mount={@screen = element}
+      on.pointerdown={
+        controls.point(event)
+        if event.button == 0 { controls.press() }
+      }
+      on.pointermove={controls.point(event)}
+      on.pointerup={controls.release()}
+      on.pointercancel={controls.release()}
     ></canvas>
     if @has_gpu == false {
-      <p role="alert">"This pond needs a browser that has WebGPU."</p>
+      <p class="no-gpu" role="alert">"This pond needs a browser that has WebGPU."</p>
+    } else {
+      <Toolbar/>
     }
+    <Tooltips/>
   </main>
 }

@@ -1,7 +1,9 @@
 import shading { vec2 }
 import test_tabs { open_tab }
 import ./rules/looks { Coat, Look }
-import ./viewing { brightness, coat_of, color_at, first_pond, is_olive, open_pond, skip }
+import ./viewing {
+  brightness, coat_of, color_at, colors_around, first_pond, is_olive, open_pond, press_at, skip,
+}
 
 with test_tabs
 
@@ -47,6 +49,45 @@ test "lilies have pink flowers and green pads" {
   (petal, pad) = (color_at(tab, vec2(76.1, 40)), color_at(tab, vec2(13, -43)))
   expect petal.r > 200 and petal.r > petal.b > petal.g
   expect is_olive(pad)
+}
+
+test "pouring puts the chosen fish under the pointer, with a splash" {
+  set_time_limit(3m)
+  (tab, place) = (open_pond(), vec2(20, -10))
+  tab.click("Empty the pond")
+  tab.click("Coral")
+  tab.click("Large")
+  skip(tab, 100ms)
+  still = colors_around(tab, place, 5, 16).sum(brightness)
+  press_at(tab, place)
+  skip(tab, 600ms)
+  coats = colors_around(tab, place, 2, 16).filter_map(coat_of)
+  expect coats.count(coat => coat == :coral) >= 3 and not coats.has(:gold)
+  expect colors_around(tab, place, 5, 16).sum(brightness) > still * 5 / 4
+}
+
+test "the pike leaves its lair to circle the pointer" {
+  set_time_limit(3m)
+  (tab, place) = (open_pond(), vec2(20, -10))
+  tab.click("Empty the pond")
+  tab.click("Pike")
+  press_at(tab, place)
+  skip(tab, 8s)
+  expect colors_around(tab, place, 11, 24).count(is_olive) >= 2
+  expect not is_olive(color_at(tab, first_pond().hunt.pike.spine[1]))
+}
+
+test "pausing holds the picture still" {
+  set_time_limit(3m)
+  (tab, shoal) = (open_pond(), vec2(22, 0))
+  tab.click("Pause")
+  skip(tab, 100ms)
+  paused = colors_around(tab, shoal, 5, 8)
+  skip(tab, 1s)
+  expect colors_around(tab, shoal, 5, 8) == paused
+  tab.click("Play")
+  skip(tab, 1s)
+  expect colors_around(tab, shoal, 5, 8) != paused
 }
 
 test "a browser without WebGPU is told so" {

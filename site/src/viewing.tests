@@ -1,6 +1,7 @@
 // Helpers for tests that look at the picture. The page is given a seed, so a test can make the same
 // pond for itself to learn where things should be.
-import shading { Vec2 }
+import math { tau }
+import shading { Vec2, direction }
 import test_tabs { BrowserTab, TestColor, css, open_blank_tab, wait }
 import ./pond/pond { Pond }
 import ./pond/trials { landscape }
@@ -47,3 +48,15 @@ pub fn skip(tab: BrowserTab, time: Duration) {
 }
 
 pub fn brightness(color: TestColor) -> Int { color.r + color.g + color.b }
+
+// Presses on the water, and holds it until `tab.pointer_up()`.
+pub fn press_at(tab: BrowserTab, at: Vec2) {
+  pixel = (at + landscape.size / 2).to_f64() * pixels_per_unit
+  tab.point_at(css("canvas"), pixel.x, pixel.y)
+  tab.pointer_down()
+}
+
+// The colors at this many places, evenly spaced around a circle.
+pub fn colors_around(tab: BrowserTab, center: Vec2, radius: F32, count: Size) -> List<TestColor> {
+  List.filled_by(count, k => color_at(tab, center + direction(F32(k) / F32(count) * tau) * radius))
+}

@@ -2,10 +2,11 @@
 import math { tau }
 import random { Rng }
 import shading { Vec2, direction }
-import ../rules/looks { Build, Coat, Look }
+import ../rules/looks { Look }
 import ../rules/sorting
+import ./bucket { Bucket }
 import ./fright
-import ./geometry { Shore, random_place_near }
+import ./geometry { Shore, random_heading, random_place_near }
 import ./hunt { Hunt }
 import ./meetings
 import ./pike { Pike }
@@ -14,6 +15,7 @@ import ./splash { Splash }
 import ./splits
 import ./swimming
 
+const capacity = 900
 const first_shoals = 9
 const first_shoal_size = 55
 
@@ -36,15 +38,21 @@ pub fn Pond.stocked(shore: Shore, seed: Int) -> Pond {
   for k in 0..first_shoals {
     outward = direction(F32(k) / F32(first_shoals) * tau)
     distance: F32 = if k % 3 == 0 { 0.14 } else { 0.3 }
-    assorted = List.filled_by(first_shoal_size, _ => random_look(edit pond.rng))
+    assorted = List.filled_by(first_shoal_size, _ => Bucket {}.scoop(edit pond.rng))
     pond.add_shoal(assorted, outward * shore.size * distance, outward.perpendicular())
   }
 
   pond
 }
 
-fn random_look(edit rng: Rng) -> Look {
-  Look { coat: Coat.all[rng.below(Coat.all.size)], build: Build.all[rng.below(Build.all.size)] }
+pub fn Pond.is_full(self) -> Bool { @fishes.size() >= capacity }
+
+// Drops in one fish, if there's room.
+pub fn Pond.pour(edit self, look: Look, near: Vec2) {
+  if @is_full() { return }
+  (at, heading) = (@shore.keep_inside(near, 3), random_heading(edit @rng))
+  @fishes.pour(look, at, heading, edit @rng)
+  @splashes.push(Splash { at, radius: 8 })
 }
 
 pub fn Pond.add_shoal(edit self, newcomers: [Look], center: Vec2, heading: Vec2) {

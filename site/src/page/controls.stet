@@ -1,0 +1,42 @@
+// What the viewer has chosen, and what their pointer is doing.
+import shading { Vec2, vec2 }
+import ../pond/bucket { Bucket }
+import ../pond/geometry { Shore }
+import ../pond/hand { Tool, Touch }
+
+pub type Restart = empty | stocked
+
+pub var tool = Tool.pour
+pub var chosen_bucket = Bucket {}
+pub var is_paused = false
+
+// This runs from (0, 0) to (1, 1) across the window.
+var pointer: Vec2 = vec2(0.5, 0.5)
+var is_pressed = false
+
+// These wait until the pond takes them, so a tap that falls between two frames isn't lost.
+var has_new_press = false
+var restart: Restart? = none
+
+pub fn choose_tool(chosen: Tool) { @tool = chosen }
+pub fn choose_bucket(chosen: Bucket) { @chosen_bucket = chosen }
+pub fn toggle_pause() { @is_paused = not @is_paused }
+pub fn ask_to_restart(kind: Restart) { @restart = kind }
+pub fn take_restart() -> Restart? { @restart.take() }
+
+pub fn point(event: PointerEvent) {
+  @pointer = vec2(F32(event.x / max(event.width, 1.0)), F32(event.y / max(event.height, 1.0)))
+}
+
+// Touching the water sets it going again, since the touch would otherwise seem to do nothing.
+pub fn press() {
+  (@is_pressed, @has_new_press, @is_paused) = (true, true, false)
+}
+
+pub fn release() { @is_pressed = false }
+
+pub fn take_touch(shore: Shore) -> Touch? {
+  is_new = replace(edit @has_new_press, false)
+  if not is_new and not @is_pressed { return none }
+  Touch { tool: @tool, at: shore.place_at(@pointer), is_new, bucket: @chosen_bucket }
+}

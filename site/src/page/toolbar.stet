@@ -1,0 +1,88 @@
+// The tools along the bottom of the window.
+import icons { Icon }
+import ../pond/bucket { Bucket }
+import ../pond/hand { Tool }
+import ../rules/looks { Build, Coat }
+import ./controls
+
+table hint_for(tool: Tool) -> Str {
+  :pour => "Hold on the water to pour in fish."
+  :lead => "Hold and drag, and the pike will circle your hand."
+}
+
+pub view Toolbar() {
+  <footer class="toolbar">
+    <p class="hint">{hint_for(controls.tool)}</p>
+    if controls.tool == :pour { <BucketPicker/> }
+    <div class="trays">
+      <div class="tray" role="group" aria-label="Tool">
+        <ToolButton tool={:pour}><Icon name={icons.paint_bucket}/>"Pour"</ToolButton>
+        <ToolButton tool={:lead}><Icon name={icons.fish}/>"Pike"</ToolButton>
+      </div>
+      <div class="tray">
+        <IconButton
+          label={if controls.is_paused { "Play" } else { "Pause" }}
+          on.click={controls.toggle_pause()}
+        >
+          <Icon name={if controls.is_paused { icons.play } else { icons.pause }}/>
+        </IconButton>
+        <IconButton label="Empty the pond" on.click={controls.ask_to_restart(:empty)}>
+          <Icon name={icons.eraser}/>
+        </IconButton>
+        <IconButton label="Start again" on.click={controls.ask_to_restart(:stocked)}>
+          <Icon name={icons.rotate_ccw}/>
+        </IconButton>
+      </div>
+    </div>
+  </footer>
+}
+
+view ToolButton(tool: Tool, children: view()) {
+  <button class="ghost" aria-pressed={controls.tool == tool} on.click={controls.choose_tool(tool)}>
+    children()
+  </button>
+}
+
+view IconButton(label: Str, children: view(), ...button) {
+  <button class="ghost icon" aria-label={label} data-tip={label} ...>children()</button>
+}
+
+view BucketPicker() {
+  <div class="trays">
+    <div class="tray" role="group" aria-label="Coat">
+      <BucketButton choice={Bucket { ..controls.chosen_bucket, coat: none }}>
+        "Any coat"
+      </BucketButton>
+      for coat in Coat.all {
+        <BucketButton
+          choice={Bucket { ..controls.chosen_bucket, coat }}
+          aria-label={coat.label}
+          data-tip="{coat.label}, with {coat.pattern}"
+        >
+          <span class="swatch coat-{coat.name}"></span>
+        </BucketButton>
+      }
+    </div>
+    <div class="tray" role="group" aria-label="Size">
+      <BucketButton choice={Bucket { ..controls.chosen_bucket, build: none }}>
+        "Any size"
+      </BucketButton>
+      for build in Build.all {
+        <BucketButton choice={Bucket { ..controls.chosen_bucket, build }}>
+          {build.label}
+        </BucketButton>
+      }
+    </div>
+  </div>
+}
+
+view BucketButton(choice: Bucket, children: view(), ...button) {
+  <button
+    class="ghost small"
+    aria-pressed={controls.chosen_bucket == choice}
+    on.click={controls.choose_bucket(choice)}
+    ...
+  >
+    children()
+  </button>
+}

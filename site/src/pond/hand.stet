@@ -1,0 +1,30 @@
+// What the viewer's touch does to the pond.
+import random { Rng }
+import shading { Vec2 }
+import ./bucket { Bucket }
+import ./geometry { random_place_near }
+import ./pond { Pond }
+
+pub type Tool = pour | lead
+
+// `is_new` is true only for the first step of a press.
+pub data Touch { tool: Tool, at: Vec2, is_new: Bool, bucket: Bucket = Bucket {} }
+
+// Call this before each step, with none if the viewer isn't touching the water.
+pub fn apply(edit pond: Pond, touching: Touch?, seconds: F32) {
+  pond.hunt.pike.lead_to(none)
+  touch = touching else return
+  match touch.tool {
+    :lead => pond.hunt.pike.lead_to(touch.at)
+    :pour => for _ in 0..handful(touch, edit pond.rng, seconds) {
+      at = random_place_near(touch.at, 3, edit pond.rng)
+      look = touch.bucket.scoop(edit pond.rng)
+      pond.pour(look, at)
+    }
+  }
+}
+
+// A tap lets go of a few things at once, and holding on lets go of a stream.
+fn handful(touch: Touch, edit rng: Rng, seconds: F32) -> Int {
+  if touch.is_new { 4 } else if rng.chance(30 * seconds) { 1 } else { 0 }
+}

@@ -1,0 +1,49 @@
+import shading { vec2 }
+import ../rules/looks { Build, Coat }
+import ./trials { keep_pike_resting, landscape, run_for, shoal_sizes, step_seconds }
+
+fn hold(edit pond: Pond, touch: Touch, steps: Int) {
+  for k in 0..steps {
+    apply(edit pond, Touch { ..touch, is_new: k == 0 }, step_seconds)
+    pond.step(step_seconds)
+  }
+
+  apply(edit pond, none, step_seconds)
+}
+
+const pouring = Touch { tool: :pour, at: vec2(20, 10), is_new: true }
+
+test "poured fish come from the bucket, land alone, and then find each other" {
+  var pond = Pond.empty(landscape, 1)
+  keep_pike_resting(edit pond)
+  gold = Touch { ..pouring, bucket: Bucket { coat: :gold } }
+  apply(edit pond, gold, step_seconds)
+  expect shoal_sizes(pond) == [1, 1, 1, 1] and pond.fishes.within(3, gold.at).size == 4
+
+  hold(edit pond, gold, 45)
+  run_for(edit pond, 10)
+  members = pond.fishes.roster.members
+  expect members.size > 30 and members.all(member => member.look.coat == :gold)
+  expect Build.all.all(build => members.any(member => member.look.build == build))
+  expect shoal_sizes(pond).size <= 3
+}
+
+test "pouring stops when the pond is full" {
+  var pond = Pond.stocked(landscape, 1)
+  hold(edit pond, pouring, 30)
+  for _ in 0..200 { apply(edit pond, pouring, step_seconds) }
+  expect pond.fishes.size() == 900 and pond.fishes.roster.poured == 900
+}
+
+test "fish that are poured beyond the window land in the water" {
+  var pond = Pond.empty(landscape, 1)
+  apply(edit pond, Touch { ..pouring, at: vec2(500, -500) }, step_seconds)
+  expect pond.fishes.within(6, vec2(80, -50)).size == 4
+}
+
+test "leading wakes the pike, and it hunts on when it's let go" {
+  var pond = Pond.empty(landscape, 1)
+  hold(edit pond, Touch { tool: :lead, at: vec2(50, -20), is_new: true }, 240)
+  expect (pond.hunt.pike.snout() - vec2(50, -20)).length() < 16
+  expect pond.hunt.pike.is_hunting and pond.hunt.pike.lure is none
+}
