@@ -77,6 +77,17 @@ test "the pike leaves its lair to circle the pointer" {
   expect not is_olive(color_at(tab, first_pond().hunt.pike.spine[1]))
 }
 
+test "food floats where it's scattered" {
+  set_time_limit(3m)
+  (tab, place) = (open_pond(), vec2(20, -10))
+  tab.click("Empty the pond")
+  tab.click("Feed")
+  press_at(tab, place)
+  skip(tab, 6s)
+  expect colors_around(tab, place, 4, 16).count(color => color.r > color.g > color.b) >= 4
+  expect colors_around(tab, place, 13, 8).all(color => color.r < color.g)
+}
+
 test "pausing holds the picture still" {
   set_time_limit(3m)
   (tab, shoal) = (open_pond(), vec2(22, 0))

@@ -8,6 +8,7 @@ import ./controls
 table hint_for(tool: Tool) -> Str {
   :pour => "Hold on the water to pour in fish."
   :lead => "Hold and drag, and the pike will circle your hand."
+  :feed => "Scatter food. The pike will go home, and the shoals will mingle."
 }
 
 pub view Toolbar() {
@@ -18,6 +19,7 @@ pub view Toolbar() {
       <div class="tray" role="group" aria-label="Tool">
         <ToolButton tool={:pour}><Icon name={icons.paint_bucket}/>"Pour"</ToolButton>
         <ToolButton tool={:lead}><Icon name={icons.fish}/>"Pike"</ToolButton>
+        <ToolButton tool={:feed}><Icon name={icons.wheat}/>"Feed"</ToolButton>
       </div>
       <div class="tray">
         <IconButton

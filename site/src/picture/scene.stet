@@ -5,6 +5,7 @@ import graphics { Frame, RenderPass, Texture }
 import shading { Quad, black, smoothstep, transparent }
 import ../pond/pond { Pond }
 import ./bed
+import ./crumbs
 import ./fish { Figure }
 import ./hunter
 import ./lilies { Lily, lilies_in }
@@ -31,6 +32,7 @@ pub fn draw(pond: Pond, canvas: HTMLCanvasElement, seconds: F32) {
   frame.render_to_screen(black, (edit pass) => {
     pass.camera = water.camera()
     pass.fill(pixel => ripples.look_through(pixel, water, slopes, underwater))
+    crumbs.draw(edit pass, pond.crumbs)
     scene.draw_lilies(edit pass, water.pixel_size * 0.7)
   })
 }

@@ -5,7 +5,7 @@ import ./bucket { Bucket }
 import ./geometry { random_place_near }
 import ./pond { Pond }
 
-pub type Tool = pour | lead
+pub type Tool = pour | lead | feed
 
 // `is_new` is true only for the first step of a press.
 pub data Touch { tool: Tool, at: Vec2, is_new: Bool, bucket: Bucket = Bucket {} }
@@ -20,6 +20,14 @@ pub fn apply(edit pond: Pond, touching: Touch?, seconds: F32) {
       at = random_place_near(touch.at, 3, edit pond.rng)
       look = touch.bucket.scoop(edit pond.rng)
       pond.pour(look, at)
+    }
+    :feed => {
+      // No fish would eat with the pike about.
+      pond.hunt.pike.send_to_rest()
+      for _ in 0..handful(touch, edit pond.rng, seconds) {
+        at = random_place_near(touch.at, 7, edit pond.rng)
+        pond.drop_crumb(at)
+      }
     }
   }
 }

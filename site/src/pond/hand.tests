@@ -47,3 +47,10 @@ test "leading wakes the pike, and it hunts on when it's let go" {
   expect (pond.hunt.pike.snout() - vec2(50, -20)).length() < 16
   expect pond.hunt.pike.is_hunting and pond.hunt.pike.lure is none
 }
+
+test "feeding calls off the pike, and only so much food stays afloat" {
+  var pond = Pond.empty(landscape, 1)
+  hold(edit pond, Touch { ..pouring, tool: :lead }, 1)
+  hold(edit pond, Touch { ..pouring, tool: :feed }, 300)
+  expect not pond.hunt.pike.is_hunting and pond.crumbs.size == 240
+}

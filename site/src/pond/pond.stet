@@ -5,6 +5,7 @@ import shading { Vec2, direction }
 import ../rules/looks { Look }
 import ../rules/sorting
 import ./bucket { Bucket }
+import ./feeding { Crumb }
 import ./fright
 import ./geometry { Shore, random_heading, random_place_near }
 import ./hunt { Hunt }
@@ -13,9 +14,10 @@ import ./pike { Pike }
 import ./population { Population }
 import ./splash { Splash }
 import ./splits
-import ./swimming
+import ./swimming { Surroundings }
 
 const capacity = 900
+const landing_speed: F32 = 20
 const first_shoals = 9
 const first_shoal_size = 55
 
@@ -25,6 +27,8 @@ pub data Pond {
   hunt: Hunt,
   rng: Rng,
   splashes: List<Splash> = [],
+  crumbs: List<Crumb> = [],
+  seconds_to_windfall: F32 = 3,
   time: F64 = 0,
 }
 
@@ -52,7 +56,16 @@ pub fn Pond.pour(edit self, look: Look, near: Vec2) {
   if @is_full() { return }
   (at, heading) = (@shore.keep_inside(near, 3), random_heading(edit @rng))
   @fishes.pour(look, at, heading, edit @rng)
-  @splashes.push(Splash { at, radius: 8 })
+  @fishes.swimmers[@fishes.size() - 1].speed = landing_speed
+  @splashes.push(Splash { at, radius: 9 })
+}
+
+// A crumb is kept far enough from the shore for a shoal to get to it.
+pub fn Pond.drop_crumb(edit self, near: Vec2) {
+  if @crumbs.size == feeding.max_crumbs { _ = @crumbs.remove(0) }
+  at = @shore.keep_inside(near, 6)
+  @crumbs.push(Crumb { at })
+  @splashes.push(Splash { at, radius: 3.5 })
 }
 
 pub fn Pond.add_shoal(edit self, newcomers: [Look], center: Vec2, heading: Vec2) {
@@ -69,16 +82,40 @@ pub fn Pond.percent_sorted(self) -> Int? { sorting.percent_sorted(@fishes.roster
 
 // Moves everything on by one short step. The page uses 1/60 of a second.
 pub fn Pond.step(edit self, seconds: F32) {
-  @time += seconds
-  splash.spread(edit @splashes, seconds)
-  for edit body in @fishes.swimmers { fright.update_fear(edit body, @hunt.pike, seconds) }
+  @pass_time(seconds)
+  if not @hunt.pike.is_hunting { @drop_windfall(seconds) }
 
   nearby = @fishes.neighbors()
+  feeding.nibble(edit @fishes, nearby, edit @crumbs, edit @splashes)
   meetings.compare_shoals(edit @fishes, nearby, edit @rng, seconds)
   splits.fork_large_shoals(edit @fishes, edit @rng, seconds)
-  swimming.steer_shoals(edit @fishes, nearby, @shore, @hunt.pike, seconds)
-  swimming.move_fish(edit @fishes, nearby, @shore, @hunt.pike, seconds)
+
+  around = Surroundings { nearby, shore: @shore, hunter: @hunt.pike, crumbs: @crumbs }
+  swimming.steer_shoals(edit @fishes, around, seconds)
+  swimming.move_fish(edit @fishes, around, seconds)
 
   // This comes last, since eating a fish leaves `nearby` out of date.
   if @hunt.step(edit @fishes, @shore, edit @rng, seconds) is some(ring) { @splashes.push(ring) }
+}
+
+fn Pond.pass_time(edit self, seconds: F32) {
+  @time += seconds
+  splash.spread(edit @splashes, seconds)
+  feeding.drift(edit @crumbs, seconds)
+  for edit body in @fishes.swimmers {
+    body.pass_time(seconds)
+    fright.update_fear(edit body, @hunt.pike, seconds)
+  }
+}
+
+// Now and then the wind blows in some food, so the fish feed even if nobody feeds them.
+fn Pond.drop_windfall(edit self, seconds: F32) {
+  @seconds_to_windfall -= seconds
+  if @seconds_to_windfall > 0 { return }
+  @seconds_to_windfall = 11
+  center = random_place_near(Vec2.zero(), 0.36, edit @rng) * @shore.size
+  for _ in 0..14 {
+    at = random_place_near(center, 9, edit @rng)
+    @drop_crumb(at)
+  }
 }

@@ -6,6 +6,7 @@ import ../rules/risk { Verdict }
 import ./geometry { angle_between, turn_toward }
 
 // `stroke` is the angle that the tail has reached in its beat, and `fear` runs from 0 to 1.
+// `to_crumb` is the way to some food that it has seen, and `chewing` is in seconds.
 pub data Swimmer {
   at: Vec2,
   heading: Vec2,
@@ -14,6 +15,8 @@ pub data Swimmer {
   stroke: F32 = 0,
   fear: F32 = 0,
   choice: Choice? = none,
+  to_crumb: Vec2? = none,
+  chewing: F32 = 0,
 }
 
 // The latest comparison that a fish made, and how many seconds ago.
@@ -34,6 +37,10 @@ pub fn Swimmer.swim(edit self, wanted: Vec2, seconds: F32) {
   @speed = mix(@speed, clamp(wanted.length(), 2, top_speed), min(4 * seconds, 1))
   @at += @heading * (@speed * seconds)
   @stroke = modulo(@stroke + (5 + 3 * @speed / @length) * seconds, tau)
+}
+
+pub fn Swimmer.pass_time(edit self, seconds: F32) {
+  @chewing = max(@chewing - seconds, 0)
   if edit @choice is some(made) { made.age += seconds }
 }
 

@@ -1,29 +1,34 @@
 // Where the shoals head, and how each fish keeps up.
-import shading { Vec2, smoothstep }
+import shading { Vec2, mix, smoothstep }
+import ./feeding { Crumb }
 import ./fright
 import ./geometry { Shore, shorten_to }
 import ./neighbors { Neighbors }
 import ./pike { Pike }
-import ./population { Population }
+import ./population { Population, Summary }
 import ./swimmer
 
-pub fn steer_shoals(
-  edit fishes: Population,
-  nearby: Neighbors,
-  shore: Shore,
-  hunter: Pike,
-  seconds: F32,
-) {
+pub data Surroundings { nearby: Neighbors, shore: Shore, hunter: Pike, crumbs: [Crumb] }
+
+pub fn steer_shoals(edit fishes: Population, around: Surroundings, seconds: F32) {
   for shoal, summary in fishes.summaries() {
     if summary.size == 0 { continue }
-    swerve = swerve_of(fishes, shoal, nearby) * smoothstep(8, 24, F32(summary.size))
-    edit course = fishes.courses[shoal]
-    ahead = course.head + course.heading * 8
-    dread = fright.away_from(hunter.snout(), 24, course.head) * 2
-    urge = shore.push_at(ahead, 18) * 9 - course.head / shore.size + dread + swerve
-    course.advance(urge, summary.size, summary.fear, seconds)
-    course.keep_afloat(shore)
+    urge = urge_of(fishes, shoal, summary, around)
+    fishes.courses[shoal].advance(urge, summary.size, summary.fear, seconds)
+    fishes.courses[shoal].keep_afloat(around.shore)
   }
+}
+
+fn urge_of(fishes: Population, shoal: Int, summary: Summary, around: Surroundings) -> Vec2 {
+  (head, heading) = (fishes.courses[shoal].head, fishes.courses[shoal].heading)
+  to_open_water = around.shore.push_at(head + heading * 8, 18) * 9 - head / around.shore.size
+  dread = fright.away_from(around.hunter.snout(), 24, head) * 2
+  hunger = feeding.craving(around.crumbs, head, summary.fear) * 1.8
+
+  // A handful of fish make for the company that a larger shoal would steer around.
+  swerve =
+    swerve_of(fishes, shoal, around.nearby) * mix(-0.5, 1, smoothstep(4, 24, F32(summary.size)))
+  to_open_water + dread + hunger + swerve
 }
 
 // A shoal turns to pass alongside one that's in its way, so that the two can be told apart.
@@ -39,23 +44,19 @@ fn swerve_of(fishes: Population, shoal: Int, nearby: Neighbors) -> Vec2 {
   shorten_to(away * 0.15, 1.8)
 }
 
-pub fn move_fish(
-  edit fishes: Population,
-  nearby: Neighbors,
-  shore: Shore,
-  hunter: Pike,
-  seconds: F32,
-) {
+pub fn move_fish(edit fishes: Population, around: Surroundings, seconds: F32) {
   for fish in 0..fishes.size() {
-    member = fishes.roster.members[fish]
-    jostle = jostle_on(fishes, fish, nearby)
-    following = fishes.courses[member.shoal].velocity_for(member.number, fishes.swimmers[fish].at)
+    (member, at) = (fishes.roster.members[fish], fishes.swimmers[fish].at)
+    jostle = jostle_on(fishes, fish, around.nearby)
+    following = fishes.courses[member.shoal].velocity_for(member.number, at)
+    avoiding = fright.escape_from(around.hunter, at) + around.shore.push_at(at, 4) * 20
+
     edit body = fishes.swimmers[fish]
-    avoiding = fright.escape_from(hunter, body.at) + shore.push_at(body.at, 4) * 20
-    body.swim(following + avoiding + jostle * 3, seconds)
+    wanted = if body.to_crumb is some(way) { way.normalize_or_zero() * 9 } else { following }
+    body.swim(wanted + avoiding + jostle * 3, seconds)
 
     // Most of a jostle slides the fish sideways, since turning for each one would make it twitch.
-    body.at = shore.keep_inside(body.at + jostle * (7 * seconds), 0)
+    body.at = around.shore.keep_inside(body.at + jostle * (7 * seconds), 0)
   }
 }
 

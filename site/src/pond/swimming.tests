@@ -1,10 +1,11 @@
 import shading { vec2 }
 import ../rules/samples { small_coral }
 import ./pond { Pond }
-import ./trials { frighten_all, keep_pike_resting, landscape, run_for }
+import ./trials { frighten_all, keep_pike_resting, landscape, run_for, stop_windfalls }
 
-test "a calm shoal travels, keeps together and stays off the shore" {
+test "with nothing to eat or fear, a shoal travels, keeps together and stays off the shore" {
   var pond = Pond.empty(Shore(each(0.45, 1.6, 3.0)), 1)
+  stop_windfalls(edit pond)
   keep_pike_resting(edit pond)
   pond.add_shoal(List.filled(40, small_coral), vec2(0, 0), vec2(1, 0))
   for _ in 0..20 {

@@ -20,3 +20,5 @@ pub fn frighten_all(edit pond: Pond, fear: F32) {
 }
 
 pub fn keep_pike_resting(edit pond: Pond) { pond.hunt.pike.mood_seconds_left = 1e6 }
+
+pub fn stop_windfalls(edit pond: Pond) { pond.seconds_to_windfall = 1e6 }

@@ -1,0 +1,48 @@
+import shading { vec2 }
+import ../rules/looks { Coat, Look }
+import ../rules/samples { small_coral }
+import ./pond { Pond }
+import ./trials { frighten_all, keep_pike_resting, landscape, run_for, stop_windfalls }
+
+test "a bite calms an uneasy fish, but a frightened one won't eat" {
+  (fear, bites) = each((F32(0.5), 1), (F32(0.6), 0))
+  var pond = Pond.empty(landscape, 1)
+  pond.pour(small_coral, vec2(0, 0))
+  pond.drop_crumb(vec2(0.5, 0))
+  frighten_all(edit pond, fear)
+  nearby = pond.fishes.neighbors()
+  for _ in 0..2 {
+    nibble(edit pond.fishes, nearby, edit pond.crumbs, edit pond.splashes)
+  }
+
+  expect pond.crumbs[0].bites_left == 5 - bites
+  expect pond.fishes.swimmers[0].fear == fear - 0.2 * F32(bites)
+}
+
+test "a calm shoal crosses the pond for food, and eats it before it sinks" {
+  var pond = Pond.empty(landscape, 1)
+  keep_pike_resting(edit pond)
+  stop_windfalls(edit pond)
+  pond.add_shoal(List.filled(40, small_coral), vec2(-30, 0), vec2(0, 1))
+  for k in 0..5 { pond.drop_crumb(vec2(50, F32(k))) }
+  run_for(edit pond, 30)
+  expect pond.crumbs.is_empty()
+}
+
+test "peaceful feeding blends sorted shoals, but only gradually" {
+  var pond = Pond.empty(landscape, each(1, 2, 3))
+  keep_pike_resting(edit pond)
+  for k, coat in Coat.all {
+    pond.add_shoal(
+      List.filled(90, Look { coat, build: :medium }),
+      vec2(F32(k - 2) * 28, 0),
+      vec2(0, 1),
+    )
+  }
+
+  frighten_all(edit pond, 0.7)
+  run_for(edit pond, 15)
+  expect pond.percent_sorted() is some(85..=100)
+  run_for(edit pond, 75)
+  expect pond.percent_sorted() is some(0..=15)
+}
