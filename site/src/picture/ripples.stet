@@ -49,7 +49,7 @@ data Scale { at: Vec2, light: Rgb }
 pub fn draw_scales(edit pass: RenderPass, splashes: [Splash]) {
   var scales = List<Scale>()
   for ring in splashes {
-    coat = ring.scales else continue
+    coat = ring.caught?.coat else continue
     for k in 0..scales_per_catch {
       drift = direction(random(k) * tau) * (random(k + 99) * 7 * sqrt(ring.progress()))
       glitter = (1.6 + sin(ring.age * 14 + F32(k))) * (1 - ring.progress())

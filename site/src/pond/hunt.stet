@@ -76,7 +76,7 @@ fn Hunt.snap(edit self, edit fishes: Population, prey: Int, edit rng: Rng) -> Sp
   shoal = fishes.shoal_of(prey)
   var splash = Splash { at: @pike.snout(), radius: 20 }
   if @can_bite(fishes, prey) and rng.chance(catch_chance(fishes.roster.oddness_of(prey))) {
-    splash.scales = fishes.roster.members[prey].look.coat
+    splash.caught = fishes.roster.members[prey].look
     fishes.remove_eaten(prey)
     @jaws = :recovering(4.5)
   } else {

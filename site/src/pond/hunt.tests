@@ -44,14 +44,16 @@ test "in a whole hunt, each strike is at the oddest fish in reach, and no other 
   var pond = Pond.stocked(landscape, each(1, 2, 3)), strikes = 0
   while pond.time < 85.0 {
     (jaws, members) = (copy pond.hunt.jaws, copy pond.fishes.roster.members)
+    poured = pond.fishes.roster.poured
     pond.step(step_seconds)
     if jaws is :ready and pond.hunt.jaws is :striking(prey, _) {
       strikes += 1
       expect_oddest_in_reach(pond, prey)
     }
 
-    if pond.fishes.size() != members.size {
-      expect pond.fishes.size() == members.size - 1
+    survivors = pond.fishes.roster.members.count(member => member.number <= poured)
+    if survivors != members.size {
+      expect survivors == members.size - 1
       expect jaws is :striking(prey, _)
         and pond.fishes.roster.members.all(left => left.number != members[prey].number)
     }
@@ -70,7 +72,7 @@ test "the pike seldom catches a fish among its likes, and nearly always one that
     pond.add_shoal([look, small_coral, small_coral], vec2(0, 0), vec2(1, 0))
     pond.fishes.swimmers[0].at = pond.hunt.pike.snout()
     splash = pond.hunt.snap(edit pond.fishes, 0, edit pond.rng)
-    expect (splash.scales == look.coat) == (pond.fishes.roster.eaten == 1)
+    expect (splash.caught == look) == (pond.fishes.roster.eaten == 1)
     eaten += pond.fishes.roster.eaten
   }
 

@@ -10,6 +10,7 @@ import ./fright
 import ./geometry { Shore, random_heading, random_place_near }
 import ./hunt { Hunt }
 import ./meetings
+import ./nursery { Nursery }
 import ./pike { Pike }
 import ./population { Population }
 import ./splash { Splash }
@@ -26,6 +27,7 @@ pub data Pond {
   fishes: Population,
   hunt: Hunt,
   rng: Rng,
+  fry: Nursery = Nursery(),
   splashes: List<Splash> = [],
   crumbs: List<Crumb> = [],
   seconds_to_windfall: F32 = 3,
@@ -83,7 +85,10 @@ pub fn Pond.percent_sorted(self) -> Int? { sorting.percent_sorted(@fishes.roster
 // Moves everything on by one short step. The page uses 1/60 of a second.
 pub fn Pond.step(edit self, seconds: F32) {
   @pass_time(seconds)
-  if not @hunt.pike.is_hunting { @drop_windfall(seconds) }
+  if not @hunt.pike.is_hunting {
+    @drop_windfall(seconds)
+    @hatch(seconds)
+  }
 
   nearby = @fishes.neighbors()
   feeding.nibble(edit @fishes, nearby, edit @crumbs, edit @splashes)
@@ -95,7 +100,10 @@ pub fn Pond.step(edit self, seconds: F32) {
   swimming.move_fish(edit @fishes, around, seconds)
 
   // This comes last, since eating a fish leaves `nearby` out of date.
-  if @hunt.step(edit @fishes, @shore, edit @rng, seconds) is some(ring) { @splashes.push(ring) }
+  if @hunt.step(edit @fishes, @shore, edit @rng, seconds) is some(ring) {
+    @splashes.push(ring)
+    if ring.caught is some(look) { @fry.note_loss(look) }
+  }
 }
 
 fn Pond.pass_time(edit self, seconds: F32) {
@@ -118,4 +126,11 @@ fn Pond.drop_windfall(edit self, seconds: F32) {
     at = random_place_near(center, 9, edit @rng)
     @drop_crumb(at)
   }
+}
+
+// A young fish comes out of the weeds, which grow along the shore.
+fn Pond.hatch(edit self, seconds: F32) {
+  look = @fry.hatch(seconds) else return
+  beyond_shore = random_heading(edit @rng) * @shore.size
+  @pour(look, beyond_shore)
 }
