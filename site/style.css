@@ -24,9 +24,36 @@ canvas { position: fixed; inset: 0; width: 100%; height: 100%; touch-action: non
 
 /* The toolbar. The water between its trays can still be touched. */
 .toolbar { position: fixed; inset: auto 0.5rem 0.75rem; display: grid; gap: 6px; pointer-events: none; }
-.hint { margin: 0; text-align: center; text-shadow: 0 1px 3px #000, 0 0 10px #001820; }
+.hint { justify-self: center; margin: 0; padding: 2px 12px; border-radius: 12px; background: var(--glass); font-size: 0.8rem; text-align: center; }
 .trays { display: flex; flex-wrap: wrap; justify-content: center; gap: 6px; }
 .tray { display: flex; gap: 2px; padding: 4px; border-radius: 16px; background: var(--glass); pointer-events: auto; }
 .tray button { color: var(--ink); }
 .tray button[aria-pressed="true"] { color: #04222b; background: #bff0ea; }
 .tray button.small[aria-pressed="true"] { color: var(--ink); background: #27606c; }
+
+/* The cards only show things, so a touch goes through them to the water. */
+.glass { position: fixed; display: grid; gap: 7px; width: 17rem; padding: 12px 14px; border-radius: 16px; background: var(--glass); font-size: 0.8rem; pointer-events: none; }
+.glass p { margin: 0; line-height: 1.35; }
+.panel { top: 0.75rem; left: 0.75rem; }
+.panel h1 { margin: 0; font-size: 1.35rem; font-weight: 500; font-style: italic; line-height: 1.1; }
+.story { min-height: 2.7em; }
+.figures { display: flex; justify-content: space-between; color: var(--faint-ink); font-size: 0.75rem; font-variant-numeric: tabular-nums; }
+.figures b { color: var(--ink); }
+.shoals { width: 100%; height: 30px; }
+.shoals rect { fill: var(--coat); }
+.history { width: 100%; height: 32px; border-radius: 4px; background: rgb(255 255 255 / 0.06); }
+.history polyline { fill: none; stroke: currentColor; stroke-width: 1.5px; vector-effect: non-scaling-stroke; }
+.fear { color: #ffa184; }
+.sorted { color: #8ff0de; }
+
+@media (max-width: 700px), (max-height: 500px) {
+  .glass { gap: 4px; padding: 8px 12px; }
+  .panel h1 { font-size: 1.05rem; }
+  .story { min-height: 0; }
+  .shoals { height: 16px; }
+  .history { display: none; }
+}
+
+@media (max-width: 700px) {
+  .panel { inset: 0.5rem 0.5rem auto; width: auto; }
+}

@@ -4,6 +4,8 @@ import gpu
 import graphics
 import widgets/tooltips { Tooltips }
 import ./page/controls
+import ./page/panel { Panel }
+import ./page/report { Report }
 import ./page/toolbar { Toolbar }
 import ./picture/scene
 import ./pond/geometry { Shore }
@@ -11,9 +13,11 @@ import ./pond/hand
 import ./pond/pond { Pond }
 
 const step_seconds = 1.0 / 60.0
+const ms_between_reports = 250.0
 
 var screen: HTMLCanvasElement? = none
 var has_gpu: Bool? = none
+var latest = Report {}
 
 // A browser may take its GPU away, as after a long sleep, and then have none for a while.
 task find_gpu {
@@ -33,7 +37,7 @@ task play {
   run while @screen is some(canvas)
 
   var pond = Pond.stocked(fit_to_window(canvas), choose_seed())
-  var last_frame = await Window.next_frame(), unspent = step_seconds / 4.0
+  var last_frame = await Window.next_frame(), unspent = step_seconds / 4.0, next_report = 0.0
   loop {
     now = await Window.next_frame()
 
@@ -51,6 +55,10 @@ task play {
     }
 
     scene.draw(pond, canvas, F32(pond.time - time_before))
+    if now >= next_report {
+      @latest.update(pond)
+      next_report = now + ms_between_reports
+    }
   }
 }
 
@@ -62,6 +70,7 @@ fn advance(edit pond: Pond) {
 
 fn restart_if_asked(edit pond: Pond) {
   restart = controls.take_restart() else return
+  @latest.history.clear()
   pond = match restart {
     :empty => Pond.empty(pond.shore, choose_seed())
     :stocked => Pond.stocked(pond.shore, choose_seed())
@@ -96,7 +105,8 @@ view Page() {
     if @has_gpu == false {
       <p class="no-gpu" role="alert">"This pond needs a browser that has WebGPU."</p>
     } else {
-      <Toolbar/>
+      <Panel latest={@latest}/>
+      <Toolbar is_full={@latest.is_full}/>
     }
     <Tooltips/>
   </main>

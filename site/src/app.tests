@@ -1,5 +1,5 @@
 import shading { vec2 }
-import test_tabs { open_tab }
+import test_tabs { becomes_true, css, open_tab }
 import ./rules/looks { Coat, Look }
 import ./viewing {
   brightness, coat_of, color_at, colors_around, first_pond, is_olive, open_pond, press_at, skip,
@@ -86,6 +86,31 @@ test "food floats where it's scattered" {
   skip(tab, 6s)
   expect colors_around(tab, place, 4, 16).count(color => color.r > color.g > color.b) >= 4
   expect colors_around(tab, place, 13, 8).all(color => color.r < color.g)
+}
+
+test "the panel counts the fish as they're emptied out, poured in and eaten" {
+  set_time_limit(3m)
+  tab = open_pond()
+  expect tab.texts(css(".counts span")) == ["495 fish", "9 shoals", "0 eaten", "0 got away"]
+  expect tab.texts(css(".moods span")) == ["Fear 0%", "Sorted 0%"]
+  expect tab.count(css(".shoals rect")) == 9 * 5
+
+  tab.click("Empty the pond")
+  skip(tab, 300ms)
+  expect tab.is_visible("The pond is empty. Pour in some fish.")
+
+  press_at(tab, vec2(0, 0))
+  tab.pointer_up()
+  skip(tab, 6s)
+  expect tab.texts(css(".counts span")) == ["4 fish", "1 shoal", "0 eaten", "0 got away"]
+
+  tab.set_gpu_drawing(false)
+  expect becomes_true(60s, () => tab.texts(css(".counts span")).has("1 eaten"))
+  expect tab.texts(css(".counts span"))[0] == "3 fish"
+
+  tab.click("Start again")
+  skip(tab, 300ms)
+  expect tab.texts(css(".counts span")) == ["495 fish", "9 shoals", "0 eaten", "0 got away"]
 }
 
 test "pausing holds the picture still" {

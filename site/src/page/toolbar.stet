@@ -11,9 +11,15 @@ table hint_for(tool: Tool) -> Str {
   :feed => "Scatter food. The pike will go home, and the shoals will mingle."
 }
 
-pub view Toolbar() {
+pub view Toolbar(is_full: Bool) {
   <footer class="toolbar">
-    <p class="hint">{hint_for(controls.tool)}</p>
+    <p class="hint">
+      if is_full and controls.tool == :pour {
+        "The pond is full."
+      } else {
+        {hint_for(controls.tool)}
+      }
+    </p>
     if controls.tool == :pour { <BucketPicker/> }
     <div class="trays">
       <div class="tray" role="group" aria-label="Tool">

@@ -1,0 +1,63 @@
+// The card in the top corner, which has the title and the pond's figures.
+import ./report { Reading, Report, history_seconds }
+
+pub view Panel(latest: Report) {
+  <section class="glass panel" aria-label="The pond">
+    <h1>"Never the Odd One"</h1>
+    <p class="story">{latest.story()}</p>
+    <ShoalChart latest={latest}/>
+    <p class="figures counts">
+      <span><b>"{latest.fish}"</b>" fish"</span>
+      <span>
+        <b>"{latest.shoals.size}"</b>if latest.shoals.size == 1 { " shoal" } else { " shoals" }
+      </span>
+      <span><b>"{latest.eaten}"</b>" eaten"</span>
+      <span><b>"{latest.misses}"</b>" got away"</span>
+    </p>
+    <HistoryChart history={latest.history}/>
+    <p class="figures moods">
+      <span class="fear">"Fear "<b>"{latest.now.fear}%"</b></span>
+      if latest.now.sorted is some(percent) {
+        <span class="sorted">"Sorted "<b>"{percent}%"</b></span>
+      }
+    </p>
+  </section>
+}
+
+view ShoalChart(latest: Report) {
+  <svg
+    class="shoals"
+    viewBox="0 0 1 1"
+    preserveAspectRatio="none"
+    role="img"
+    aria-label="The coats in each shoal"
+  >
+    for k, block in latest.blocks() key k {
+      gap = min(0.008, block.width / 2.0)
+      <rect
+        class="coat-{block.coat.name}"
+        x={block.x}
+        y={block.y}
+        width={block.width - gap}
+        height={block.height}
+      />
+    }
+  </svg>
+}
+
+view HistoryChart(history: [Reading]) {
+  <svg
+    class="history"
+    viewBox="0 -4 {history_seconds} 108"
+    preserveAspectRatio="none"
+    role="img"
+    aria-label="Fear and sorting over the last three minutes"
+  >
+    <polyline class="fear" points={points_of(history.map(reading => reading.fear))}/>
+    <polyline class="sorted" points={points_of(history.map(reading => reading.sorted else 0))}/>
+  </svg>
+}
+
+fn points_of(percents: [Int]) -> Text {
+  List.filled_by(percents.size, second => "{second},{100 - percents[second]}").join(" ")
+}
