@@ -9,6 +9,7 @@ import ./crumbs
 import ./fish { Figure }
 import ./hunter
 import ./lilies { Lily, lilies_in }
+import ./marks
 import ./ripples
 import ./water { Water, shadow_offset }
 
@@ -34,6 +35,7 @@ pub fn draw(pond: Pond, canvas: HTMLCanvasElement, seconds: F32) {
     pass.fill(pixel => ripples.look_through(pixel, water, slopes, underwater))
     crumbs.draw(edit pass, pond.crumbs)
     scene.draw_lilies(edit pass, water.pixel_size * 0.7)
+    marks.draw(edit pass, pond, water.pixel_size * 0.7)
   })
 }
 

@@ -1,0 +1,84 @@
+// Rings that show the rules at work: what the pike can reach, whom it has picked, and who has just
+// changed sides.
+import gpu
+import graphics { RenderPass }
+import shading { Quad, Rgb, Rgba, Vec2, abs, cos, rgb, smoothstep, sqrt, white }
+import ../pond/pike
+import ../pond/pond { Pond }
+import ./fish
+
+const amber = rgb(1, 0.62, 0.2)
+const switch_seconds: F32 = 0.7
+
+// A ring with no dashes is solid.
+data Ring {
+  at: Vec2,
+  radius: F32,
+  color: Rgb,
+  opacity: F32 = 1,
+  half_width: F32 = 0.08,
+  dashes: F32 = 0,
+}
+
+pub fn draw(edit pass: RenderPass, pond: Pond, blur: F32) {
+  rings = gpu.Buffer.of(switch_rings(pond) + hunt_rings(pond))
+  pass.draw_quads(
+    rings,
+    :alpha,
+    ring => Quad.square(ring.at, ring.radius + 0.5),
+    (pixel, ring) => ring.color_at(pixel.position_2d(), blur),
+  )
+}
+
+fn switch_rings(pond: Pond) -> List<Ring> {
+  var rings = List<Ring>()
+  for k, body in pond.fishes.swimmers {
+    choice = body.choice else continue
+    progress = choice.age / switch_seconds
+    if progress >= 1 or not choice.verdict.is_to_go() { continue }
+    color = fish.color_of(pond.fishes.roster.members[k].look.coat)
+    rings.push(Ring {
+      at: body.at,
+      radius: 1 + 1.8 * sqrt(progress),
+      color,
+      opacity: 0.8 * (1 - progress),
+    })
+  }
+
+  rings
+}
+
+fn hunt_rings(pond: Pond) -> List<Ring> {
+  hunter = pond.hunt.pike
+  var rings: List<Ring> = [
+    Ring {
+      at: hunter.reach_center(),
+      radius: pike.reach,
+      color: amber,
+      opacity: hunter.menace * 0.6,
+      dashes: 32,
+    },
+  ]
+  if hunter.lure is some(at) {
+    rings.push(Ring { at, radius: 1.5, color: white, opacity: 0.6 })
+  }
+
+  if pond.hunt.target(pond.fishes) is some(prey) {
+    rings.push(Ring {
+      at: pond.fishes.swimmers[prey].at,
+      radius: 2.6,
+      color: amber,
+      half_width: 0.22,
+      dashes: 4,
+    })
+  }
+
+  rings
+}
+
+fn Ring.color_at(self, at: Vec2, blur: F32) -> Rgba {
+  offset = at - @at
+  line = smoothstep(blur, -blur, abs(offset.length() - @radius) - @half_width)
+  dash = smoothstep(-0.5, -0.2, cos(offset.y.atan2(offset.x) * @dashes))
+  @color.with_alpha(line * dash * @opacity)
+}
