@@ -41,6 +41,11 @@ pub fn Figure.quad(self) -> Quad {
   Quad { center: @body.at, across: half * quad_size.x, down: half.perpendicular() * quad_size.y }
 }
 
+// It's long, so that a quick fish's wake has no gaps from one frame to the next.
+pub fn Figure.wake_quad(self) -> Quad {
+  Quad { center: @body.at - @body.heading, across: @body.heading * 2, down: @body.heading.perpendicular() * (@body.length * 0.27) }
+}
+
 // Each stroke is a wave that grows as it runs down the spine.
 fn Figure.place_at(self, uv: Vec2) -> Vec2 {
   straight = (uv - 0.5) * quad_size + vec2(0.5, 0)

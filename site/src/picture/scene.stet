@@ -106,7 +106,7 @@ fn render_wakes(
     pass.draw_quads(
       figures,
       :alpha,
-      figure => Quad.square(figure.body.at, figure.body.length * 0.3),
+      figure => figure.wake_quad(),
       (pixel, figure) => {
         strength = 0.02 + 0.26 * smoothstep(0, 0.6, figure.body.fear)
         (figure.color * strength).with_alpha(

@@ -22,7 +22,7 @@ pub fn escape_from(hunter: Pike, at: Vec2) -> Vec2 {
   away = away_from(hunter.spine[1], berth, at)
     + away_from(hunter.spine[5], berth * 0.7, at)
     + away_from(hunter.spine[9], berth * 0.6, at)
-  away * mix(14, 30, hunter.menace)
+  away * mix(22, 30, hunter.menace)
 }
 
 // A push that grows from 0 at `radius` to 1 near the threat.

@@ -20,5 +20,5 @@ pub fn compare_shoals(edit fishes: Population, nearby: Neighbors, edit rng: Rng,
 // which is why the pond sorts quickly and blends slowly.
 fn glances_per_second(fishes: Population, fish: Int) -> F32 {
   loneliness = smoothstep(12, 1, F32(fishes.roster.shoals[fishes.shoal_of(fish)].size))
-  mix(0.08, 1.6, max(fishes.swimmers[fish].fear, loneliness))
+  mix(0.08, 1.2, max(fishes.swimmers[fish].fear, loneliness))
 }

@@ -5,6 +5,7 @@ import shading { Vec2, direction }
 import ../rules/looks { Look }
 import ../rules/sorting
 import ./bucket { Bucket }
+import ./course { Course, new_seed }
 import ./feeding { Crumb }
 import ./fright
 import ./geometry { Shore, random_heading, random_place_near }
@@ -77,7 +78,8 @@ pub fn Pond.add_shoal(edit self, newcomers: [Look], center: Vec2, heading: Vec2)
     @fishes.pour(look, at, heading, edit @rng)
   }
 
-  @fishes.split_off(List.filled_by(newcomers.size, k => first + k), heading, edit @rng)
+  laid = Course(center, heading, newcomers.size, new_seed(edit @rng))
+  @fishes.split_off(List.filled_by(newcomers.size, k => first + k), laid)
 }
 
 pub fn Pond.percent_sorted(self) -> Int? { sorting.percent_sorted(@fishes.roster.shoals) }

@@ -5,7 +5,7 @@ import shading { Vec2 }
 import ../rules/looks { Look }
 import ../rules/risk { max_fear }
 import ../rules/roster { Roster }
-import ./course { Course }
+import ./course { Course, new_seed }
 import ./neighbors { Neighbors }
 import ./swimmer { Choice, Swimmer }
 
@@ -44,31 +44,28 @@ pub fn Population.pour(edit self, look: Look, at: Vec2, heading: Vec2, edit rng:
     stroke: F32(rng.below(6)),
   })
 
-  @set_course(shoal, Course(at, heading, 1, 0, new_seed(edit rng)))
+  @set_course(shoal, Course(at, heading, 1, new_seed(edit rng)))
 }
 
 pub fn Population.consider(edit self, fish: Int, other: Int) {
   fear = (@swimmers[fish].fear * F32(max_fear)).round().to_int_clamped(0, max_fear)
-  @swimmers[fish].choice = Choice { verdict: @roster.consider(fish, other, fear) }
+  verdict = @roster.consider(fish, other, fear)
+  edit body = @swimmers[fish]
+  body.choice = Choice { verdict }
+  if verdict.is_to_go() { body.behind = @courses[other].entry_for(body.at) }
 }
 
-// Makes these fish a shoal of their own, which sets off from where they are.
-pub fn Population.split_off(edit self, parted: [Int], heading: Vec2, edit rng: Rng) {
-  if parted.is_empty() { return }
+// Makes these fish a shoal of their own, on this course.
+pub fn Population.split_off(edit self, parted: [Int], take laid: Course) {
+  for fish in parted { @swimmers[fish].behind = laid.entry_for(@swimmers[fish].at) }
   shoal = @roster.split_off(parted)
-  summary = @summaries()[shoal]
-  @set_course(
-    shoal,
-    Course(summary.center, heading, summary.size, summary.fear, new_seed(edit rng)),
-  )
+  @set_course(shoal, laid)
 }
 
 pub fn Population.remove_eaten(edit self, fish: Int) {
   @roster.remove_eaten(fish)
   _ = @swimmers.swap_remove(fish)
 }
-
-fn new_seed(edit rng: Rng) -> Int { rng.below(1_000_000_000) }
 
 fn Population.set_course(edit self, shoal: Int, take laid: Course) {
   if shoal == @courses.size { @courses.push(laid) } else { @courses[shoal] = laid }

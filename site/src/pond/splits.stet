@@ -1,6 +1,7 @@
 // Shoals come apart. A split goes only by where the fish are, and never by how they look.
 import random { Rng }
 import shading { Vec2, mix, smoothstep }
+import ./course { new_seed }
 import ./population { Population }
 
 // A shoal that's too large to hold together soon forks. Fear holds a larger one together.
@@ -23,6 +24,17 @@ pub fn cut(edit fishes: Population, shoal: Int, through: Vec2, along: Vec2, edit
   }
 
   if left.is_empty() or right.is_empty() { return }
-  fishes.split_off(left, (along - rightward).normalize_or_zero(), edit rng)
-  fishes.split_off(right, (along + rightward).normalize_or_zero(), edit rng)
+  branch_off(edit fishes, left, rightward * -1, edit rng)
+  branch_off(edit fishes, right, rightward, edit rng)
+}
+
+// The foremost of these fish leads the others away.
+fn branch_off(edit fishes: Population, parted: [Int], veer: Vec2, edit rng: Rng) {
+  leader = parted.min_by(fish => fishes.swimmers[fish].behind) else return
+  branch = fishes.courses[fishes.shoal_of(leader)].branch(
+    fishes.swimmers[leader].behind,
+    veer,
+    new_seed(edit rng),
+  )
+  fishes.split_off(parted, branch)
 }

@@ -6,12 +6,13 @@ import ../rules/risk { Verdict }
 import ./geometry { angle_between, turn_toward }
 
 // `stroke` is the angle that the tail has reached in its beat, and `fear` runs from 0 to 1.
-// `to_crumb` is the way to some food that it has seen, and `chewing` is in seconds.
+// `behind` is how far back along its shoal's course it swims. `to_crumb` is the way to some food that it has seen, and `chewing` is in seconds.
 pub data Swimmer {
   at: Vec2,
   heading: Vec2,
   length: F32,
   speed: F32 = 0,
+  behind: F32 = 0,
   stroke: F32 = 0,
   fear: F32 = 0,
   choice: Choice? = none,

@@ -48,10 +48,11 @@ pub fn move_fish(edit fishes: Population, around: Surroundings, seconds: F32) {
   for fish in 0..fishes.size() {
     (member, at) = (fishes.roster.members[fish], fishes.swimmers[fish].at)
     jostle = jostle_on(fishes, fish, around.nearby)
-    following = fishes.courses[member.shoal].velocity_for(member.number, at)
     avoiding = fright.escape_from(around.hunter, at) + around.shore.push_at(at, 4) * 20
 
     edit body = fishes.swimmers[fish]
+    body.behind = fishes.courses[member.shoal].settle(member.number, body.behind, seconds)
+    following = fishes.courses[member.shoal].velocity_for(member.number, body.behind, at)
     wanted = if body.to_crumb is some(way) { way.normalize_or_zero() * 9 } else { following }
     body.swim(wanted + avoiding + jostle * 3, seconds)
 
