@@ -2,7 +2,8 @@ import shading { vec2 }
 import test_tabs { becomes_true, css, open_tab }
 import ./rules/looks { Coat, Look }
 import ./viewing {
-  brightness, coat_of, color_at, colors_around, first_pond, is_olive, open_pond, press_at, skip,
+  brightness, coat_of, color_at, colors_around, first_pond, is_glint, is_olive, open_pond, press_at,
+  skip,
 }
 
 with test_tabs
@@ -58,12 +59,13 @@ test "pouring puts the chosen fish under the pointer, with a splash" {
   tab.click("Coral")
   tab.click("Large")
   skip(tab, 100ms)
-  still = colors_around(tab, place, 5, 16).sum(brightness)
+  expect not colors_around(tab, place, 4, 32).any(is_glint)
   press_at(tab, place)
   skip(tab, 600ms)
-  coats = colors_around(tab, place, 2, 16).filter_map(coat_of)
-  expect coats.count(coat => coat == :coral) >= 3 and not coats.has(:gold)
-  expect colors_around(tab, place, 5, 16).sum(brightness) > still * 5 / 4
+  colors = colors_around(tab, place, 4, 32)
+  coats = colors.filter_map(coat_of)
+  expect coats.count(coat => coat == :coral) >= 6 and not coats.has(:gold)
+  expect colors.any(is_glint)
 }
 
 test "the pike leaves its lair to circle the pointer" {

@@ -60,3 +60,5 @@ pub fn press_at(tab: BrowserTab, at: Vec2) {
 pub fn colors_around(tab: BrowserTab, center: Vec2, radius: F32, count: Size) -> List<TestColor> {
   List.filled_by(count, k => color_at(tab, center + direction(F32(k) / F32(count) * tau) * radius))
 }
+
+pub fn is_glint(color: TestColor) -> Bool { color.b > 135 and color.b > color.g > color.r + 10 }

@@ -43,7 +43,11 @@ pub fn Figure.quad(self) -> Quad {
 
 // It's long, so that a quick fish's wake has no gaps from one frame to the next.
 pub fn Figure.wake_quad(self) -> Quad {
-  Quad { center: @body.at - @body.heading, across: @body.heading * 2, down: @body.heading.perpendicular() * (@body.length * 0.27) }
+  Quad {
+    center: @body.at - @body.heading,
+    across: @body.heading * 2,
+    down: @body.heading.perpendicular() * (@body.length * 0.27),
+  }
 }
 
 // Each stroke is a wave that grows as it runs down the spine.

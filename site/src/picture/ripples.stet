@@ -5,6 +5,7 @@ import math { tau }
 import shading {
   Quad, Rgb, Vec2, direction, exp, random, rgb, rgba, sin, smoothstep, sqrt, transparent, vec2,
 }
+import ../pond/geometry { shorten_to }
 import ../pond/splash { Splash }
 import ./fish
 import ./water { Water }
@@ -35,9 +36,10 @@ fn slope_of(ring: Splash, at: Vec2) -> Vec2 {
 
 // What's under the water, as it looks from above. Slopes that face the sun catch its light.
 pub fn look_through(pixel: Fragment, water: Water, slopes: Texture, underwater: Texture) -> Rgb {
-  slope = pixel.sample(slopes, pixel.uv).rg()
+  // The limit keeps a pile of splashes from hiding the fish that made them.
+  slope = shorten_to(pixel.sample(slopes, pixel.uv).rg(), 0.55)
   bend = slope * 0.55 + water.swell_at(pixel.position_2d()) * 0.07
-  glint = min(max(slope.dot(vec2(-0.55, -0.83)), 0) + slope.length() * 0.3, 1).powi(2)
+  glint = (max(slope.dot(vec2(-0.55, -0.83)), 0) + slope.length() * 0.3).powi(2)
   pixel.sample(underwater, pixel.uv + bend / water.size).rgb() + rgb(0.4, 0.6, 0.65) * glint
 }
 

@@ -23,14 +23,7 @@ pub fn new_seed(edit rng: Rng) -> Int { rng.below(1_000_000_000) }
 
 // A straight course, laid so that the shoal's middle is at `center`.
 pub fn Course.new(center: Vec2, heading: Vec2, size: Int, seed: Int) -> Course {
-  var course = Course {
-    head: center,
-    heading,
-    trail: Deque(),
-    size: F32(size),
-    tension: 0,
-    seed,
-  }
+  var course = Course { head: center, heading, trail: Deque(), size: F32(size), tension: 0, seed }
 
   course.head += heading * (course.length() / 2)
   for k in 1..=trail_points {
@@ -40,11 +33,15 @@ pub fn Course.new(center: Vec2, heading: Vec2, size: Int, seed: Int) -> Course {
   course
 }
 
-// A course for part of the shoal. It leaves this one some way behind the head, and veers to one side.
+// A course for part of the shoal. It leaves this one some way behind the head, and veers to one
+// side.
 pub fn Course.branch(self, behind: F32, veer: Vec2, seed: Int) -> Course {
   fork = @waypoint(behind)
   var trail = Deque<Vec2>()
-  for k in 1..=trail_points { trail.push_back(@waypoint(behind + F32(k) * trail_spacing).at) }
+  for k in 1..=trail_points {
+    trail.push_back(@waypoint(behind + F32(k) * trail_spacing).at)
+  }
+
   Course { ..self, head: fork.at, heading: turn_toward(fork.forward, veer, 0.9), trail, seed }
 }
 
@@ -99,7 +96,8 @@ fn Course.waypoint(self, behind: F32) -> Waypoint {
 // How far behind the head a newcomer falls in, which is wherever the trail is nearest.
 pub fn Course.entry_for(self, at: Vec2) -> F32 {
   entries = List.filled_by(trail_points, k => F32(k) * trail_spacing)
-  entries.min_by(behind => (@waypoint(behind).at - at).length() + max(behind - @length(), 0)) else panic("a trail always has points")
+  entries.min_by(behind => (@waypoint(behind).at - at).length() + max(behind - @length(), 0))
+    else panic("a trail always has points")
 }
 
 // A fish slowly works its way to its own place in the line. That depends on its number and never on

@@ -24,6 +24,13 @@ pub fn Shore.keep_inside(self, at: Vec2, margin: F32) -> Vec2 {
   at.max(corner * -1).min(corner)
 }
 
+// The same, but with the corners rounded off. Shoals get trapped there, and the lilies hide them.
+pub fn Shore.keep_in_open_water(self, at: Vec2, margin: F32) -> Vec2 {
+  half_width = min(@size.x, @size.y) / 2
+  midline = @keep_inside(at, half_width)
+  midline + shorten_to(at - midline, max(half_width - margin, 1))
+}
+
 // A push away from the shore, which grows from 0 at `margin` to 1 at the shore itself.
 pub fn Shore.push_at(self, at: Vec2, margin: F32) -> Vec2 {
   (@keep_inside(at, margin) - at) / margin

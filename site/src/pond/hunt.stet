@@ -52,7 +52,7 @@ fn Hunt.move_pike(edit self, fishes: Population, shore: Shore, seconds: F32) {
   } else if @pike.lure is some(lure) {
     @pike.circle(shore.keep_inside(lure, 10), 11, seconds)
   } else {
-    @pike.circle(shore.keep_inside(best_hunting(fishes), 34), 17, seconds)
+    @pike.circle(shore.keep_in_open_water(best_hunting(fishes), 34), 17, seconds)
   }
 }
 

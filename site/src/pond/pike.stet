@@ -28,11 +28,11 @@ pub data Pike {
   lure: Vec2? = none,
 }
 
-pub fn lair(shore: Shore) -> Vec2 { shore.keep_inside(shore.place_at(vec2(0, 0.72)), 24) }
+pub fn lair(shore: Shore) -> Vec2 { shore.keep_inside(shore.place_at(vec2(0, 0.72)), 14) }
 
 pub fn Pike.new(shore: Shore) -> Pike {
   heading = vec2(0.8, -0.6)
-  var spine = [lair(shore); joint_count]
+  var spine = [lair(shore) + heading * 8; joint_count]
   for k in 1..joint_count { spine[k] = spine[k - 1] - heading * joint_spacing }
   Pike { spine, heading }
 }

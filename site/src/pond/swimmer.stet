@@ -6,7 +6,8 @@ import ../rules/risk { Verdict }
 import ./geometry { angle_between, turn_toward }
 
 // `stroke` is the angle that the tail has reached in its beat, and `fear` runs from 0 to 1.
-// `behind` is how far back along its shoal's course it swims. `to_crumb` is the way to some food that it has seen, and `chewing` is in seconds.
+// `behind` is how far back along its shoal's course it swims. `to_crumb` is the way to some food
+// that it has seen, and `chewing` is in seconds.
 pub data Swimmer {
   at: Vec2,
   heading: Vec2,

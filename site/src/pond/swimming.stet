@@ -1,5 +1,5 @@
 // Where the shoals head, and how each fish keeps up.
-import shading { Vec2, mix, smoothstep }
+import shading { Vec2, smoothstep }
 import ./feeding { Crumb }
 import ./fright
 import ./geometry { Shore, shorten_to }
@@ -11,9 +11,10 @@ import ./swimmer
 pub data Surroundings { nearby: Neighbors, shore: Shore, hunter: Pike, crumbs: [Crumb] }
 
 pub fn steer_shoals(edit fishes: Population, around: Surroundings, seconds: F32) {
-  for shoal, summary in fishes.summaries() {
+  summaries = fishes.summaries()
+  for shoal, summary in summaries {
     if summary.size == 0 { continue }
-    urge = urge_of(fishes, shoal, summary, around)
+    urge = urge_of(fishes, shoal, summary, around) + longing_of(summary, summaries)
     fishes.courses[shoal].advance(urge, summary.size, summary.fear, seconds)
     fishes.courses[shoal].keep_afloat(around.shore)
   }
@@ -21,14 +22,20 @@ pub fn steer_shoals(edit fishes: Population, around: Surroundings, seconds: F32)
 
 fn urge_of(fishes: Population, shoal: Int, summary: Summary, around: Surroundings) -> Vec2 {
   (head, heading) = (fishes.courses[shoal].head, fishes.courses[shoal].heading)
-  to_open_water = around.shore.push_at(head + heading * 8, 18) * 9 - head / around.shore.size
+  ahead = head + heading * 8
+  to_open_water = (around.shore.keep_in_open_water(ahead, 14) - ahead) * 0.5
   dread = fright.away_from(around.hunter.snout(), 24, head) * 2
   hunger = feeding.craving(around.crumbs, head, summary.fear) * 1.8
-
-  // A handful of fish make for the company that a larger shoal would steer around.
-  swerve =
-    swerve_of(fishes, shoal, around.nearby) * mix(-0.5, 1, smoothstep(4, 24, F32(summary.size)))
+  swerve = swerve_of(fishes, shoal, around.nearby) * smoothstep(8, 24, F32(summary.size))
   to_open_water + dread + hunger + swerve
+}
+
+// A handful of fish make for the nearest company.
+fn longing_of(own: Summary, summaries: [Summary]) -> Vec2 {
+  if own.size > 12 { return Vec2.zero() }
+  others = summaries.filter(other => other.size > 0 and other != own)
+  nearest = others.min_by(other => (other.center - own.center).length_squared()) else own
+  (nearest.center - own.center).normalize_or_zero() * 2.5
 }
 
 // A shoal turns to pass alongside one that's in its way, so that the two can be told apart.
