@@ -46,6 +46,16 @@ canvas { position: fixed; inset: 0; width: 100%; height: 100%; touch-action: non
 .fear { color: #ffa184; }
 .sorted { color: #8ff0de; }
 
+.portrait { top: 0.75rem; right: 0.75rem; }
+.portrait h2 { display: flex; align-items: center; gap: 8px; margin: 0; font-size: 1.05rem; font-weight: 500; }
+.risk { display: grid; grid-template-columns: 2.2rem 1fr 2.4rem; align-items: center; }
+.risk b { text-align: end; }
+.bar { display: flex; height: 9px; }
+.bar span { background: currentColor; }
+.legend { color: var(--faint-ink); font-size: 0.75rem; }
+.too-few { color: #9cc8ff; }
+.standing-out { color: #ffce7c; }
+
 @media (max-width: 700px), (max-height: 500px) {
   .glass { gap: 4px; padding: 8px 12px; }
   .panel h1 { font-size: 1.05rem; }
@@ -56,4 +66,5 @@ canvas { position: fixed; inset: 0; width: 100%; height: 100%; touch-action: non
 
 @media (max-width: 700px) {
   .panel { inset: 0.5rem 0.5rem auto; width: auto; }
+  .portrait { inset: auto 0.5rem 9rem; width: auto; }
 }

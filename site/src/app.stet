@@ -5,6 +5,7 @@ import graphics
 import widgets/tooltips { Tooltips }
 import ./page/controls
 import ./page/panel { Panel }
+import ./page/portrait { FollowedCard }
 import ./page/report { Report }
 import ./page/toolbar { Toolbar }
 import ./picture/scene
@@ -50,11 +51,11 @@ task play {
     restart_if_asked(edit pond)
     time_before = pond.time
     while unspent >= step_seconds {
-      if not controls.is_paused { advance(edit pond) }
+      advance(edit pond)
       unspent -= step_seconds
     }
 
-    scene.draw(pond, canvas, F32(pond.time - time_before))
+    scene.draw(pond, canvas, F32(pond.time - time_before), controls.has_pike_eyes)
     if now >= next_report {
       @latest.update(pond)
       next_report = now + ms_between_reports
@@ -65,7 +66,7 @@ task play {
 fn advance(edit pond: Pond) {
   touch = controls.take_touch(pond.shore)
   hand.apply(edit pond, touch, F32(step_seconds))
-  pond.step(F32(step_seconds))
+  if not controls.is_paused { pond.step(F32(step_seconds)) }
 }
 
 fn restart_if_asked(edit pond: Pond) {
@@ -106,6 +107,7 @@ view Page() {
       <p class="no-gpu" role="alert">"This pond needs a browser that has WebGPU."</p>
     } else {
       <Panel latest={@latest}/>
+      <FollowedCard followed={@latest.followed}/>
       <Toolbar is_full={@latest.is_full}/>
     }
     <Tooltips/>

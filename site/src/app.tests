@@ -115,6 +115,55 @@ test "the panel counts the fish as they're emptied out, poured in and eaten" {
   expect tab.texts(css(".counts span")) == ["495 fish", "9 shoals", "0 eaten", "0 got away"]
 }
 
+test "a followed fish is ringed, and its card shows why it changed sides" {
+  set_time_limit(3m)
+  tab = open_pond()
+  tab.click("Pause")
+  tab.click("Follow")
+  fishes = first_pond().fishes
+  press_at(tab, fishes.swimmers[0].at)
+  tab.pointer_up()
+  skip(tab, 300ms)
+  look = fishes.roster.members[0].look
+  expect tab.texts(css(".portrait h2")) == ["No. 1, a {look.build.name} {look.coat.name}"]
+  (size, oddness) = (fishes.summaries()[fishes.shoal_of(0)].size, fishes.roster.oddness_of(0) / 10)
+  expect tab.texts(css(".portrait .figures span"))
+    == ["One of {size}", "Oddness {oddness}%", "Fear 0%"]
+  expect colors_around(tab, fishes.swimmers[0].at, 3, 8).all(color => brightness(color) > 600)
+
+  tab.click("Play")
+  tab.set_gpu_drawing(false)
+  expect becomes_true(60s, () => tab.is_visible("At its last meeting, it changed sides."))
+  expect tab.texts(css(".risk b")).filter_map(risk => risk.to_int()) is [stay, go] and go < stay
+  tab.click("Empty the pond")
+  skip(tab, 300ms)
+  expect tab.count(css(".portrait")) == 0
+}
+
+test "to the pike, a mixed shoal glows and a uniform one is dark" {
+  set_time_limit(3m)
+  (tab, place) = (open_pond(), vec2(20, -10))
+  tab.click("See as the pike does")
+  tab.click("Pause")
+  skip(tab, 100ms)
+  mixed = first_pond().fishes.swimmers[..10].map(body => color_at(tab, body.at))
+  expect mixed.all(color => color.r > 170 and color.r > color.b + 60)
+
+  tab.click("Empty the pond")
+  tab.click("Coral")
+  tab.click("Large")
+  press_at(tab, place)
+  skip(tab, 1s)
+  tab.pointer_up()
+  skip(tab, 3s)
+  tab.click("Pause")
+  skip(tab, 100ms)
+  to_pike = colors_around(tab, place, 9, 48).count(color => color.r > 170)
+  tab.click("See as the pike does")
+  skip(tab, 100ms)
+  expect to_pike <= 1 and colors_around(tab, place, 9, 48).count(color => color.r > 170) >= 4
+}
+
 test "pausing holds the picture still" {
   set_time_limit(3m)
   (tab, shoal) = (open_pond(), vec2(22, 0))

@@ -18,7 +18,12 @@ pub fn open_pond() -> BrowserTab {
   tab
 }
 
-pub fn first_pond() -> Pond { Pond.stocked(landscape, 1) }
+// The page has taken three steps by the time that `open_pond` returns.
+pub fn first_pond() -> Pond {
+  var pond = Pond.stocked(landscape, 1)
+  for _ in 0..3 { pond.step(1.0 / 60.0) }
+  pond
+}
 
 pub fn color_at(tab: BrowserTab, at: Vec2) -> TestColor {
   pixel = (at + landscape.size / 2).to_f64() * pixels_per_unit

@@ -9,6 +9,7 @@ pub type Restart = empty | stocked
 pub var tool = Tool.pour
 pub var chosen_bucket = Bucket {}
 pub var is_paused = false
+pub var has_pike_eyes = false
 
 // This runs from (0, 0) to (1, 1) across the window.
 var pointer: Vec2 = vec2(0.5, 0.5)
@@ -21,6 +22,7 @@ var restart: Restart? = none
 pub fn choose_tool(chosen: Tool) { @tool = chosen }
 pub fn choose_bucket(chosen: Bucket) { @chosen_bucket = chosen }
 pub fn toggle_pause() { @is_paused = not @is_paused }
+pub fn toggle_pike_eyes() { @has_pike_eyes = not @has_pike_eyes }
 pub fn ask_to_restart(kind: Restart) { @restart = kind }
 pub fn take_restart() -> Restart? { @restart.take() }
 
@@ -28,15 +30,16 @@ pub fn point(event: PointerEvent) {
   @pointer = vec2(F32(event.x / max(event.width, 1.0)), F32(event.y / max(event.height, 1.0)))
 }
 
-// Touching the water sets it going again, since the touch would otherwise seem to do nothing.
+// A fish can be picked out of a paused pond. The other tools need it moving, so they set it going.
 pub fn press() {
-  (@is_pressed, @has_new_press, @is_paused) = (true, true, false)
+  (@is_pressed, @has_new_press) = (true, true)
+  if @tool != :follow { @is_paused = false }
 }
 
 pub fn release() { @is_pressed = false }
 
 pub fn take_touch(shore: Shore) -> Touch? {
   is_new = replace(edit @has_new_press, false)
-  if not is_new and not @is_pressed { return none }
+  if not is_new and (@is_paused or not @is_pressed) { return none }
   Touch { tool: @tool, at: shore.place_at(@pointer), is_new, bucket: @chosen_bucket }
 }

@@ -2,6 +2,7 @@
 import ../pond/pond { Pond }
 import ../rules/looks { Coat }
 import ../rules/tally { Tally }
+import ./portrait { Followed, followed_in }
 
 pub const history_seconds = 180
 
@@ -16,6 +17,7 @@ pub data Report {
   shoals: List<Tally> = [],
   now: Reading = Reading {},
   history: List<Reading> = [],
+  followed: Followed = :nobody,
   is_hunting: Bool = false,
   is_full: Bool = false,
 }
@@ -25,6 +27,7 @@ pub fn Report.update(edit self, pond: Pond) {
   (@fish, @eaten, @misses) = (roster.members.size, roster.eaten, pond.hunt.misses)
   (@is_hunting, @is_full) = (pond.hunt.pike.is_hunting, pond.is_full())
   @shoals = roster.shoals.filter(shoal => shoal.size > 0).sorted_by(shoal => -shoal.size)
+  @followed = followed_in(pond)
   @now = Reading {
     second: pond.time.floor().to_int_clamped(),
     sorted: pond.percent_sorted(),

@@ -6,13 +6,17 @@ import ../rules/looks { Build, Coat }
 import ./controls
 
 table hint_for(tool: Tool) -> Str {
-  :pour => "Hold on the water to pour in fish."
-  :lead => "Hold and drag, and the pike will circle your hand."
-  :feed => "Scatter food. The pike will go home, and the shoals will mingle."
+  :pour   => "Hold on the water to pour in fish."
+  :lead   => "Hold and drag, and the pike will circle your hand."
+  :feed   => "Scatter food. The pike will go home, and the shoals will mingle."
+  :follow => "Touch a fish to see how it chooses its shoal."
 }
 
 pub view Toolbar(is_full: Bool) {
   <footer class="toolbar">
+    if controls.has_pike_eyes {
+      <p class="hint">"To the pike, the brightest fish are those least like their shoal."</p>
+    }
     <p class="hint">
       if is_full and controls.tool == :pour {
         "The pond is full."
@@ -26,8 +30,16 @@ pub view Toolbar(is_full: Bool) {
         <ToolButton tool={:pour}><Icon name={icons.paint_bucket}/>"Pour"</ToolButton>
         <ToolButton tool={:lead}><Icon name={icons.fish}/>"Pike"</ToolButton>
         <ToolButton tool={:feed}><Icon name={icons.wheat}/>"Feed"</ToolButton>
+        <ToolButton tool={:follow}><Icon name={icons.search}/>"Follow"</ToolButton>
       </div>
       <div class="tray">
+        <IconButton
+          label="See as the pike does"
+          aria-pressed={controls.has_pike_eyes}
+          on.click={controls.toggle_pike_eyes()}
+        >
+          <Icon name={icons.eye}/>
+        </IconButton>
         <IconButton
           label={if controls.is_paused { "Play" } else { "Pause" }}
           on.click={controls.toggle_pause()}

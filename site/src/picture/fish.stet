@@ -1,9 +1,10 @@
 // Draws a fish from above. A place on a fish is measured in its own lengths: x runs from 0 at the
 // tip of the tail to 1 at the nose, and y is the distance from its spine.
-import shading { Quad, Rgb, Rgba, Vec2, abs, cos, saturate, sin, smoothstep, sqrt, srgb, vec2 }
+import shading { Quad, Rgb, Rgba, Vec2, abs, cos, rgb, saturate, sin, smoothstep, sqrt, srgb, vec2 }
 import ../pond/population { Population }
 import ../pond/swimmer { Swimmer }
 import ../rules/looks { Coat }
+import ../rules/tally { max_oddness }
 
 // These are the colors of the body and of its markings. style.css has the same ones.
 table colors_of(coat: Coat) -> (u32, u32) {
@@ -20,6 +21,22 @@ const marking_colors = Coat.all.map(coat => srgb(colors_of(coat).1))
 pub fn color_of(coat: Coat) -> Rgb { body_colors[Int(coat)] }
 
 pub data Figure { body: Swimmer, coat: Coat, color: Rgb, marking: Rgb }
+
+// The pike sees no colors, only how much each fish stands out.
+pub fn figures_seen_by_pike(fishes: Population) -> List<Figure> {
+  List.filled_by(fishes.size(), fish => {
+    oddness = F32(fishes.roster.oddness_of(fish)) / F32(max_oddness)
+    color = rgb(0.03, 0.09, 0.14)
+      .mix(rgb(0.9, 0.22, 0.02), smoothstep(0.12, 0.65, oddness))
+      .mix(rgb(1.6, 1.2, 0.5), smoothstep(0.6, 0.9, oddness))
+    Figure {
+      body: fishes.swimmers[fish],
+      coat: fishes.roster.members[fish].look.coat,
+      color,
+      marking: color * 0.6,
+    }
+  })
+}
 
 pub fn figures_of(fishes: Population) -> List<Figure> {
   List.filled_by(fishes.size(), fish => {

@@ -21,7 +21,7 @@ data Ring {
 }
 
 pub fn draw(edit pass: RenderPass, pond: Pond, blur: F32) {
-  rings = gpu.Buffer.of(switch_rings(pond) + hunt_rings(pond))
+  rings = gpu.Buffer.of(switch_rings(pond) + hunt_rings(pond) + followed_rings(pond))
   pass.draw_quads(
     rings,
     :alpha,
@@ -71,6 +71,27 @@ fn hunt_rings(pond: Pond) -> List<Ring> {
       half_width: 0.22,
       dashes: 4,
     })
+  }
+
+  rings
+}
+
+// The followed fish has a ring, and each of its companions has a dot.
+fn followed_rings(pond: Pond) -> List<Ring> {
+  number = pond.followed else return []
+  followed = pond.fishes.find(number) else return []
+  var rings = List<Ring>()
+  for k, body in pond.fishes.swimmers {
+    if k == followed {
+      rings.push(Ring { at: body.at, radius: 3, color: white, half_width: 0.25 })
+    } else if pond.fishes.shoal_of(k) == pond.fishes.shoal_of(followed) {
+      rings.push(Ring {
+        at: body.at + body.heading * (body.length * 0.7),
+        radius: 0,
+        color: white,
+        half_width: 0.22,
+      })
+    }
   }
 
   rings

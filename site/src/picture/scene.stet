@@ -22,10 +22,17 @@ type Scene {
   lilies: gpu.Buffer<Lily>,
 }
 
-pub fn draw(pond: Pond, canvas: HTMLCanvasElement, seconds: F32) {
+pub fn draw(pond: Pond, canvas: HTMLCanvasElement, seconds: F32, has_pike_eyes: Bool) {
   var frame = Frame.new(canvas)
-  water = Water(pond, frame.height)
-  figures = gpu.Buffer.of(fish.figures_of(pond.fishes))
+  gloom: F32 = if has_pike_eyes { 1.2 } else { smoothstep(0, 0.7, pond.fishes.mean_fear()) }
+  water = Water(pond, frame.height, gloom)
+  figures = gpu.Buffer.of(
+    if has_pike_eyes {
+      fish.figures_seen_by_pike(pond.fishes)
+    } else {
+      fish.figures_of(pond.fishes)
+    }
+  )
   scene = Scene { pond, seconds, water, figures, lilies: gpu.Buffer.of(lilies_in(water)) }
   underwater = scene.render_underwater(edit frame)
   slopes = ripples.render_slopes(edit frame, water, pond.splashes)

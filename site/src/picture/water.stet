@@ -3,23 +3,18 @@ import graphics { Extent }
 import shading { Camera2d, Rgb, Vec2, abs, exp, mix, noise, rgb, saturate, smoothstep, vec2 }
 import ../pond/pond { Pond }
 
-// The conditions for one frame. The light follows the pond's mood: `gloom` is 0 in sunshine, and 1
-// when the fish are afraid.
+// The conditions for one frame. The light follows the pond's mood: `gloom` is 0 in sunshine, 1 when
+// the fish are afraid, and a little more through the pike's eyes.
 pub data Water { size: Vec2, pixel_size: F32, time: F32, gloom: F32 }
 
 // Shadows fall this far from something that's halfway up to the surface.
 pub const shadow_offset = vec2(1.3, 2)
 
-pub fn Water.new(pond: Pond, pixels_high: Int) -> Water {
+pub fn Water.new(pond: Pond, pixels_high: Int, gloom: F32) -> Water {
   // The shaders' clock runs back and forth, so that it never outgrows an F32's precision.
   time = F32((pond.time - (pond.time / 1800.0).round() * 1800.0).abs())
   size = pond.shore.size
-  Water {
-    size,
-    pixel_size: size.y / F32(pixels_high),
-    time,
-    gloom: smoothstep(0, 0.7, pond.fishes.mean_fear()),
-  }
+  Water { size, pixel_size: size.y / F32(pixels_high), time, gloom }
 }
 
 pub fn Water.camera(self) -> Camera2d { Camera2d { top_left: @size * -0.5, size: @size } }

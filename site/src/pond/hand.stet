@@ -5,7 +5,7 @@ import ./bucket { Bucket }
 import ./geometry { random_place_near }
 import ./pond { Pond }
 
-pub type Tool = pour | lead | feed
+pub type Tool = pour | lead | feed | follow
 
 // `is_new` is true only for the first step of a press.
 pub data Touch { tool: Tool, at: Vec2, is_new: Bool, bucket: Bucket = Bucket {} }
@@ -16,6 +16,7 @@ pub fn apply(edit pond: Pond, touching: Touch?, seconds: F32) {
   touch = touching else return
   match touch.tool {
     :lead => pond.hunt.pike.lead_to(touch.at)
+    :follow => if touch.is_new { pond.follow_nearest(touch.at) }
     :pour => for _ in 0..handful(touch, edit pond.rng, seconds) {
       at = random_place_near(touch.at, 3, edit pond.rng)
       look = touch.bucket.scoop(edit pond.rng)

@@ -23,6 +23,7 @@ const landing_speed: F32 = 20
 const first_shoals = 9
 const first_shoal_size = 55
 
+// `followed` is the number of the fish that the viewer has picked out.
 pub data Pond {
   shore: Shore,
   fishes: Population,
@@ -32,6 +33,7 @@ pub data Pond {
   splashes: List<Splash> = [],
   crumbs: List<Crumb> = [],
   seconds_to_windfall: F32 = 3,
+  followed: Int? = none,
   time: F64 = 0,
 }
 
@@ -69,6 +71,12 @@ pub fn Pond.drop_crumb(edit self, near: Vec2) {
   at = @shore.keep_inside(near, 6)
   @crumbs.push(Crumb { at })
   @splashes.push(Splash { at, radius: 3.5 })
+}
+
+// Picks out the fish at a place, or nobody if it's open water.
+pub fn Pond.follow_nearest(edit self, at: Vec2) {
+  nearest = @fishes.within(7, at).min_by(fish => (@fishes.swimmers[fish].at - at).length())
+  @followed = nearest.map(fish => @fishes.roster.members[fish].number)
 }
 
 pub fn Pond.add_shoal(edit self, newcomers: [Look], center: Vec2, heading: Vec2) {

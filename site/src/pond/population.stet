@@ -3,11 +3,10 @@
 import random { Rng }
 import shading { Vec2 }
 import ../rules/looks { Look }
-import ../rules/risk { max_fear }
 import ../rules/roster { Roster }
 import ./course { Course, new_seed }
 import ./neighbors { Neighbors }
-import ./swimmer { Choice, Swimmer }
+import ./swimmer { Swimmer }
 
 pub type Population {
   pub readonly roster: Roster,
@@ -20,6 +19,10 @@ pub fn Population.new() -> Population { Population { roster: Roster() } }
 pub fn Population.size(self) -> Int { @swimmers.size }
 
 pub fn Population.shoal_of(self, fish: Int) -> Int { @roster.members[fish].shoal }
+
+pub fn Population.find(self, number: Int) -> Int? {
+  @roster.members.find_where(member => member.number == number)
+}
 
 pub fn Population.mean_fear(self) -> F32 { @swimmers.sum(body => body.fear) / F32(max(@size(), 1)) }
 
@@ -48,10 +51,9 @@ pub fn Population.pour(edit self, look: Look, at: Vec2, heading: Vec2, edit rng:
 }
 
 pub fn Population.consider(edit self, fish: Int, other: Int) {
-  fear = (@swimmers[fish].fear * F32(max_fear)).round().to_int_clamped(0, max_fear)
-  verdict = @roster.consider(fish, other, fear)
   edit body = @swimmers[fish]
-  body.choice = Choice { verdict }
+  verdict = @roster.consider(fish, other, body.whole_fear())
+  body.remember(verdict)
   if verdict.is_to_go() { body.behind = @courses[other].entry_for(body.at) }
 }
 

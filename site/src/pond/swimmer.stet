@@ -2,7 +2,7 @@
 import math { tau }
 import shading { Vec2, clamp, mix, modulo }
 import ../rules/looks { Build }
-import ../rules/risk { Verdict }
+import ../rules/risk { Fear, Verdict, max_fear }
 import ./geometry { angle_between, turn_toward }
 
 // `stroke` is the angle that the tail has reached in its beat, and `fear` runs from 0 to 1.
@@ -21,7 +21,7 @@ pub data Swimmer {
   chewing: F32 = 0,
 }
 
-// The latest comparison that a fish made, and how many seconds ago.
+// A comparison that a fish made, and how many seconds ago.
 pub data Choice { verdict: Verdict, age: F32 = 0 }
 
 pub table length_of(build: Build) -> F32 {
@@ -39,6 +39,17 @@ pub fn Swimmer.swim(edit self, wanted: Vec2, seconds: F32) {
   @speed = mix(@speed, clamp(wanted.length(), 2, top_speed), min(4 * seconds, 1))
   @at += @heading * (@speed * seconds)
   @stroke = modulo(@stroke + (5 + 3 * @speed / @length) * seconds, tau)
+}
+
+// The fear as the rules take it.
+pub fn Swimmer.whole_fear(self) -> Fear {
+  (@fear * F32(max_fear)).round().to_int_clamped(0, max_fear)
+}
+
+// A change of sides is remembered for long enough that the viewer can see it.
+pub fn Swimmer.remember(edit self, verdict: Verdict) {
+  has_just_gone = @choice is some(last) and last.verdict.is_to_go() and last.age < 4
+  if verdict.is_to_go() or not has_just_gone { @choice = Choice { verdict } }
 }
 
 pub fn Swimmer.pass_time(edit self, seconds: F32) {

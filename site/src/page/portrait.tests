@@ -1,0 +1,20 @@
+import shading { vec2 }
+import ../pond/trials { frighten_all, landscape }
+import ../rules/samples { small_azure, small_coral }
+
+test "the portrait stays with its fish when another is eaten, and ends when it is" {
+  var pond = Pond.empty(landscape, 1)
+  pond.add_shoal([small_coral, small_coral, small_azure, small_azure], vec2(0, 0), vec2(1, 0))
+  frighten_all(edit pond, 0.25)
+  expect followed_in(pond) == :nobody
+
+  pond.follow_nearest(pond.fishes.swimmers[3].at)
+  expect followed_in(pond) is :swimming(Portrait { companions: 3, oddness: 50, fear: 25, .. })
+  pond.fishes.remove_eaten(2)
+  expect followed_in(pond) is :swimming(Portrait { companions: 2, oddness: 75, .. })
+  pond.fishes.remove_eaten(2)
+  expect followed_in(pond) == :eaten(4)
+
+  pond.follow_nearest(vec2(60, 40))
+  expect followed_in(pond) == :nobody
+}
