@@ -12,7 +12,12 @@
 html, body { height: 100%; overflow: hidden; background: #05222e; }
 main { color: var(--ink); user-select: none; }
 canvas { position: fixed; inset: 0; width: 100%; height: 100%; touch-action: none; cursor: crosshair; }
+canvas:focus-visible { outline: none; }
+.aim { display: none; position: fixed; width: 22px; height: 22px; border: 2px solid white; border-radius: 50%; translate: -50% -50%; pointer-events: none; }
+canvas:focus-visible + .aim { display: block; }
 .no-gpu { position: fixed; inset: 45% 1rem auto; text-align: center; }
+
+.help { background: #07222d; --gap: 0.7rem; }
 
 /* The coats. src/picture/fish.stet has the same colors. */
 .coat-coral { --coat: #ff4f38; --pattern: repeating-linear-gradient(90deg, #0000 0 6px, #fff3e4 0 9px); }

@@ -4,6 +4,8 @@ import gpu
 import graphics
 import widgets/tooltips { Tooltips }
 import ./page/controls
+import ./page/help { Help }
+import ./page/keys
 import ./page/panel { Panel }
 import ./page/portrait { FollowedCard }
 import ./page/report { Report }
@@ -90,19 +92,8 @@ fn fit_to_window(canvas: HTMLCanvasElement) -> Shore {
 }
 
 view Page() {
-  <main class="dark">
-    <canvas
-      role="img"
-      aria-label="A pond seen from above, with shoals of colored fish and a pike."
-      on.mount={@screen = element}
-      on.pointerdown={
-        controls.point(event)
-        if event.button == 0 { controls.press() }
-      }
-      on.pointermove={controls.point(event)}
-      on.pointerup={controls.release()}
-      on.pointercancel={controls.release()}
-    ></canvas>
+  <main class="dark" on.keydown={keys.press_anywhere(event)}>
+    <PondCanvas/>
     if @has_gpu == false {
       <p class="no-gpu" role="alert">"This pond needs a browser that has WebGPU."</p>
     } else {
@@ -110,6 +101,31 @@ view Page() {
       <FollowedCard followed={@latest.followed}/>
       <Toolbar is_full={@latest.is_full}/>
     }
+    if controls.is_help_open { <Help on.close={controls.show_help(false)}/> }
     <Tooltips/>
   </main>
+}
+
+view PondCanvas() {
+  <canvas
+    role="img"
+    aria-label="A pond seen from above, with shoals of colored fish and a pike. The arrow keys aim, and Space touches the water."
+    tabindex="0"
+    on.mount={@screen = element}
+    on.pointerdown={
+      controls.point(event)
+      if event.button == 0 { controls.press() }
+    }
+    on.pointermove={controls.point(event)}
+    on.pointerup={controls.release()}
+    on.pointercancel={controls.release()}
+    on.keydown={keys.press_on_water(event)}
+    on.keyup={if event.key == " " { controls.release() }}
+    on.blur={controls.release()}
+  ></canvas>
+  <div
+    class="aim"
+    style.left="{controls.pointer.x * 100}%"
+    style.top="{controls.pointer.y * 100}%"
+  ></div>
 }

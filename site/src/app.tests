@@ -177,6 +177,46 @@ test "pausing holds the picture still" {
   expect colors_around(tab, shoal, 5, 8) != paused
 }
 
+test "the keyboard can pour, change tools and open the help" {
+  set_time_limit(3m)
+  tab = open_pond()
+  tab.click("Empty the pond")
+  tab.press("3")
+  expect tab.attribute("Feed", "aria-pressed") == "true"
+  tab.press("1")
+  for _ in 0..4 { tab.press_in(css("canvas"), "right") }
+  tab.press("space")
+  skip(tab, 1s)
+  expect tab.texts(css(".counts span"))[0] == "4 fish"
+  expect (tab.bounding_box(css(".aim")).x + 11.0 - 576.0).abs() < 1.0
+
+  tab.press("?")
+  expect tab.is_visible("Things to try")
+  tab.click("Back to the pond")
+  expect not tab.is_visible("Things to try")
+}
+
+test "the pond outlives the loss of the GPU" {
+  set_time_limit(3m)
+  tab = open_pond()
+  tab.click("Empty the pond")
+  skip(tab, 100ms)
+  tab.lose_gpu(missing_for: 1s)
+  skip(tab, 3s)
+  expect tab.texts(css(".counts span"))[0] == "0 fish"
+  expect is_olive(color_at(tab, first_pond().hunt.pike.spine[1]))
+}
+
+test "on a phone, every button is in the window and clear of the panel" {
+  set_time_limit(3m)
+  tab = open_pond()
+  tab.resize(360, 640)
+  panel = tab.bounding_box(css(".panel"))
+  for box in tab.bounding_boxes(css(".toolbar button")) {
+    expect box.x >= 0.0 and box.x + box.width <= 360.0 and not box.overlaps(panel)
+  }
+}
+
 test "a browser without WebGPU is told so" {
   expect open_tab("/").is_visible("This pond needs a browser that has WebGPU.")
 }

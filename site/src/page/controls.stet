@@ -1,5 +1,5 @@
 // What the viewer has chosen, and what their pointer is doing.
-import shading { Vec2, vec2 }
+import shading { Vec2, saturate, vec2 }
 import ../pond/bucket { Bucket }
 import ../pond/geometry { Shore }
 import ../pond/hand { Tool, Touch }
@@ -10,9 +10,10 @@ pub var tool = Tool.pour
 pub var chosen_bucket = Bucket {}
 pub var is_paused = false
 pub var has_pike_eyes = false
+pub var is_help_open = false
 
 // This runs from (0, 0) to (1, 1) across the window.
-var pointer: Vec2 = vec2(0.5, 0.5)
+pub var pointer: Vec2 = vec2(0.5, 0.5)
 var is_pressed = false
 
 // These wait until the pond takes them, so a tap that falls between two frames isn't lost.
@@ -23,6 +24,7 @@ pub fn choose_tool(chosen: Tool) { @tool = chosen }
 pub fn choose_bucket(chosen: Bucket) { @chosen_bucket = chosen }
 pub fn toggle_pause() { @is_paused = not @is_paused }
 pub fn toggle_pike_eyes() { @has_pike_eyes = not @has_pike_eyes }
+pub fn show_help(is_open: Bool) { @is_help_open = is_open }
 pub fn ask_to_restart(kind: Restart) { @restart = kind }
 pub fn take_restart() -> Restart? { @restart.take() }
 
@@ -30,8 +32,11 @@ pub fn point(event: PointerEvent) {
   @pointer = vec2(F32(event.x / max(event.width, 1.0)), F32(event.y / max(event.height, 1.0)))
 }
 
+pub fn nudge_pointer(way: Vec2) { @pointer = (@pointer + way * 0.025).map(saturate) }
+
 // A fish can be picked out of a paused pond. The other tools need it moving, so they set it going.
 pub fn press() {
+  if @is_pressed { return }
   (@is_pressed, @has_new_press) = (true, true)
   if @tool != :follow { @is_paused = false }
 }

@@ -52,6 +52,9 @@ pub view Toolbar(is_full: Bool) {
         <IconButton label="Start again" on.click={controls.ask_to_restart(:stocked)}>
           <Icon name={icons.rotate_ccw}/>
         </IconButton>
+        <IconButton label="How it works" on.click={controls.show_help(true)}>
+          <Icon name={icons.info}/>
+        </IconButton>
       </div>
     </div>
   </footer>
