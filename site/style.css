@@ -4,7 +4,7 @@
 :root {
   --radius: 12px;
   --font-heading: "Iowan Old Style", Palatino, Georgia, serif;
-  --glass: rgb(3 20 30 / 0.78);
+  --glass: rgb(3 20 30 / 0.72);
   --ink: #eaf6f4;
   --faint-ink: #a9c9cc;
 }
@@ -37,9 +37,9 @@ canvas:focus-visible + .aim { display: block; }
 .tray button.small[aria-pressed="true"] { color: var(--ink); background: #27606c; }
 
 /* The cards only show things, so a touch goes through them to the water. */
-.glass { position: fixed; display: grid; gap: 7px; width: 17rem; padding: 12px 14px; border-radius: 16px; background: var(--glass); font-size: 0.8rem; pointer-events: none; }
+.cards { position: fixed; inset: 0.6rem 0.6rem auto; display: flex; align-items: start; justify-content: space-between; gap: 4px; pointer-events: none; }
+.glass { display: grid; gap: 7px; width: 17rem; padding: 12px 14px; border-radius: 16px; background: var(--glass); font-size: 0.8rem; }
 .glass p { margin: 0; line-height: 1.35; }
-.panel { top: 0.75rem; left: 0.75rem; }
 .panel h1 { margin: 0; font-size: 1.35rem; font-weight: 500; font-style: italic; line-height: 1.1; }
 .story { min-height: 2.7em; }
 .figures { display: flex; justify-content: space-between; color: var(--faint-ink); font-size: 0.75rem; font-variant-numeric: tabular-nums; }
@@ -51,7 +51,6 @@ canvas:focus-visible + .aim { display: block; }
 .fear { color: #ffa184; }
 .sorted { color: #8ff0de; }
 
-.portrait { top: 0.75rem; right: 0.75rem; }
 .portrait h2 { display: flex; align-items: center; gap: 8px; margin: 0; font-size: 1.05rem; font-weight: 500; }
 .risk { display: grid; grid-template-columns: 2.2rem 1fr 2.4rem; align-items: center; }
 .risk b { text-align: end; }
@@ -70,6 +69,11 @@ canvas:focus-visible + .aim { display: block; }
 }
 
 @media (max-width: 700px) {
-  .panel { inset: 0.5rem 0.5rem auto; width: auto; }
-  .portrait { inset: auto 0.5rem 9rem; width: auto; }
+  .cards { flex-direction: column; align-items: stretch; }
+  .glass { width: auto; }
+  .toolbar, .trays { gap: 3px; }
+  .tray { gap: 0; padding: 2px; }
+  .tray button { padding-inline: 7px; }
+  .tray button.icon { width: 32px; min-width: 0; }
+  .tray button:not(.icon) svg { display: none; }
 }

@@ -97,8 +97,10 @@ view Page() {
     if @has_gpu == false {
       <p class="no-gpu" role="alert">"This pond needs a browser that has WebGPU."</p>
     } else {
-      <Panel latest={@latest}/>
-      <FollowedCard followed={@latest.followed}/>
+      <div class="cards">
+        <Panel latest={@latest}/>
+        <FollowedCard followed={@latest.followed}/>
+      </div>
       <Toolbar is_full={@latest.is_full}/>
     }
     if controls.is_help_open { <Help on.close={controls.show_help(false)}/> }
