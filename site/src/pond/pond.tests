@@ -1,5 +1,8 @@
-import ../rules/samples { tally_of }
-import ./trials { landscape, run_for }
+import shading { vec2 }
+import ../rules/samples { large_coral, small_coral, tally_of }
+import ./hand { Tool, Touch }
+import ./swimmer { length_of }
+import ./trials { landscape, run_for, step_seconds }
 
 test "left alone, the pond sorts and blends by turns, and makes up its losses" {
   set_time_limit(2m)
@@ -12,4 +15,72 @@ test "left alone, the pond sorts and blends by turns, and makes up its losses" {
     expect pond.percent_sorted() is some(0..=15)
     expect tally_of(pond.fishes.roster.members.map(member => member.look)) == stock
   }
+}
+
+test "fish of one coat sort by size when the pike comes" {
+  var pond = Pond.empty(landscape, each(1, 2, 3))
+  mixed = List.filled_by(60, k => if k % 2 == 0 { small_coral } else { large_coral })
+  for k in 0..3 { pond.add_shoal(mixed, vec2(F32(k - 1) * 30, 0), vec2(0, 1)) }
+  for _ in 0..60 {
+    pond.hunt.pike.lead_to(pond.fishes.swimmers[0].at)
+    run_for(edit pond, 1)
+  }
+
+  // In an even mix, every fish has an oddness of about 125.
+  hidden = List
+    .filled_by(pond.fishes.size(), fish => pond.fishes.roster.oddness_of(fish))
+    .count(oddness => oddness < 30)
+  expect hidden * 10 >= pond.fishes.size() * 8
+}
+
+// A press somewhere in or around the window, or a change in the window's shape.
+type Meddling = press(tool: Tool, x: i8, y: i8, steps: u8) | reshape(width: u8, height: u8)
+
+fn meddle(edit pond: Pond, meddling: Meddling) {
+  match meddling {
+    :reshape(width, height) => pond.shore = Shore((F32(width) + 1) / (F32(height) + 1))
+    :press(tool, x, y, steps) => for k in 0..steps {
+      hand.apply(edit pond, Touch { tool, at: vec2(F32(x), F32(y)), is_new: k == 0 }, step_seconds)
+      pond.step(step_seconds)
+    }
+  }
+}
+
+test "whatever the viewer does, each fish has its own body, and is in the water" (
+  session: [Meddling; 8],
+) {
+  set_time_limit(3m)
+  var pond = Pond.empty(landscape, 1)
+  for meddling in session {
+    meddle(edit pond, meddling)
+    pond.step(step_seconds)
+    fishes = pond.fishes
+    expect fishes.swimmers.map(body => body.length)
+      == fishes.roster.members.map(member => length_of(member.look.build))
+    expect fishes.swimmers.all(
+      body => pond.shore.keep_inside(body.at, 0) == body.at
+        and (body.heading.length() - 1).abs() < 0.01
+    )
+    expect pond.hunt.pike.snout().is_finite()
+  }
+}
+
+test "each fish that changes sides at a meeting has just judged that safer" {
+  var pond = Pond.stocked(landscape, 5), switches = 0
+  while pond.time < 40.0 {
+    before = copy pond.fishes.roster
+    nearby = pond.fishes.neighbors()
+    meetings.compare_shoals(edit pond.fishes, nearby, edit pond.rng, step_seconds)
+    for fish, member in pond.fishes.roster.members {
+      if member == before.members[fish] { continue }
+      switches += 1
+      expect pond.fishes.swimmers[fish].choice is some(choice)
+        and choice.age == 0
+        and choice.verdict.go.total() < choice.verdict.stay.total()
+    }
+
+    pond.step(step_seconds)
+  }
+
+  expect switches > 200
 }
