@@ -44,6 +44,7 @@ pub fn Roster.companions_of(self, fish: Int) -> Tally {
   @shoals[member.shoal].minus(member.look)
 }
 
+// How much a fish stands out in its own shoal.
 pub fn Roster.oddness_of(self, fish: Int) -> Int {
   @companions_of(fish).oddness_of(@members[fish].look)
 }
