@@ -78,6 +78,9 @@ fn restart_if_asked(edit pond: Pond) {
     :empty => Pond.empty(pond.shore, choose_seed())
     :stocked => Pond.stocked(pond.shore, choose_seed())
   }
+
+  // Someone who has emptied the pond needs time to fill it in their own way.
+  if restart == :empty { pond.hunt.pike.send_to_rest() }
 }
 
 // An address that ends in `?seed=7` always gives the same pond.

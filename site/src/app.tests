@@ -106,6 +106,9 @@ test "the panel counts the fish as they're emptied out, poured in and eaten" {
   skip(tab, 6s)
   expect tab.texts(css(".counts span")) == ["4 fish", "1 shoal", "0 eaten", "0 got away"]
 
+  tab.click("Pike")
+  press_at(tab, vec2(0, 0))
+  tab.pointer_up()
   tab.set_gpu_drawing(false)
   expect becomes_true(60s, () => tab.texts(css(".counts span")).has("1 eaten"))
   expect tab.texts(css(".counts span"))[0] == "3 fish"

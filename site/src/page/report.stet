@@ -40,7 +40,7 @@ pub fn Report.update(edit self, pond: Pond) {
 
 // A sentence on what's going on.
 pub fn Report.story(self) -> Text {
-  sorted = @now.sorted else 100
+  sorted = @now.sorted else 0
   if @fish == 0 { return "The pond is empty. Pour in some fish." }
   if @is_hunting and sorted >= 85 {
     return "Among their own kind, the fish are hard to single out."

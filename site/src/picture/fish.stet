@@ -67,6 +67,11 @@ pub fn Figure.wake_quad(self) -> Quad {
   }
 }
 
+pub fn Figure.wake_at(self, uv: Vec2, opacity: F32) -> Rgba {
+  strength = 0.02 + 0.28 * smoothstep(0, 0.6, @body.fear)
+  (@color * strength).with_alpha(smoothstep(0.5, 0, (uv - 0.5).length()) * opacity)
+}
+
 // Each stroke is a wave that grows as it runs down the spine.
 fn Figure.place_at(self, uv: Vec2) -> Vec2 {
   straight = (uv - 0.5) * quad_size + vec2(0.5, 0)

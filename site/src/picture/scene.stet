@@ -48,7 +48,7 @@ pub fn draw(pond: Pond, canvas: HTMLCanvasElement, seconds: F32, has_pike_eyes: 
 
 fn Scene.render_underwater(self, edit frame: Frame) -> Texture {
   shadows = @render_shadows(edit frame)
-  wakes = render_wakes(edit frame, @water, @figures, @seconds)
+  wakes = @render_wakes(edit frame)
   frame.render_to_texture(frame.width, frame.height, transparent, (edit pass) => {
     pass.camera = @water.camera()
     draw_lit_bed(edit pass, @water, shadows, wakes)
@@ -99,27 +99,21 @@ fn Scene.render_shadows(self, edit frame: Frame) -> Texture {
 
 // A frightened fish leaves a fading streak of its color. Where a shoal is all one coat, the streaks
 // run together into a ribbon.
-fn render_wakes(
-  edit frame: Frame,
-  water: Water,
-  figures: gpu.Buffer<Figure>,
-  seconds: F32,
-) -> Texture {
-  (width, height) = water.extent_at(6)
-  kept = (seconds * -1.1).exp()
+fn Scene.render_wakes(self, edit frame: Frame) -> Texture {
+  (width, height) = @water.extent_at(6)
+  is_new_pond = @pond.time < 0.1
+  kept: F32 = if is_new_pond { 0 } else { (@seconds * -1.1).exp() }
+
+  // The eye sees faint light too well for a steady fade alone, so a little is also taken off.
+  (lost, opacity) = (@seconds * 0.012, min(@seconds * 16, 1))
   frame.render_to_persistent_texture(0, width, height, (edit pass, before) => {
-    pass.camera = water.camera()
-    pass.fill(pixel => pixel.sample(before, pixel.uv).rgb() * kept)
+    pass.camera = @water.camera()
+    pass.fill(pixel => (pixel.sample(before, pixel.uv).rgb() * kept - lost).max(black))
     pass.draw_quads(
-      figures,
+      @figures,
       :alpha,
       figure => figure.wake_quad(),
-      (pixel, figure) => {
-        strength = 0.02 + 0.26 * smoothstep(0, 0.6, figure.body.fear)
-        (figure.color * strength).with_alpha(
-          smoothstep(0.5, 0, (pixel.uv - 0.5).length()) * min(seconds * 16, 1)
-        )
-      },
+      (pixel, figure) => figure.wake_at(pixel.uv, opacity),
     )
   })
 }
