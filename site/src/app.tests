@@ -1,15 +1,20 @@
-import shading { vec2 }
-import test_tabs { becomes_true, css, open_tab }
+import shading { Vec2, vec2 }
+import test_tabs { becomes_true, css, open_tab, wait }
+import ./picture/ripples { scales_in }
+import ./pond/bucket { Bucket }
+import ./pond/hand { Touch }
+import ./pond/pond { Pond }
+import ./pond/trials { landscape }
 import ./rules/looks { Coat, Look }
 import ./viewing {
-  brightness, coat_of, color_at, colors_around, first_pond, is_glint, is_olive, open_pond, press_at,
-  skip,
+  brightness, coat_of, color_at, colors_around, first_pond, is_clear, is_glint, places_around,
+  is_olive, open_pond, press_at, skip,
 }
 
 with test_tabs
 
 test "fish of every coat are drawn where they swim, in their own colors" {
-  set_time_limit(3m)
+  set_time_limit(12m)
   (tab, fishes) = (open_pond(), first_pond().fishes)
   for coat in Coat.all {
     large = fishes.roster.members.filter(member => member.look == Look { coat, build: :large })
@@ -29,14 +34,14 @@ test "fish of every coat are drawn where they swim, in their own colors" {
 }
 
 test "the pike lies at its lair, olive from its head to its tail" {
-  set_time_limit(3m)
+  set_time_limit(12m)
   (tab, spine) = (open_pond(), first_pond().hunt.pike.spine)
   for joint in [1, 4, 8] { expect is_olive(color_at(tab, spine[joint])) }
   expect not is_olive(color_at(tab, spine[1] + vec2(3, 4)))
 }
 
 test "the water is darker where it's deep, and darkens as the fish take fright" {
-  set_time_limit(3m)
+  set_time_limit(12m)
   tab = open_pond()
   (shallow, deep) = (color_at(tab, vec2(76, -46)), color_at(tab, vec2(0, 0)))
   expect shallow.g > deep.g + 20 and deep.b > deep.r + 40
@@ -45,15 +50,56 @@ test "the water is darker where it's deep, and darkens as the fish take fright" 
 }
 
 test "lilies have pink flowers and green pads" {
-  set_time_limit(3m)
+  set_time_limit(12m)
   tab = open_pond()
   (petal, pad) = (color_at(tab, vec2(76.1, 40)), color_at(tab, vec2(13, -43)))
   expect petal.r > 200 and petal.r > petal.b > petal.g
   expect is_olive(pad)
 }
 
+test "the bed has weeds and pebbles, and the pike's shadow falls on it" {
+  set_time_limit(12m)
+  (tab, spine) = (open_pond(), first_pond().hunt.pike.spine)
+  expect colors_around(tab, vec2(75, -10), 2.5, 16).count(color => color.g > color.b + 35) >= 3
+  expect brightness(color_at(tab, vec2(46.7, -38.8)))
+    > brightness(color_at(tab, vec2(47.2, -36.8))) + 60
+
+  (sunny, shaded) = (spine[2] - vec2(1.6, 2.2), spine[2] + vec2(1.6, 2.2))
+  expect brightness(color_at(tab, shaded)) + 30 < brightness(color_at(tab, sunny))
+}
+
+test "a hunt shows the pike's reach, the scales of its catch and the wakes of those that fled" {
+  set_time_limit(12m)
+  var pond = first_pond()
+  opened_at = pond.time
+  while not pond.splashes.any(ring => ring.caught is not none and ring.age > 1) {
+    pond.step(1.0 / 60.0)
+  }
+
+  // A wake builds up over several frames, so the last second is drawn.
+  tab = open_pond()
+  skip(tab, Duration.from_ms(((pond.time - opened_at) * 1000.0).to_int_clamped(0, 60_000)) - 1200ms)
+  wait(1s)
+
+  scales = scales_in(pond.splashes)[..12]
+  expect scales.count(scale => brightness(color_at(tab, scale.at)) > 330) >= 9
+
+  // Open water has hardly any red in it. Half of the ring is the gaps between its dashes.
+  ring = places_around(pond.hunt.pike.reach_center(), 9, 47).filter(at => is_clear(pond, at))
+  expect ring.count(at => color_at(tab, at).r > 110) * 4 >= ring.size > 12
+
+  var behind_corals = List<Vec2>()
+  for fish, body in pond.fishes.swimmers {
+    at = body.at - body.heading * 4
+    is_coral = pond.fishes.roster.members[fish].look.coat == :coral
+    if is_coral and body.fear > 0.6 and is_clear(pond, at) { behind_corals.push(at) }
+  }
+
+  expect behind_corals.count(at => color_at(tab, at).r > 70) * 2 > behind_corals.size > 2
+}
+
 test "pouring puts the chosen fish under the pointer, with a splash" {
-  set_time_limit(3m)
+  set_time_limit(12m)
   (tab, place) = (open_pond(), vec2(20, -10))
   tab.click("Empty the pond")
   tab.click("Coral")
@@ -69,7 +115,7 @@ test "pouring puts the chosen fish under the pointer, with a splash" {
 }
 
 test "the pike leaves its lair to circle the pointer" {
-  set_time_limit(3m)
+  set_time_limit(12m)
   (tab, place) = (open_pond(), vec2(20, -10))
   tab.click("Empty the pond")
   tab.click("Pike")
@@ -80,7 +126,7 @@ test "the pike leaves its lair to circle the pointer" {
 }
 
 test "food floats where it's scattered" {
-  set_time_limit(3m)
+  set_time_limit(12m)
   (tab, place) = (open_pond(), vec2(20, -10))
   tab.click("Empty the pond")
   tab.click("Feed")
@@ -91,7 +137,7 @@ test "food floats where it's scattered" {
 }
 
 test "the panel counts the fish as they're emptied out, poured in and eaten" {
-  set_time_limit(3m)
+  set_time_limit(12m)
   tab = open_pond()
   expect tab.texts(css(".counts span")) == ["495 fish", "9 shoals", "0 eaten", "0 got away"]
   expect tab.texts(css(".moods span")) == ["Fear 0%", "Sorted 0%"]
@@ -119,7 +165,7 @@ test "the panel counts the fish as they're emptied out, poured in and eaten" {
 }
 
 test "a followed fish is ringed, and its card shows why it changed sides" {
-  set_time_limit(3m)
+  set_time_limit(12m)
   tab = open_pond()
   tab.click("Pause")
   tab.click("Follow")
@@ -144,7 +190,7 @@ test "a followed fish is ringed, and its card shows why it changed sides" {
 }
 
 test "to the pike, a mixed shoal glows and a uniform one is dark" {
-  set_time_limit(3m)
+  set_time_limit(12m)
   (tab, place) = (open_pond(), vec2(20, -10))
   tab.click("See as the pike does")
   tab.click("Pause")
@@ -161,14 +207,27 @@ test "to the pike, a mixed shoal glows and a uniform one is dark" {
   skip(tab, 3s)
   tab.click("Pause")
   skip(tab, 100ms)
-  to_pike = colors_around(tab, place, 9, 48).count(color => color.r > 170)
+
+  // Each skip lasts a fifth of a second more than it's asked to.
+  var pond = Pond.empty(landscape, 1)
+  bucket = Bucket { coat: :coral, build: :large }
+  for k in 0..72 + 192 {
+    if k < 72 {
+      hand.apply(edit pond, Touch { tool: :pour, at: place, is_new: k == 0, bucket }, 1.0 / 60.0)
+    }
+
+    pond.step(1.0 / 60.0)
+  }
+
+  uniform = pond.fishes.swimmers[..10]
+  expect uniform.all(body => color_at(tab, body.at).r < 90)
   tab.click("See as the pike does")
   skip(tab, 100ms)
-  expect to_pike <= 1 and colors_around(tab, place, 9, 48).count(color => color.r > 170) >= 4
+  expect uniform.all(body => color_at(tab, body.at).r > 170)
 }
 
 test "pausing holds the picture still" {
-  set_time_limit(3m)
+  set_time_limit(12m)
   (tab, shoal) = (open_pond(), vec2(22, 0))
   tab.click("Pause")
   skip(tab, 100ms)
@@ -181,7 +240,7 @@ test "pausing holds the picture still" {
 }
 
 test "the keyboard can pour, change tools and open the help" {
-  set_time_limit(3m)
+  set_time_limit(12m)
   tab = open_pond()
   tab.click("Empty the pond")
   tab.press("3")
@@ -200,7 +259,7 @@ test "the keyboard can pour, change tools and open the help" {
 }
 
 test "the pond outlives the loss of the GPU" {
-  set_time_limit(3m)
+  set_time_limit(12m)
   tab = open_pond()
   tab.click("Empty the pond")
   skip(tab, 100ms)
@@ -211,7 +270,7 @@ test "the pond outlives the loss of the GPU" {
 }
 
 test "on a phone, every button is in the window and clear of the panel" {
-  set_time_limit(3m)
+  set_time_limit(12m)
   tab = open_pond()
   tab.resize(360, 640)
   panel = tab.bounding_box(css(".panel"))

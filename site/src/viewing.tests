@@ -43,10 +43,11 @@ pub fn coat_of(color: TestColor) -> Coat? {
 
 pub fn is_olive(color: TestColor) -> Bool { color.g > color.r > color.b + 12 }
 
-// Lets time pass without drawing, which is much quicker, and then draws a few frames.
+// Lets time pass without drawing, which is much quicker, and then draws a few frames. At a lower
+// frame rate than this the page would drop steps, and fall behind a test's own pond.
 pub fn skip(tab: BrowserTab, time: Duration) {
   tab.set_gpu_drawing(false)
-  tab.set_frame_rate(15)
+  tab.set_frame_rate(20)
   wait(time)
   tab.set_gpu_drawing(true)
   wait(200ms)
@@ -61,9 +62,15 @@ pub fn press_at(tab: BrowserTab, at: Vec2) {
   tab.pointer_down()
 }
 
-// The colors at this many places, evenly spaced around a circle.
-pub fn colors_around(tab: BrowserTab, center: Vec2, radius: F32, count: Size) -> List<TestColor> {
-  List.filled_by(count, k => color_at(tab, center + direction(F32(k) / F32(count) * tau) * radius))
+// This many places, evenly spaced around a circle.
+pub fn places_around(center: Vec2, radius: F32, count: Size) -> List<Vec2> {
+  List.filled_by(count, k => center + direction(F32(k) / F32(count) * tau) * radius)
 }
+
+pub fn colors_around(tab: BrowserTab, center: Vec2, radius: F32, count: Size) -> List<TestColor> {
+  places_around(center, radius, count).map(at => color_at(tab, at))
+}
+
+pub fn is_clear(pond: Pond, at: Vec2) -> Bool { pond.fishes.within(2, at).is_empty() }
 
 pub fn is_glint(color: TestColor) -> Bool { color.b > 135 and color.b > color.g > color.r + 10 }

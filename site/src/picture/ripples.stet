@@ -45,10 +45,10 @@ pub fn look_through(pixel: Fragment, water: Water, slopes: Texture, underwater: 
 
 const scales_per_catch = 36
 
-data Scale { at: Vec2, light: Rgb }
+pub data Scale { at: Vec2, light: Rgb }
 
 // A catch leaves a glittering cloud, in the color of the fish that was taken.
-pub fn draw_scales(edit pass: RenderPass, splashes: [Splash]) {
+pub fn scales_in(splashes: [Splash]) -> List<Scale> {
   var scales = List<Scale>()
   for ring in splashes {
     coat = ring.caught?.coat else continue
@@ -59,8 +59,12 @@ pub fn draw_scales(edit pass: RenderPass, splashes: [Splash]) {
     }
   }
 
+  scales
+}
+
+pub fn draw_scales(edit pass: RenderPass, splashes: [Splash]) {
   pass.draw_quads(
-    gpu.Buffer.of(scales),
+    gpu.Buffer.of(scales_in(splashes)),
     :add,
     scale => Quad.square(scale.at, 0.36),
     (pixel, scale) => scale.light.with_alpha(smoothstep(0.5, 0.15, (pixel.uv - 0.5).length())),

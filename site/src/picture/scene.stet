@@ -2,7 +2,7 @@
 import browser
 import gpu
 import graphics { Frame, RenderPass, Texture }
-import shading { Quad, black, smoothstep, transparent }
+import shading { black, smoothstep, transparent }
 import ../pond/pond { Pond }
 import ./bed
 import ./crumbs

@@ -38,7 +38,8 @@ pub fn Water.light_at(self, at: Vec2, shadow: F32) -> Rgb {
   depth = @depth_at(at)
   glade = 0.55 + 0.9 * noise(at * 0.022 + vec2(@time * 0.03, 3))
   sun = (0.5 + @caustics_at(at) * mix(1.4, 0.8, depth)) * glade * (1 - shadow * 0.85)
-  lit = rgb(0.3, 0.38, 0.42) + rgb(1.15, 1.05, 0.75).mix(rgb(0.2, 0.3, 0.5), @gloom) * sun
+  sky = rgb(0.3, 0.38, 0.42) * (1 - shadow * 0.4)
+  lit = sky + rgb(1.15, 1.05, 0.75).mix(rgb(0.2, 0.3, 0.5), @gloom) * sun
 
   // Water absorbs red first, so the shallows are green and the middle is blue.
   lit * (rgb(0.75, 0, 0.12) + rgb(3.2, 1.25, 0.5) * depth).map(absorbed => exp(-absorbed))
