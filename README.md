@@ -54,7 +54,7 @@ cover calls that return, and it isn't proved that none panics.
 - Fear sorts the pond by coat, or by size if there's one coat, and calm blends it gradually.
 - Through whole hunts, each strike starts at the oddest fish in reach, and no other fish is eaten.
   An odd fish is nearly always caught, and one among its likes seldom is.
-- Each fish keeps its own body and stays in the water, whatever the viewer does.
+- Each fish keeps its own body and stays in the water, through random touches and resizes.
 - The picture has the fish, the pike, wakes, shadows, ripples, food and rings where they should be,
   and the page shows the right figures. It has only been run on Chromium's software GPU.
 

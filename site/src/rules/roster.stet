@@ -72,7 +72,7 @@ pub fn Roster.consider(edit self, fish: Int, other: Int, fear: Fear) -> Verdict 
 
   claim result.stay == old @risk_of(fish, fear)
   claim result.go == old risk.judge(@members[fish].look, @shoals[other], fear)
-  claim if result.is_to_go() {
+  claim if result.go.total() < result.stay.total() {
     has_moved(old self, self, [fish], other)
   } else {
     identical(self, old self)
