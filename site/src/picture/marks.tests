@@ -6,7 +6,7 @@ test "the reach and the target are ringed only while the pike hunts" {
   var pond = Pond.empty(landscape, 1)
   center = pond.hunt.pike.reach_center()
   pond.add_shoal([small_coral, small_azure, small_coral], center, vec2(1, 0))
-  for k, edit body in pond.fishes.swimmers { body.at = center + vec2(F32(k), 2) }
+  for k in 0..3 { pond.fishes.body(k).at = center + vec2(F32(k), 2) }
   expect hunt_rings(pond).all(ring => ring.opacity == 0)
 
   pond.hunt.pike.is_hunting = true

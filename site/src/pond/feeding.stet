@@ -36,10 +36,10 @@ pub fn nibble(
   edit crumbs: List<Crumb>,
   edit splashes: List<Splash>,
 ) {
-  for edit body in fishes.swimmers { body.to_crumb = none }
+  for fish in 0..fishes.size() { fishes.body(fish).to_crumb = none }
   for edit crumb in crumbs {
     for fish in nearby.within(8, crumb.at) {
-      edit body = fishes.swimmers[fish]
+      edit body = fishes.body(fish)
       if body.fear > appetite_limit or body.chewing > 0 or crumb.bites_left == 0 { continue }
       offset = crumb.at - body.at
       if offset.length() < body.length / 2 {

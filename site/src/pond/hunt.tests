@@ -11,9 +11,9 @@ test "the pike passes over a nearer fish for an odder one, but not for one out o
     center,
     vec2(1, 0),
   )
-  for edit body in pond.fishes.swimmers { body.at = center }
-  pond.fishes.swimmers[0].at = center + vec2(9.1, 0)
-  pond.fishes.swimmers[2].at = center + vec2(8.9, 0)
+  for fish in 0..pond.fishes.size() { pond.fishes.body(fish).at = center }
+  pond.fishes.body(0).at = center + vec2(9.1, 0)
+  pond.fishes.body(2).at = center + vec2(8.9, 0)
   expect pond.hunt.target(pond.fishes) is none
 
   pond.hunt.pike.lead_to(center)
@@ -70,7 +70,7 @@ test "the pike seldom catches a fish among its likes, and nearly always one that
   for seed in 0..100 {
     var pond = Pond.empty(landscape, seed)
     pond.add_shoal([look, small_coral, small_coral], vec2(0, 0), vec2(1, 0))
-    pond.fishes.swimmers[0].at = pond.hunt.pike.snout()
+    pond.fishes.body(0).at = pond.hunt.pike.snout()
     splash = pond.hunt.snap(edit pond.fishes, 0, edit pond.rng)
     expect (splash.caught == look) == (pond.fishes.roster.eaten == 1)
     eaten += pond.fishes.roster.eaten

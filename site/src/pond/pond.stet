@@ -5,7 +5,6 @@ import shading { Vec2, direction }
 import ../rules/looks { Look }
 import ../rules/sorting
 import ./bucket { Bucket }
-import ./course { Course, new_seed }
 import ./feeding { Crumb }
 import ./fright
 import ./geometry { Shore, random_heading, random_place_near }
@@ -61,7 +60,7 @@ pub fn Pond.pour(edit self, look: Look, near: Vec2) {
   if @is_full() { return }
   (at, heading) = (@shore.keep_inside(near, 3), random_heading(edit @rng))
   @fishes.pour(look, at, heading, edit @rng)
-  @fishes.swimmers[@fishes.size() - 1].speed = landing_speed
+  @fishes.body(@fishes.size() - 1).speed = landing_speed
   @splashes.push(Splash { at, radius: 9 })
 }
 
@@ -80,14 +79,7 @@ pub fn Pond.follow_nearest(edit self, at: Vec2) {
 }
 
 pub fn Pond.add_shoal(edit self, newcomers: [Look], center: Vec2, heading: Vec2) {
-  first = @fishes.size()
-  for look in newcomers {
-    at = random_place_near(center, 10, edit @rng)
-    @fishes.pour(look, at, heading, edit @rng)
-  }
-
-  laid = Course(center, heading, newcomers.size, new_seed(edit @rng))
-  @fishes.split_off(List.filled_by(newcomers.size, k => first + k), laid)
+  @fishes.pour_shoal(newcomers, center, heading, edit @rng)
 }
 
 pub fn Pond.percent_sorted(self) -> Int? { sorting.percent_sorted(@fishes.roster.shoals) }
@@ -120,7 +112,8 @@ fn Pond.pass_time(edit self, seconds: F32) {
   @time += seconds
   splash.spread(edit @splashes, seconds)
   feeding.drift(edit @crumbs, seconds)
-  for edit body in @fishes.swimmers {
+  for fish in 0..@fishes.size() {
+    edit body = @fishes.body(fish)
     body.pass_time(seconds)
     fright.update_fear(edit body, @hunt.pike, seconds)
   }

@@ -5,13 +5,45 @@ import shading { Vec2 }
 import ../rules/looks { Look }
 import ../rules/roster { Roster }
 import ./course { Course, new_seed }
+import ./geometry { random_place_near }
 import ./neighbors { Neighbors }
 import ./swimmer { Swimmer }
 
 pub type Population {
   pub readonly roster: Roster,
-  pub swimmers: List<Swimmer> = [],
-  pub courses: List<Course> = [],
+  pub readonly swimmers: List<Swimmer> = [],
+  pub readonly courses: List<Course> = [],
+}
+  // Each member has one body, and each shoal has one course.
+  claim @swimmers.size == @roster.members.size
+  claim @courses.size == @roster.shoals.size
+  // Until one is eaten, every fish keeps its position, its number and its look.
+  claim every pub method except [remove_eaten, body, course] {
+    keeps_every_fish(old @roster, @roster)
+  }
+  // Only a fish's own choice brings strangers together.
+  claim every pub method except [consider, remove_eaten, body, course] {
+    gives_no_new_companions(old @roster, @roster)
+  }
+
+pub spec fn keeps_every_fish(before: Roster, after: Roster) -> Bool {
+  after.members.size >= before.members.size
+    and after.eaten == before.eaten
+    and every fish, member in before.members {
+      after.members[fish].number == member.number and after.members[fish].look == member.look
+    }
+}
+
+// Each fish that was there before is now only with fish that it was with then.
+pub spec fn gives_no_new_companions(before: Roster, after: Roster) -> Bool {
+  every fish, one in after.members {
+    every companion, other in after.members {
+      if fish < before.members.size and one.shoal == other.shoal {
+        companion < before.members.size
+          and before.members[fish].shoal == before.members[companion].shoal
+      }
+    }
+  }
 }
 
 pub fn Population.new() -> Population { Population { roster: Roster() } }
@@ -19,6 +51,11 @@ pub fn Population.new() -> Population { Population { roster: Roster() } }
 pub fn Population.size(self) -> Int { @swimmers.size }
 
 pub fn Population.shoal_of(self, fish: Int) -> Int { @roster.members[fish].shoal }
+
+// Other modules can change a body or a course through these, but can't add or remove one.
+pub fn Population.body(self, fish: Int) -> edit Swimmer { @swimmers[fish] }
+
+pub fn Population.course(self, shoal: Int) -> edit Course { @courses[shoal] }
 
 pub fn Population.find(self, number: Int) -> Int? {
   @roster.members.find_where(member => member.number == number)
@@ -39,6 +76,8 @@ pub fn Population.within(self, radius: F32, center: Vec2) -> List<Int> {
 }
 
 pub fn Population.pour(edit self, look: Look, at: Vec2, heading: Vec2, edit rng: Rng) {
+  claim identical(@swimmers[..@swimmers.size - 1], old @swimmers[..])
+
   shoal = @roster.pour(look)
   @swimmers.push(Swimmer {
     at,
@@ -47,7 +86,25 @@ pub fn Population.pour(edit self, look: Look, at: Vec2, heading: Vec2, edit rng:
     stroke: F32(rng.below(6)),
   })
 
-  @set_course(shoal, Course(at, heading, 1, new_seed(edit rng)))
+  set_course(edit @courses, shoal, Course(at, heading, 1, new_seed(edit rng)))
+}
+
+// Pours in fish that arrive as one shoal.
+pub fn Population.pour_shoal(
+  edit self,
+  newcomers: [Look],
+  center: Vec2,
+  heading: Vec2,
+  edit rng: Rng,
+) {
+  first = @size()
+  for look in newcomers {
+    at = random_place_near(center, 10, edit rng)
+    @pour(look, at, heading, edit rng)
+  }
+
+  laid = Course(center, heading, newcomers.size, new_seed(edit rng))
+  @form_shoal(List.filled_by(newcomers.size, k => first + k), laid)
 }
 
 pub fn Population.consider(edit self, fish: Int, other: Int) {
@@ -57,20 +114,56 @@ pub fn Population.consider(edit self, fish: Int, other: Int) {
   if verdict.is_to_go() { body.behind = @courses[other].entry_for(body.at) }
 }
 
-// Makes these fish a shoal of their own, on this course.
+// Makes some of a shoal's fish a shoal of their own, on this course.
 pub fn Population.split_off(edit self, parted: [Int], take laid: Course) {
+  proved require @are_together(parted)
+  claim has_split_off(old self, self, parted)
+
+  @form_shoal(parted, laid)
+}
+
+pub spec fn Population.are_together(self, group: [Int]) -> Bool {
+  (every fish in group { 0 <= fish < @size() })
+    and every fish in group { @shoal_of(fish) == @shoal_of(group[0]) }
+}
+
+// Those fish are now a shoal by themselves, and the rest are where they were.
+pub spec fn has_split_off(before: Population, after: Population, parted: [Int]) -> Bool {
+  after.size() == before.size()
+    and keeps_every_fish(before.roster, after.roster)
+    and every fish in 0..before.size() {
+      if parted.has(fish) {
+        every other in 0..before.size() {
+          (after.shoal_of(other) == after.shoal_of(fish)) == parted.has(other)
+        }
+      } else {
+        after.shoal_of(fish) == before.shoal_of(fish)
+      }
+    }
+}
+
+// This could put strangers together, so it's private.
+fn Population.form_shoal(edit self, parted: [Int], take laid: Course) {
   for fish in parted { @swimmers[fish].behind = laid.entry_for(@swimmers[fish].at) }
   shoal = @roster.split_off(parted)
-  @set_course(shoal, laid)
+  set_course(edit @courses, shoal, laid)
 }
 
 pub fn Population.remove_eaten(edit self, fish: Int) {
+  // Every other fish is still there, with the body that it had.
+  claim @size() == old @size() - 1
+  claim every other in 0..@size() {
+    was_at = if other == fish { @size() } else { other }
+    @roster.members[other] == (old @roster.members)[was_at]
+      and identical(@swimmers[other], (old @swimmers)[was_at])
+  }
+
   @roster.remove_eaten(fish)
   _ = @swimmers.swap_remove(fish)
 }
 
-fn Population.set_course(edit self, shoal: Int, take laid: Course) {
-  if shoal == @courses.size { @courses.push(laid) } else { @courses[shoal] = laid }
+fn set_course(edit courses: List<Course>, shoal: Int, take laid: Course) {
+  if shoal == courses.size { courses.push(laid) } else { courses[shoal] = laid }
 }
 
 // How many fish a shoal has, with their mean place and their mean fear.

@@ -19,6 +19,15 @@ test "a cut parts the fish on one side of the line from those on the other" {
   }
 }
 
+test "a cut leaves alone another shoal that swims in the same place" {
+  var pond = one_shoal(50)
+  pond.add_shoal(List.filled(50, small_coral), vec2(0, 0), vec2(1, 0))
+  bystanders = pond.fishes.roster.members.filter(member => member.number > 50)
+  cut(edit pond.fishes, pond.fishes.shoal_of(0), vec2(0, 0), vec2(1, 0), edit pond.rng)
+  expect pond.fishes.roster.members[50..] == bystanders
+  expect shoal_sizes(pond) is [_, _, 50]
+}
+
 test "a calm shoal forks only if it's too large" {
   (size, parts) = each((75, 1), (100, 2))
   var pond = one_shoal(size)

@@ -15,8 +15,8 @@ pub fn steer_shoals(edit fishes: Population, around: Surroundings, seconds: F32)
   for shoal, summary in summaries {
     if summary.size == 0 { continue }
     urge = urge_of(fishes, shoal, summary, around) + longing_of(summary, summaries)
-    fishes.courses[shoal].advance(urge, summary.size, summary.fear, seconds)
-    fishes.courses[shoal].keep_afloat(around.shore)
+    fishes.course(shoal).advance(urge, summary.size, summary.fear, seconds)
+    fishes.course(shoal).keep_afloat(around.shore)
   }
 }
 
@@ -57,7 +57,7 @@ pub fn move_fish(edit fishes: Population, around: Surroundings, seconds: F32) {
     jostle = jostle_on(fishes, fish, around.nearby)
     avoiding = fright.escape_from(around.hunter, at) + around.shore.push_at(at, 4) * 20
 
-    edit body = fishes.swimmers[fish]
+    edit body = fishes.body(fish)
     body.behind = fishes.courses[member.shoal].settle(member.number, body.behind, seconds)
     following = fishes.courses[member.shoal].velocity_for(member.number, body.behind, at)
     wanted = if body.to_crumb is some(way) { way.normalize_or_zero() * 9 } else { following }

@@ -16,7 +16,7 @@ pub fn shoal_sizes(pond: Pond) -> List<Int> {
 }
 
 pub fn frighten_all(edit pond: Pond, fear: F32) {
-  for edit body in pond.fishes.swimmers { body.fear = fear }
+  for fish in 0..pond.fishes.size() { pond.fishes.body(fish).fear = fear }
 }
 
 pub fn keep_pike_resting(edit pond: Pond) { pond.hunt.pike.mood_seconds_left = 1e6 }
