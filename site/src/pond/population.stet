@@ -3,7 +3,8 @@
 import random { Rng }
 import shading { Vec2 }
 import ../rules/looks { Look }
-import ../rules/roster { Roster }
+import ../rules/risk
+import ../rules/roster { Roster, has_moved }
 import ./course { Course, new_seed }
 import ./geometry { random_place_near }
 import ./neighbors { Neighbors }
@@ -108,6 +109,16 @@ pub fn Population.pour_shoal(
 }
 
 pub fn Population.consider(edit self, fish: Int, other: Int) {
+  // It judges by its own look and its own fear, and no other fish moves.
+  spec fear = old @swimmers[fish].whole_fear()
+  spec stay = old @roster.risk_of(fish, fear)
+  spec go = old risk.judge(@roster.members[fish].look, @roster.shoals[other], fear)
+  claim if go.total() < stay.total() {
+    has_moved(old @roster, @roster, [fish], other)
+  } else {
+    identical(@roster, old @roster)
+  }
+
   edit body = @swimmers[fish]
   verdict = @roster.consider(fish, other, body.whole_fear())
   body.remember(verdict)

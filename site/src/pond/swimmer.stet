@@ -43,6 +43,8 @@ pub fn Swimmer.swim(edit self, wanted: Vec2, seconds: F32) {
 
 // The fear as the rules take it.
 pub fn Swimmer.whole_fear(self) -> Fear {
+  claim if 0 <= @fear <= 1 { (F32(result) - @fear * 100).abs() <= 0.501 }
+
   (@fear * F32(max_fear)).round().to_int_clamped(0, max_fear)
 }
 

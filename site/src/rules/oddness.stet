@@ -23,6 +23,19 @@ pub proof fn oddness_is_mean_contrast(fishes: Roster, fish: Int) {
   contrast_adds_up(fishes.members, own)
 }
 
+// The same goes for the oddness that a fish expects to have in a shoal that it's thinking of
+// joining.
+pub proof fn expected_oddness_is_mean_contrast(fishes: Roster, fish: Int, other: Int) {
+  require 0 <= fish < fishes.members.size and 0 <= other < fishes.shoals.size
+
+  spec joined = Member { ..fishes.members[fish], shoal: other }
+  spec companions = fishes.members.count(member => member.shoal == other)
+  claim fishes.shoals[other].oddness_of(joined.look)
+    == if companions == 0 { 1000 } else { total_contrast(fishes.members, joined) / companions }
+
+  contrast_adds_up(fishes.members, joined)
+}
+
 proof fn contrast_adds_up(members: [Member], own: Member) {
   claim total_contrast(members, own)
     == 750 * (

@@ -16,6 +16,8 @@ pub fn Risk.total(self) -> Int { @too_few + @standing_out }
 pub fn judge(look: Look, companions: Tally, fear: Fear) -> Risk {
   require companions.size >= 0
 
+  claim result.total() == 4000 / (companions.size + 1) + companions.oddness_of(look) * fear / 100
+
   Risk {
     too_few: shared_danger / (companions.size + 1),
     standing_out: companions.oddness_of(look) * fear / max_fear,

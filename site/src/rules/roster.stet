@@ -104,7 +104,7 @@ pub fn Roster.split_off(edit self, parted: [Int]) -> Int {
 }
 
 // Those fish are now in that shoal, and nothing else about any fish has changed.
-spec fn has_moved(before: Roster, after: Roster, moved: [Int], shoal: Int) -> Bool {
+pub spec fn has_moved(before: Roster, after: Roster, moved: [Int], shoal: Int) -> Bool {
   after.members.size == before.members.size
     and after.eaten == before.eaten
     and every fish in 0..before.members.size {
