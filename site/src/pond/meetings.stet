@@ -2,18 +2,35 @@
 import random { Rng }
 import shading { mix, smoothstep }
 import ./neighbors { Neighbors }
-import ./population { Population }
+import ./population { Population, keeps_every_fish }
 
 // A fish can judge another shoal when one of that shoal's fish is this near.
 const sight: F32 = 13
 
 pub fn compare_shoals(edit fishes: Population, nearby: Neighbors, edit rng: Rng, seconds: F32) {
+  proved require is_up_to_date(nearby, fishes)
+
+  // A fish only weighs up a shoal that it can see.
+  claim before Population.consider(now, fish, shoal) {
+    any stranger in 0..now.size() {
+      now.shoal_of(stranger) == shoal
+        and (now.swimmers[stranger].at - now.swimmers[fish].at).length_squared() <= 13 * 13
+    }
+  }
+
+  claim keeps_every_fish(old fishes.roster, fishes.roster)
+
   for fish in 0..fishes.size() {
     if not rng.chance(glances_per_second(fishes, fish) * seconds) { continue }
     strangers = nearby.within(sight, fishes.swimmers[fish].at)
       .filter(other => fishes.shoal_of(other) != fishes.shoal_of(fish))
     if rng.choice(strangers) is some(stranger) { fishes.consider(fish, fishes.shoal_of(stranger)) }
   }
+}
+
+pub spec fn is_up_to_date(nearby: Neighbors, fishes: Population) -> Bool {
+  nearby.places.size == fishes.size()
+    and every fish, body in fishes.swimmers { identical(nearby.places[fish], body.at) }
 }
 
 // A fish that's frightened or short of company keeps looking around. A contented one seldom does,

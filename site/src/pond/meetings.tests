@@ -30,6 +30,16 @@ test "shoals that are out of each other's sight trade nobody" {
   expect shoal_sizes(pond) == [25, 45] and pond.fishes.swimmers.all(body => body.choice is none)
 }
 
+test "a fish sees another shoal at 13 units, in any direction, and no farther" {
+  (distance, shoals) = each((F32(12.9), 1), (F32(13.1), 2))
+  var pond = Pond.empty(landscape, 1)
+  pond.pour(small_coral, vec2(0, 0))
+  pond.pour(small_coral, each(vec2(1, 0), vec2(0, -1), vec2(-0.6, 0.8)) * distance)
+  nearby = pond.fishes.neighbors()
+  compare_shoals(edit pond.fishes, nearby, edit pond.rng, 1)
+  expect shoal_sizes(pond).size == shoals
+}
+
 test "fear alone sorts a mixed pond, with no fish eaten" {
   var pond = Pond.stocked(landscape, each(1, 2, 3))
   keep_pike_resting(edit pond)

@@ -6,7 +6,11 @@ const cells_across = 64
 
 // Each cell has a chain of fish, which starts in `first_in_cell` and goes on through
 // `next_in_cell`.
-pub type Neighbors { places: List<Vec2>, first_in_cell: List<Int?>, next_in_cell: List<Int?> }
+pub type Neighbors {
+  pub readonly places: List<Vec2>,
+  first_in_cell: List<Int?>,
+  next_in_cell: List<Int?>,
+}
 
 pub fn Neighbors.new(take places: List<Vec2>) -> Neighbors {
   var first_in_cell: List<Int?> = List.filled(cells_across * cells_across, none)
@@ -37,6 +41,10 @@ pub fn Neighbors.each_within(self, radius: F32, center: Vec2, visit: fn(Int)) {
 }
 
 pub fn Neighbors.within(self, radius: F32, center: Vec2) -> List<Int> {
+  claim every fish in result {
+    0 <= fish < @places.size and (@places[fish] - center).length_squared() <= radius * radius
+  }
+
   var found = List<Int>()
   @each_within(radius, center, fish => found.push(fish))
   found
