@@ -4,7 +4,7 @@ import shading { Vec2, mix }
 import ../rules/tally { max_oddness }
 import ./geometry { Shore }
 import ./pike { Pike }
-import ./population { Population }
+import ./population { Population, keeps_every_fish, loses_only }
 import ./splash { Splash }
 import ./splits
 
@@ -24,6 +24,43 @@ pub fn Hunt.step(
   edit rng: Rng,
   seconds: F32,
 ) -> Splash? {
+  // A pike that's ready and hunting strikes as soon as any fish is in reach, and at the oddest.
+  claim if old @jaws is :ready {
+    (@jaws is :striking(_, _))
+      == (@pike.is_hunting and any body in fishes.swimmers { is_in_reach(@pike, body.at) })
+  }
+
+  claim if @jaws is :striking(prey, _) {
+    match old @jaws {
+      :ready => is_oddest_in_reach(@pike, fishes, prey)
+      :striking(first_prey, _) => prey == first_prey
+      :recovering(_) => false
+    }
+  }
+
+  // Nothing happens to the fish until a strike ends.
+  claim (result is not none) == (old @jaws is :striking(_, _) and @jaws is not :striking(_, _))
+  claim if result is none { identical(fishes, old fishes) }
+
+  // Then only the prey can be eaten, and only if the pike's snout has got to it.
+  claim if old @jaws is :striking(prey, _) and result is some(splash) {
+    if splash.caught is some(look) {
+      loses_only(old fishes.roster, fishes.roster, prey)
+        and look == (old fishes).roster.members[prey].look
+        and ((old fishes).swimmers[prey].at - @pike.spine[0]).length() < 2.2
+    } else {
+      keeps_every_fish(old fishes.roster, fishes.roster) and fishes.size() == old fishes.size()
+    }
+  }
+
+  // Whether or not it's eaten, its shoal is cut along the pike's path.
+  claim if old @jaws is :striking(prey, _) and result is not none {
+    any splits.cut(_, shoal, through, along, _) returned _ {
+      shoal == (old fishes).shoal_of(prey)
+        and identical((through, along), (@pike.spine[0], @pike.heading))
+    }
+  }
+
   @pike.pass_time(seconds)
   @move_pike(fishes, shore, seconds)
   match @jaws {
@@ -37,8 +74,31 @@ pub fn Hunt.step(
   none
 }
 
+// The reach is a circle of 9 units, around a point that's 8 ahead of the snout.
+spec fn is_in_reach(hunter: Pike, at: Vec2) -> Bool {
+  (at - (hunter.spine[0] + hunter.heading * 8)).length() <= 9
+}
+
+pub spec fn is_oddest_in_reach(hunter: Pike, fishes: Population, prey: Int) -> Bool {
+  0 <= prey < fishes.size()
+    and is_in_reach(hunter, fishes.swimmers[prey].at)
+    and every fish, body in fishes.swimmers {
+      if is_in_reach(hunter, body.at) {
+        fishes.roster.oddness_of(fish) <= fishes.roster.oddness_of(prey)
+      }
+    }
+}
+
 // The fish that the pike is striking at, or would if it were ready.
 pub fn Hunt.target(self, fishes: Population) -> Int? {
+  claim if @jaws is not :striking(_, _) {
+    match result {
+      some(prey) => @pike.is_hunting and is_oddest_in_reach(@pike, fishes, prey)
+      none => not @pike.is_hunting
+        or every body in fishes.swimmers { not is_in_reach(@pike, body.at) }
+    }
+  }
+
   if @jaws is :striking(prey, _) { return prey }
   if not @pike.is_hunting { return none }
   fishes.roster.most_conspicuous(fishes.within(pike.reach, @pike.reach_center()))

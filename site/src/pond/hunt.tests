@@ -1,7 +1,7 @@
 import shading { vec2 }
 import ../rules/samples { large_azure, large_coral, small_azure, small_coral }
 import ./pond { Pond }
-import ./trials { landscape, run_for, step_seconds }
+import ./trials { landscape, run_for, shoal_sizes, step_seconds }
 
 test "the pike passes over a nearer fish for an odder one, but not for one out of reach" {
   var pond = Pond.empty(landscape, 1)
@@ -77,6 +77,30 @@ test "the pike seldom catches a fish among its likes, and nearly always one that
   }
 
   expect fewest <= eaten <= most
+}
+
+// The pike is on the last step of a strike at fish 0, which is this far ahead of its snout. That's
+// the odd one of a shoal which lies on both sides of the pike's path.
+fn about_to_snap(distance: F32, seed: Int) -> Pond {
+  var pond = Pond.empty(landscape, seed)
+  (snout, heading) = (pond.hunt.pike.snout(), pond.hunt.pike.heading)
+  pond.add_shoal([large_azure] + List.filled(7, small_coral), snout, heading)
+  pond.fishes.body(0).at = snout + vec2(distance, 0.01).rotate(heading)
+  for fish in 1..8 {
+    pond.fishes.body(fish).at = snout + vec2(4, if fish < 3 { 5 } else { -5 }).rotate(heading)
+  }
+
+  pond.hunt.jaws = :striking(0, 0)
+  pond
+}
+
+test "a strike only catches prey that it has reached, and cuts the shoal either way" {
+  (distance, is_caught, sizes) = each((F32(2.1), true, [2, 5]), (F32(2.3), false, [3, 5]))
+  var pond = about_to_snap(distance, each(1, 2, 3))
+  splash = pond.hunt.step(edit pond.fishes, landscape, edit pond.rng, 0)
+  expect splash is some(ring) and (ring.caught == large_azure) == is_caught
+  expect shoal_sizes(pond) == sizes
+  expect pond.hunt.misses + pond.fishes.roster.eaten == 1
 }
 
 test "the pike circles where it's led, and goes home a while after it's let go" {

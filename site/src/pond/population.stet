@@ -4,7 +4,7 @@ import random { Rng }
 import shading { Vec2 }
 import ../rules/looks { Look }
 import ../rules/risk
-import ../rules/roster { Roster, has_moved }
+import ../rules/roster { Member, Roster, has_moved }
 import ./course { Course, new_seed }
 import ./geometry { random_place_near }
 import ./neighbors { Neighbors }
@@ -27,12 +27,14 @@ pub type Population {
     gives_no_new_companions(old @roster, @roster)
   }
 
+spec fn is_same_fish(one: Member, other: Member) -> Bool {
+  one.number == other.number and one.look == other.look
+}
+
 pub spec fn keeps_every_fish(before: Roster, after: Roster) -> Bool {
   after.members.size >= before.members.size
     and after.eaten == before.eaten
-    and every fish, member in before.members {
-      after.members[fish].number == member.number and after.members[fish].look == member.look
-    }
+    and every fish, member in before.members { is_same_fish(member, after.members[fish]) }
 }
 
 // Each fish that was there before is now only with fish that it was with then.
@@ -68,6 +70,10 @@ pub fn Population.neighbors(self) -> Neighbors { Neighbors(@swimmers.map(body =>
 
 // This measures to every fish. For many places, `neighbors` is quicker.
 pub fn Population.within(self, radius: F32, center: Vec2) -> List<Int> {
+  claim every fish: Int {
+    result.has(fish) == (0 <= fish < @size() and (@swimmers[fish].at - center).length() <= radius)
+  }
+
   var found = List<Int>()
   for fish, body in @swimmers {
     if (body.at - center).length() <= radius { found.push(fish) }
@@ -171,6 +177,16 @@ pub fn Population.remove_eaten(edit self, fish: Int) {
 
   @roster.remove_eaten(fish)
   _ = @swimmers.swap_remove(fish)
+}
+
+// That fish has been eaten, and the last has its position. The rest keep theirs.
+pub spec fn loses_only(before: Roster, after: Roster, lost: Int) -> Bool {
+  0 <= lost < before.members.size
+    and after.members.size == before.members.size - 1
+    and after.eaten == before.eaten + 1
+    and every fish, member in after.members {
+      is_same_fish(member, before.members[if fish == lost { after.members.size } else { fish }])
+    }
 }
 
 fn set_course(edit courses: List<Course>, shoal: Int, take laid: Course) {
