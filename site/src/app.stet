@@ -13,7 +13,16 @@ import ./page/toolbar { Toolbar }
 import ./picture/scene
 import ./pond/geometry { Shore }
 import ./pond/hand
+import ./pond/hunt { Hunt }
+import ./pond/meetings
 import ./pond/pond { Pond }
+import ./pond/population { Population }
+import ./pond/splits
+
+// A fish is only moved to another shoal, or eaten, by way of the functions that claim the rules.
+claim never uses Population.consider except [meetings.compare_shoals]
+claim never uses Population.split_off except [splits.cut]
+claim never uses Population.remove_eaten except [Hunt.step]
 
 const step_seconds = 1.0 / 60.0
 const ms_between_reports = 250.0

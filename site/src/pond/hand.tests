@@ -48,6 +48,31 @@ test "leading wakes the pike, and it hunts on when it's let go" {
   expect pond.hunt.pike.is_hunting and pond.hunt.pike.lure is none
 }
 
+test "the pike keeps to its prey, whatever the viewer does during the strike" {
+  var pond = Pond.stocked(landscape, 1)
+  while pond.hunt.jaws is not :striking(_, _) { pond.step(step_seconds) }
+  number = prey_number(pond)
+  touch = Touch {
+    tool: each(Tool.pour, :lead, :feed),
+    at: pond.hunt.pike.reach_center(),
+    is_new: true,
+  }
+
+  var steps = 0
+  while pond.hunt.jaws is :striking(_, _) {
+    expect prey_number(pond) == number
+    apply(edit pond, touch, step_seconds)
+    pond.step(step_seconds)
+    steps += 1
+  }
+
+  expect number is not none and steps > 2
+}
+
+fn prey_number(pond: Pond) -> Int? {
+  pond.hunt.target(pond.fishes).map(prey => pond.fishes.roster.members[prey].number)
+}
+
 test "feeding calls off the pike, and only so much food stays afloat" {
   var pond = Pond.empty(landscape, 1)
   hold(edit pond, Touch { ..pouring, tool: :lead }, 1)

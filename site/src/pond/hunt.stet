@@ -14,7 +14,9 @@ const bite_radius: F32 = 2.2
 // Nothing else removes a fish, so `prey` keeps its position in the roster for the whole strike.
 pub type Jaws = ready | striking(prey: Int, seconds_left: F32) | recovering(seconds_left: F32)
 
-pub data Hunt { pike: Pike, jaws: Jaws = :ready, misses: Int = 0 }
+pub type Hunt { pub pike: Pike, pub readonly jaws: Jaws = :ready, pub readonly misses: Int = 0 }
+
+pub fn Hunt.new(shore: Shore) -> Hunt { Hunt { pike: Pike(shore) } }
 
 // Returns a splash if a strike has just ended.
 pub fn Hunt.step(

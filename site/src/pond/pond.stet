@@ -8,11 +8,10 @@ import ./bucket { Bucket }
 import ./feeding { Crumb }
 import ./fright
 import ./geometry { Shore, random_heading, random_place_near }
-import ./hunt { Hunt }
+import ./hunt { Hunt, is_oddest_in_reach }
 import ./meetings
 import ./nursery { Nursery }
-import ./pike { Pike }
-import ./population { Population }
+import ./population { Population, keeps_every_fish }
 import ./splash { Splash }
 import ./splits
 import ./swimming { Surroundings }
@@ -37,7 +36,7 @@ pub data Pond {
 }
 
 pub fn Pond.empty(shore: Shore, seed: Int) -> Pond {
-  Pond { shore, fishes: Population(), hunt: Hunt { pike: Pike(shore) }, rng: random.new(seed) }
+  Pond { shore, fishes: Population(), hunt: Hunt(shore), rng: random.new(seed) }
 }
 
 // A pond with a ring of shoals, each of them well mixed.
@@ -86,6 +85,23 @@ pub fn Pond.percent_sorted(self) -> Int? { sorting.percent_sorted(@fishes.roster
 
 // Moves everything on by one short step. The page uses 1/60 of a second.
 pub fn Pond.step(edit self, seconds: F32) {
+  // A strike starts at the oddest fish in reach, and its `prey` names that fish until it ends.
+  claim if @hunt.jaws is :striking(prey, _) {
+    if old @hunt.jaws is :striking(first_prey, _) {
+      prey == first_prey and keeps_every_fish(old @fishes.roster, @fishes.roster)
+    } else {
+      is_oddest_in_reach(@hunt.pike, @fishes, prey)
+    }
+  }
+
+  // No fish but that one ever leaves the pond.
+  claim every fish, member in old @fishes.roster.members {
+    (old @hunt.jaws is :striking(prey, _) and prey == fish)
+      or any survivor in @fishes.roster.members { survivor.number == member.number }
+  }
+
+  claim if old @fishes.size() <= 900 { @fishes.size() <= 900 }
+
   @pass_time(seconds)
   if not @hunt.pike.is_hunting {
     @drop_windfall(seconds)
@@ -100,6 +116,8 @@ pub fn Pond.step(edit self, seconds: F32) {
   around = Surroundings { nearby, shore: @shore, hunter: @hunt.pike, crumbs: @crumbs }
   swimming.steer_shoals(edit @fishes, around, seconds)
   swimming.move_fish(edit @fishes, around, seconds)
+
+  prove keeps_every_fish(old @fishes.roster, @fishes.roster)
 
   // This comes last, since eating a fish leaves `nearby` out of date.
   if @hunt.step(edit @fishes, @shore, edit @rng, seconds) is some(ring) {

@@ -6,6 +6,8 @@ import ./population { Population, has_split_off, keeps_every_fish }
 
 // A shoal that's too large to hold together soon forks. Fear holds a larger one together.
 pub fn fork_large_shoals(edit fishes: Population, edit rng: Rng, seconds: F32) {
+  claim keeps_every_fish(old fishes.roster, fishes.roster) and fishes.size() == old fishes.size()
+
   for shoal, summary in fishes.summaries() {
     largest = mix(75, 150, smoothstep(0.05, 0.4, summary.fear))
     if F32(summary.size) > largest and rng.chance(0.3 * seconds) {

@@ -18,6 +18,11 @@ pub type Roster {
 }
   // Every fish that was poured is either swimming or eaten.
   claim @poured == @members.size + @eaten
+  // No two fish have the same number, so none is listed twice.
+  claim every member in @members { member.number <= @poured }
+  claim every fish, one in @members {
+    every twin, other in @members { fish == twin or one.number != other.number }
+  }
   // Every fish is in one shoal, and the shoals add up to all the fish.
   claim every member in @members { 0 <= member.shoal < @shoals.size }
   claim @shoals.sum(counted => counted.size) == @members.size
