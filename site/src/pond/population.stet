@@ -83,7 +83,12 @@ pub fn Population.within(self, radius: F32, center: Vec2) -> List<Int> {
 }
 
 pub fn Population.pour(edit self, look: Look, at: Vec2, heading: Vec2, edit rng: Rng) {
+  // The new fish is alone, and the others keep their bodies and their courses.
+  spec newcomer = old @size()
+  claim @size() == newcomer + 1 and @roster.members[newcomer].look == look
+  claim @roster.shoals[@shoal_of(newcomer)].size == 1
   claim identical(@swimmers[..@swimmers.size - 1], old @swimmers[..])
+  claim every fish in 0..newcomer { identical(@course_of(fish), (old self).course_of(fish)) }
 
   shoal = @roster.pour(look)
   @swimmers.push(Swimmer {
@@ -135,8 +140,17 @@ pub fn Population.consider(edit self, fish: Int, other: Int) {
 pub fn Population.split_off(edit self, parted: [Int], take laid: Course) {
   proved require @are_together(parted)
   claim has_split_off(old self, self, parted)
+  claim every fish in 0..@size() {
+    identical(@course_of(fish), if parted.has(fish) { laid } else { (old self).course_of(fish) })
+  }
 
   @form_shoal(parted, laid)
+}
+
+spec fn Population.course_of(self, fish: Int) -> Course {
+  require 0 <= fish < @size()
+
+  @courses[@shoal_of(fish)]
 }
 
 pub spec fn Population.are_together(self, group: [Int]) -> Bool {
