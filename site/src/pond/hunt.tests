@@ -103,6 +103,47 @@ test "a strike only catches prey that it has reached, and cuts the shoal either 
   expect pond.hunt.misses + pond.fishes.roster.eaten == 1
 }
 
+// The pike has just begun a strike at fish 3, the odd one, which is across its path from the rest.
+fn striking(seed: Int) -> Pond {
+  var pond = Pond.empty(landscape, seed)
+  (center, heading) = (pond.hunt.pike.reach_center(), pond.hunt.pike.heading)
+  pond.add_shoal(List.filled(3, small_coral) + [large_azure], center, heading)
+  for fish in 0..4 {
+    pond.fishes.body(fish).at = center + vec2(3, if fish == 3 { 5 } else { -5 }).rotate(heading)
+  }
+
+  pond.hunt.pike.lead_to(center)
+  _ = pond.hunt.step(edit pond.fishes, landscape, edit pond.rng, step_seconds)
+  expect pond.hunt.jaws is :striking(3, _)
+  pond
+}
+
+// Lets the pike move until its jaws are as wanted, while the fish hold still.
+fn seconds_until(edit pond: Pond, is_wanted: fn(Jaws) -> Bool) -> F32 {
+  var seconds: F32 = 0
+  while seconds < 60 and not is_wanted(pond.hunt.jaws) {
+    _ = pond.hunt.step(edit pond.fishes, landscape, edit pond.rng, step_seconds)
+    seconds += step_seconds
+  }
+
+  seconds
+}
+
+test "the pike darts at the fish that it picked, eats it, and takes a while to recover" {
+  var pond = striking(each(1, 2, 3))
+  expect seconds_until(edit pond, jaws => jaws is :recovering(_)) < 0.5
+  expect pond.fishes.roster.members.map(member => member.number) == [1, 2, 3]
+  expect 4.4 < seconds_until(edit pond, jaws => jaws is :ready) < 4.6
+}
+
+test "the pike soon gives up on prey that has got away, and takes no other in its place" {
+  var pond = striking(1)
+  pond.fishes.body(3).at = vec2(70, -40)
+  expect 0.55 < seconds_until(edit pond, jaws => jaws is :recovering(_)) < 0.7
+  expect pond.fishes.size() == 4 and pond.hunt.misses == 1
+  expect 3.4 < seconds_until(edit pond, jaws => jaws is :ready) < 3.6
+}
+
 test "the pike circles where it's led, and goes home a while after it's let go" {
   var pond = Pond.empty(landscape, 1)
   for second in 0..20 {
