@@ -40,6 +40,21 @@ test "a fish sees another shoal at 13 units, in any direction, and no farther" {
   expect shoal_sizes(pond).size == shoals
 }
 
+test "in a second, each frightened fish looks at the other shoal, and few calm ones do" {
+  var pond = Pond.empty(landscape, 1)
+  for _ in 0..2 {
+    pond.add_shoal(List.filled(50, small_coral), vec2(0, 0), vec2(0, 1))
+  }
+
+  frightened_half = each(0, 1)
+  for fish in frightened_half..100 by 2 { pond.fishes.body(fish).fear = 1 }
+  nearby = pond.fishes.neighbors()
+  compare_shoals(edit pond.fishes, nearby, edit pond.rng, 1)
+  have_looked = pond.fishes.swimmers.filter(body => body.choice is not none)
+  expect have_looked.count(body => body.fear == 1) == 50
+  expect have_looked.count(body => body.fear == 0) < 12
+}
+
 test "fear alone sorts a mixed pond, with no fish eaten" {
   var pond = Pond.stocked(landscape, each(1, 2, 3))
   keep_pike_resting(edit pond)

@@ -17,6 +17,14 @@ test "left alone, the pond sorts and blends by turns, and makes up its losses" {
   }
 }
 
+// The other tests take steps that are twice as long as the page's.
+test "a hunt sorts the stocked pond at the page's own step, in a wide window or a tall one" {
+  set_time_limit(2m)
+  var pond = Pond.stocked(Shore(each(0.45, 1.6)), 6)
+  for _ in 0..80 * 60 { pond.step(1.0 / 60.0) }
+  expect pond.percent_sorted() is some(85..=100)
+}
+
 test "fish of one coat sort by size when the pike comes" {
   var pond = Pond.empty(landscape, each(1, 2, 3))
   mixed = List.filled_by(60, k => if k % 2 == 0 { small_coral } else { large_coral })
