@@ -49,6 +49,7 @@ test "a calm shoal forks only if it's too large" {
 test "fear holds twice as many together, and a fork goes down the middle" {
   (size, parts) = each((150, 1), (160, 2))
   var pond = one_shoal(size)
+  pond.fishes.body(each(0, size - 1)).at = vec2(0, 9)
   frighten_all(edit pond, 0.7)
   for _ in 0..60 { fork_large_shoals(edit pond.fishes, edit pond.rng, 1) }
   expect shoal_sizes(pond).size == parts and shoal_sizes(pond)[0] >= 70
