@@ -3,7 +3,7 @@
 A pond seen from above, drawn in the browser by WebGPU and written in Stet. Its fish come in five
 coats and three sizes, and a pike goes for whichever looks least like its companions. When shoals
 meet, each fish weighs the safety of numbers against the danger of standing out, and some change
-sides. Fear sorts the pond into ribbons of color, and quiet feeding blends them again.
+sides. Fear sorts a well-stocked pond into ribbons of color, and quiet feeding blends them again.
 
     stet run     # serves it at http://127.0.0.1:8080. Add ?seed=7 to get the same pond each time.
     stet prove   # proves the claims
@@ -33,30 +33,62 @@ So a calm fish only wants company, and a frightened one wants company that looks
 
 ### Proved
 
-These are claims about the roster in site/src/rules, which alone can change a fish's shoal. They
-cover calls that return, and it isn't proved that none panics.
+These are claims about the roster in site/src/rules, and about the code in site/src/pond that calls
+it.
 
-- **Every fish belongs to exactly one shoal.** A new fish is a shoal of one.
+- **Every fish belongs to exactly one shoal,** and no two have the same number. A poured fish is a
+  shoal of one, though those of the stocked pond arrive in shoals.
+- **Each fish has one body, and each shoal one course.** A fish keeps its body when another is
+  poured or eaten.
 - **Counts survive every split and merger.** Each shoal's count of its fish, its coats and its
   sizes always equals a fresh count. The shoals add up to all the fish, and every fish that was
-  poured is either swimming or eaten.
+  poured is either swimming or eaten. No step or touch takes the pond past 900.
 - **A fish that considers another shoal goes over exactly when it judges that one safer,** and no
-  other fish moves. Its risk is then strictly lower, and it has more companions or less oddness.
-- **A split only moves fish into an empty shoal,** so it can't put one among fish that it hasn't
-  judged. Finding who is cut off is only tested.
-- **Of the fish in reach, the pike's pick is one of the oddest,** and it has a pick whenever there
-  are any. Finding who is in reach, and that the strike goes to the pick, are only tested.
-- The oddness that the roster works out from its counts is the mean contrast that's defined above.
+  other fish moves. It goes by the formula above, with its own look, and its own fear to the nearest
+  hundredth. Its risk is then strictly lower, and it has more companions or less oddness.
+- **It only considers a shoal that has a fish within 13 units.** A medium fish is about 3 long. That
+  it notices the shoals in sight, and how often it looks, are only tested.
+- **Only such a choice brings strangers together.** No split, pouring or catch gives a fish that's
+  in the pond a companion that it didn't have. A cut parts the fish of one shoal by their side of a
+  line, and leaves every other shoal whole. When and where a large shoal forks is only tested.
+- **A pike that's hunting and ready strikes as soon as a fish is in reach, at one of the oddest
+  there.** Its reach is a circle of 9 units, around a point 8 ahead of its snout.
+- **A strike keeps to one fish,** through every step and touch, and no other fish leaves the pond.
+  The prey can only be eaten within 2.2 units of the snout. That the pike gets to it or gives up,
+  and its chance of a catch, are only tested.
+- **A strike that ends cuts its prey's shoal** along the pike's path, after a catch or a miss.
+- The oddness that the roster works out from its counts is the mean contrast that's defined above,
+  both in a fish's own shoal and in one that it considers.
+
+The proofs cover calls that return, and it isn't proved that none panics. They go up to `Pond.step`
+and `hand.apply`. Above those, the compiler checks that the page has no other way to make a fish
+switch, split a shoal or have a fish eaten. But the page can put a new pond, population or hunt in
+place of the old, as it does to start again, and that code is only tested.
 
 ### Only tested
 
-- The numbers in the formula for risk, and that fish only compare shoals that are in sight.
-- Fear sorts the pond by coat, or by size if there's one coat, and calm blends it gradually.
-- Through whole hunts, each strike starts at the oddest fish in reach, and no other fish is eaten.
-  An odd fish is nearly always caught, and one among its likes seldom is.
-- Each fish keeps its own body and stays in the water, through random touches and resizes.
+- Fear sorts the ponds in the next section, and calm blends a sorted pond of 450 gradually.
+- The fish near a hunting pike are the most afraid, and frightened fish look around the most.
+- An odd fish is nearly always caught, and one among its likes seldom is.
+- Eaten fish are replaced by their likes, and a bite of food calms a fish.
+- The fish stay in the water, each with a body of its own size, through random touches and resizes.
 - The picture has the fish, the pike, wakes, shadows, ripples, food and rings where they should be,
   and the page shows the right figures. It has only been run on Chromium's software GPU.
+
+### Where the sorting has been checked
+
+Sorting comes out of many choices, and no rule promises it. These tests each use one to three seeds.
+
+| Pond | What happens | How sorted it has to get |
+|-|-|-|
+| The stocked one, of 495 | A whole hunt, in a wide window or a tall one | 85% by coat |
+| The stocked one | 80 seconds of fear, with no strikes | 75% by coat |
+| 180 of one coat, small and large | The pike is led after them for 60 seconds | Four in five have an oddness under 30 |
+
+**A small pond may sort poorly, or not at all.** With 100 assorted fish poured in one place in an
+empty pond, and the pike led after them for 80 seconds, seeds 1 to 6 were 41% to 66% sorted. With 30
+fish they were 0% to 39%. A second trial, in which the pike was led after one fish, gave 20% to 90%
+and 0% to 38%. No test holds those figures, and other sizes of pond haven't been checked.
 
 ### Where the brief was silent
 
