@@ -159,3 +159,15 @@ test "the pike circles where it's led, and goes home a while after it's let go" 
   expect (pond.hunt.pike.snout() - pike.lair(landscape)).length() < 12
     and pond.hunt.pike.menace == 0
 }
+
+test "a pike that's led along the shore stays in the pond, even after a strike" {
+  var pond = Pond.empty(landscape, 1)
+  pond.add_shoal(List.filled(40, small_coral), vec2(0, 30), vec2(1, 0))
+  for _ in 0..30 * 30 {
+    pond.hunt.pike.lead_to(vec2(pond.fishes.swimmers[0].at.x, 50))
+    pond.step(step_seconds)
+    expect pond.hunt.pike.snout().x.abs() <= 80 and pond.hunt.pike.snout().y.abs() <= 50
+  }
+
+  expect pond.hunt.misses > 0
+}
