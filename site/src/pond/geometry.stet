@@ -18,6 +18,11 @@ pub fn Shore.new(aspect: F32) -> Shore {
 // The place under a point of the window, which runs from (0, 0) to (1, 1).
 pub fn Shore.place_at(self, uv: Vec2) -> Vec2 { (uv - 0.5) * @size }
 
+// Whether a place is beyond the shore, and so outside the window.
+pub spec fn Shore.is_land(self, at: Vec2) -> Bool {
+  at.x.abs() > @size.x.abs() / 2 or at.y.abs() > @size.y.abs() / 2
+}
+
 // The nearest place that's at least `margin` from the shore.
 pub fn Shore.keep_inside(self, at: Vec2, margin: F32) -> Vec2 {
   corner = (@size / 2 - margin).max(Vec2.zero())

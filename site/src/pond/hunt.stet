@@ -63,6 +63,8 @@ pub fn Hunt.step(
     }
   }
 
+  claim not shore.is_land(@pike.spine[0])
+
   @pike.pass_time(seconds)
   @move_pike(fishes, shore, seconds)
   match @jaws {

@@ -102,6 +102,9 @@ pub fn Pond.step(edit self, seconds: F32) {
 
   claim if old @fishes.size() <= 900 { @fishes.size() <= 900 }
 
+  // Whatever the pike is doing, it stays in the water.
+  claim not @shore.is_land(@hunt.pike.spine[0])
+
   @pass_time(seconds)
   if not @hunt.pike.is_hunting {
     @drop_windfall(seconds)
