@@ -25,8 +25,10 @@ pub spec fn Shore.is_land(self, at: Vec2) -> Bool {
 
 // The nearest place that's at least `margin` from the shore.
 pub fn Shore.keep_inside(self, at: Vec2, margin: F32) -> Vec2 {
-  corner = (@size / 2 - margin).max(Vec2.zero())
-  at.max(corner * -1).min(corner)
+  claim if margin >= 0 { not @is_land(result) }
+
+  (right, bottom) = (max(@size.x / 2 - margin, 0), max(@size.y / 2 - margin, 0))
+  vec2(clamp(at.x, -right, right), clamp(at.y, -bottom, bottom))
 }
 
 // The same, but with the corners rounded off. Shoals get trapped there, and the lilies hide them.

@@ -63,10 +63,12 @@ pub fn Hunt.step(
     }
   }
 
+  // No move takes the pike out of the water.
   claim not shore.is_land(@pike.spine[0])
 
   @pike.pass_time(seconds)
   @move_pike(fishes, shore, seconds)
+  @pike.keep_afloat(shore)
   match @jaws {
     :ready => if @target(fishes) is some(prey) { @jaws = :striking(prey, longest_strike) }
     :striking(prey, left) if left > 0 and not @can_bite(fishes, prey) =>

@@ -76,6 +76,15 @@ pub fn Pike.dart_at(edit self, place: Vec2, seconds: F32) {
   @glide(62, 12, seconds)
 }
 
+// A pike that has run into the shore slides back into the water, and glances off.
+pub fn Pike.keep_afloat(edit self, shore: Shore) {
+  afloat = shore.keep_inside(@snout(), 1)
+  shift = afloat - @snout()
+  @heading = turn_toward(@heading, shift, shift.length() * 0.2)
+  for k in 1..joint_count { @spine[k] += shift }
+  @spine[0] = afloat
+}
+
 // The snout moves on, and drags each joint after it. `haste` is how quickly the speed changes.
 fn Pike.glide(edit self, wanted_speed: F32, haste: F32, seconds: F32) {
   @speed = mix(@speed, wanted_speed, min(haste * seconds, 1))
