@@ -1,6 +1,7 @@
 import shading { vec2 }
 import ../rules/looks { Coat, Look }
 import ../rules/samples { small_coral }
+import ./geometry { Shore }
 import ./pond { Pond }
 import ./trials { frighten_all, keep_pike_resting, landscape, run_for, stop_windfalls }
 
@@ -27,6 +28,29 @@ test "a calm shoal crosses the pond for food, and eats it before it sinks" {
   for k in 0..5 { pond.drop_crumb(vec2(50, F32(k))) }
   run_for(edit pond, 30)
   expect pond.crumbs.is_empty()
+}
+
+// A calm shoal in the middle of a pond, with nothing to eat but one crumb.
+fn offered_a_crumb(shore: Shore, at: Vec2) -> Pond {
+  var pond = Pond.empty(shore, 1)
+  keep_pike_resting(edit pond)
+  stop_windfalls(edit pond)
+  pond.add_shoal(List.filled(20, small_coral), vec2(0, 0), vec2(0, 1))
+  pond.drop_crumb(at)
+  pond
+}
+
+test "food that's dropped in a corner is eaten before it sinks" {
+  var pond = offered_a_crumb(landscape, vec2(78, -48))
+  run_for(edit pond, 40)
+  expect pond.crumbs.is_empty()
+}
+
+test "food that's dropped by the shore doesn't drift out of the pond" {
+  var pond = Pond.empty(landscape, 1)
+  for k in -4..=4 { pond.drop_crumb(vec2(F32(k) * 10, 50)) }
+  run_for(edit pond, 40)
+  expect pond.crumbs.count(crumb => crumb.at.y > 50) == 0
 }
 
 test "peaceful feeding blends sorted shoals, but only gradually" {
