@@ -53,6 +53,15 @@ test "food that's dropped by the shore doesn't drift out of the pond" {
   expect pond.crumbs.count(crumb => crumb.at.y > 50) == 0
 }
 
+test "wherever food is dropped, it stays in the water, and a calm shoal gets to it" (x: i8, y: i8) {
+  set_time_limit(3m)
+  var pond = offered_a_crumb(Shore(each(0.45, 1.0, 1.6, 2.2)), vec2(F32(x), F32(y)))
+  while pond.crumbs is [crumb] and crumb.bites_left == 5 {
+    expect pond.shore.keep_inside(crumb.at, 0) == crumb.at and crumb.age < 40
+    run_for(edit pond, 1)
+  }
+}
+
 test "peaceful feeding blends sorted shoals, but only gradually" {
   var pond = Pond.empty(landscape, each(1, 2, 3))
   keep_pike_resting(edit pond)
