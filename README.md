@@ -72,6 +72,7 @@ place of the old, as it does to start again, and that code is only tested.
 - The fish near a hunting pike are the most afraid, and frightened fish look around the most.
 - An odd fish is nearly always caught, and one among its likes seldom is.
 - Eaten fish are replaced by their likes, and a bite of food calms a fish.
+- Food stays in the water, and a calm shoal gets to it wherever it's dropped.
 - The fish stay in the water, each with a body of its own size, through random touches and resizes.
 - The picture has the fish, the pike, wakes, shadows, ripples, food and rings where they should be,
   and the page shows the right figures. It has only been run on Chromium's software GPU.

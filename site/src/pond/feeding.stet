@@ -1,5 +1,6 @@
 // Crumbs float on the water. They draw calm shoals together, and calm them further.
 import shading { Vec2, direction, mix, noise, smoothstep }
+import ./geometry { Shore, shorten_to }
 import ./neighbors { Neighbors }
 import ./population { Population }
 import ./splash { Splash }
@@ -20,10 +21,13 @@ pub fn Crumb.remains(self) -> F32 {
   F32(@bites_left) / F32(bites_per_crumb) * smoothstep(seconds_afloat, seconds_afloat - 5, @age)
 }
 
-pub fn drift(edit crumbs: List<Crumb>, seconds: F32) {
+// Shoals keep to open water, so a current carries the crumbs there from the shore and the corners.
+pub fn drift(edit crumbs: List<Crumb>, shore: Shore, seconds: F32) {
   for edit crumb in crumbs {
     crumb.age += seconds
-    crumb.at += direction(noise(crumb.at * 0.12) * 14) * (0.35 * seconds)
+    eddy = direction(noise(crumb.at * 0.12) * 14) * 0.35
+    current = shorten_to(shore.keep_in_open_water(crumb.at, 8) - crumb.at, 2)
+    crumb.at += (eddy + current) * seconds
   }
 
   crumbs.retain(crumb => crumb.remains() > 0)

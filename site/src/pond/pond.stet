@@ -63,7 +63,6 @@ pub fn Pond.pour(edit self, look: Look, near: Vec2) {
   @splashes.push(Splash { at, radius: 9 })
 }
 
-// A crumb is kept far enough from the shore for a shoal to get to it.
 pub fn Pond.drop_crumb(edit self, near: Vec2) {
   if @crumbs.size == feeding.max_crumbs { _ = @crumbs.remove(0) }
   at = @shore.keep_inside(near, 6)
@@ -132,7 +131,7 @@ pub fn Pond.step(edit self, seconds: F32) {
 fn Pond.pass_time(edit self, seconds: F32) {
   @time += seconds
   splash.spread(edit @splashes, seconds)
-  feeding.drift(edit @crumbs, seconds)
+  feeding.drift(edit @crumbs, @shore, seconds)
   for fish in 0..@fishes.size() {
     edit body = @fishes.body(fish)
     body.pass_time(seconds)
