@@ -41,6 +41,17 @@ test "fish of one coat sort by size when the pike comes" {
   expect hidden * 10 >= pond.fishes.size() * 8
 }
 
+// A paused pond is drawn with no step in between.
+test "when a phone is turned, the fish, the pike and the food are all still in view" {
+  var pond = Pond.stocked(Shore(2.2), 1)
+  pond.drop_crumb(vec2(80, 0))
+  pond.shore = Shore(0.45)
+
+  // The pond is now 85 units wide, and no shoal has been flattened against its side.
+  expect pond.fishes.swimmers.count(body => body.at.x.abs() > 40) == 0
+  expect pond.hunt.pike.snout().x.abs() < 42 and pond.crumbs[0].at.x < 42
+}
+
 // A press somewhere in or around the window, or a change in the window's shape.
 type Meddling = press(tool: Tool, x: i8, y: i8, steps: u8) | reshape(width: u8, height: u8)
 
