@@ -58,7 +58,7 @@ task play {
     last_frame = now
     if @has_gpu != true { continue }
 
-    pond.shore = fit_to_window(canvas)
+    pond.reshape(fit_to_window(canvas))
     restart_if_asked(edit pond)
     time_before = pond.time
     while unspent >= step_seconds {

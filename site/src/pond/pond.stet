@@ -22,17 +22,17 @@ const first_shoals = 9
 const first_shoal_size = 55
 
 // `followed` is the number of the fish that the viewer has picked out.
-pub data Pond {
-  shore: Shore,
-  fishes: Population,
-  hunt: Hunt,
-  rng: Rng,
+pub type Pond {
+  pub readonly shore: Shore,
+  pub fishes: Population,
+  pub hunt: Hunt,
+  pub rng: Rng,
   fry: Nursery = Nursery(),
-  splashes: List<Splash> = [],
-  crumbs: List<Crumb> = [],
-  seconds_to_windfall: F32 = 3,
-  followed: Int? = none,
-  time: F64 = 0,
+  pub splashes: List<Splash> = [],
+  pub crumbs: List<Crumb> = [],
+  pub seconds_to_windfall: F32 = 3,
+  pub followed: Int? = none,
+  pub time: F64 = 0,
 }
 
 pub fn Pond.empty(shore: Shore, seed: Int) -> Pond {
@@ -50,6 +50,19 @@ pub fn Pond.stocked(shore: Shore, seed: Int) -> Pond {
   }
 
   pond
+}
+
+// Gives the pond a new shape.
+pub fn Pond.reshape(edit self, shore: Shore) {
+  // Nothing is left on land, even before the next step.
+  claim identical(@shore, shore) and not shore.is_land(@hunt.pike.spine[0])
+  claim every body in @fishes.swimmers { not shore.is_land(body.at) }
+  claim every crumb in @crumbs { not shore.is_land(crumb.at) }
+
+  // Every fish stays in its shoal, and a strike keeps to its prey.
+  claim identical(@fishes.roster, old @fishes.roster) and identical(@hunt.jaws, old @hunt.jaws)
+
+  @shore = shore
 }
 
 pub fn Pond.is_full(self) -> Bool { @fishes.size() >= capacity }

@@ -45,7 +45,7 @@ test "fish of one coat sort by size when the pike comes" {
 test "when a phone is turned, the fish, the pike and the food are all still in view" {
   var pond = Pond.stocked(Shore(2.2), 1)
   pond.drop_crumb(vec2(80, 0))
-  pond.shore = Shore(0.45)
+  pond.reshape(Shore(0.45))
 
   // The pond is now 85 units wide, and no shoal has been flattened against its side.
   expect pond.fishes.swimmers.count(body => body.at.x.abs() > 40) == 0
@@ -57,7 +57,7 @@ type Meddling = press(tool: Tool, x: i8, y: i8, steps: u8) | reshape(width: u8, 
 
 fn meddle(edit pond: Pond, meddling: Meddling) {
   match meddling {
-    :reshape(width, height) => pond.shore = Shore((F32(width) + 1) / (F32(height) + 1))
+    :reshape(width, height) => pond.reshape(Shore((F32(width) + 1) / (F32(height) + 1)))
     :press(tool, x, y, steps) => for k in 0..steps {
       hand.apply(edit pond, Touch { tool, at: vec2(F32(x), F32(y)), is_new: k == 0 }, step_seconds)
       pond.step(step_seconds)

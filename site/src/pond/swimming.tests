@@ -20,7 +20,7 @@ test "with nothing to eat or fear, a shoal travels, keeps together and stays off
 
 test "no fish is left on land when the window changes shape" {
   var pond = Pond.stocked(landscape, 1)
-  pond.shore = Shore(0.45)
+  pond.reshape(Shore(0.45))
   run_for(edit pond, 1)
   expect pond.fishes.swimmers.all(body => body.at.x.abs() <= pond.shore.size.x / 2)
 }
