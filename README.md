@@ -57,7 +57,8 @@ it.
   The prey can only be eaten within 2.2 units of the snout. That the pike gets to it or gives up,
   and its chance of a catch, are only tested.
 - **A strike that ends cuts its prey's shoal** along the pike's path, after a catch or a miss.
-- **No step leaves the pike's snout beyond the shore.**
+- **No step leaves the pike's snout beyond the shore.** Nor does a change in the window's shape,
+  which leaves no fish or food there either, and keeps every fish in its shoal.
 - The oddness that the roster works out from its counts is the mean contrast that's defined above,
   both in a fish's own shoal and in one that it considers.
 

@@ -81,8 +81,13 @@ pub fn Pike.keep_afloat(edit self, shore: Shore) {
   afloat = shore.keep_inside(@snout(), 1)
   shift = afloat - @snout()
   @heading = turn_toward(@heading, shift, shift.length() * 0.2)
-  for k in 1..joint_count { @spine[k] += shift }
-  @spine[0] = afloat
+  @slide_to(afloat)
+}
+
+// Puts the snout at a place, without bending the body.
+pub fn Pike.slide_to(edit self, place: Vec2) {
+  for k in 1..joint_count { @spine[k] += place - @spine[0] }
+  @spine[0] = place
 }
 
 // The snout moves on, and drags each joint after it. `haste` is how quickly the speed changes.

@@ -52,7 +52,7 @@ pub fn Pond.stocked(shore: Shore, seed: Int) -> Pond {
   pond
 }
 
-// Gives the pond a new shape.
+// Gives the pond a new shape. Everything in it keeps its place in the window.
 pub fn Pond.reshape(edit self, shore: Shore) {
   // Nothing is left on land, even before the next step.
   claim identical(@shore, shore) and not shore.is_land(@hunt.pike.spine[0])
@@ -62,7 +62,16 @@ pub fn Pond.reshape(edit self, shore: Shore) {
   // Every fish stays in its shoal, and a strike keeps to its prey.
   claim identical(@fishes.roster, old @fishes.roster) and identical(@hunt.jaws, old @hunt.jaws)
 
+  stretch = shore.size / @shore.size
   @shore = shore
+  for edit ring in @splashes { ring.at *= stretch }
+  for edit crumb in @crumbs { crumb.at = shore.keep_inside(crumb.at * stretch, 0) }
+  for fish in 0..@fishes.size() {
+    edit body = @fishes.body(fish)
+    body.at = shore.keep_inside(body.at * stretch, 0)
+  }
+
+  @hunt.pike.slide_to(shore.keep_inside(@hunt.pike.snout() * stretch, 0))
 }
 
 pub fn Pond.is_full(self) -> Bool { @fishes.size() >= capacity }

@@ -52,6 +52,15 @@ test "when a phone is turned, the fish, the pike and the food are all still in v
   expect pond.hunt.pike.snout().x.abs() < 42 and pond.crumbs[0].at.x < 42
 }
 
+test "turning the phone back puts each fish where it was" {
+  first = Pond.stocked(Shore(2.2), 1)
+  var pond = copy first
+  for aspect in [F32(0.45), 2.2] { pond.reshape(Shore(aspect)) }
+  for fish, body in pond.fishes.swimmers {
+    expect (body.at - first.fishes.swimmers[fish].at).length() < 0.001
+  }
+}
+
 // A press somewhere in or around the window, or a change in the window's shape.
 type Meddling = press(tool: Tool, x: i8, y: i8, steps: u8) | reshape(width: u8, height: u8)
 
