@@ -25,6 +25,26 @@ test "a hunt sorts the stocked pond at the page's own step, in a wide window or 
   expect pond.percent_sorted() is some(85..=100)
 }
 
+// The viewer empties the pond and pours this many assorted fish in one place. Then the pike hunts
+// until it's ready to go home.
+fn after_pouring_and_a_hunt(count: Int, seed: Int) -> Pond {
+  var pond = Pond.empty(landscape, seed)
+  pond.hunt.pike.send_to_rest()
+  while pond.fishes.size() < count {
+    hand.apply(edit pond, Touch { tool: :pour, at: vec2(10, 0), is_new: false }, step_seconds)
+    pond.step(step_seconds)
+  }
+
+  run_for(edit pond, 5)
+  pond.hunt.pike.mood_seconds_left = 0
+  run_for(edit pond, 70)
+  pond
+}
+
+test "a hunt sorts a hundred fish that the viewer has poured together" {
+  expect after_pouring_and_a_hunt(100, 3).percent_sorted() is some(85..=100)
+}
+
 test "fish of one coat sort by size when the pike comes" {
   var pond = Pond.empty(landscape, each(1, 2, 3))
   mixed = List.filled_by(60, k => if k % 2 == 0 { small_coral } else { large_coral })
