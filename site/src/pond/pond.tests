@@ -45,6 +45,22 @@ test "a hunt sorts a hundred fish that the viewer has poured together" {
   expect after_pouring_and_a_hunt(100, 3).percent_sorted() is some(85..=100)
 }
 
+// One hunt may go well or badly, so this takes the mean of several.
+test "a hunt sorts a poured pond, from a few dozen fish to a full one, and a rest blends it" {
+  set_time_limit(3m)
+  (count, least) = each((30, 70), (60, 80), (100, 90), (200, 90), (400, 90), (900, 90))
+  seeds = if count <= 100 { 8 } else { 2 }
+  var after_hunts = 0, after_rests = 0
+  for seed in 1..=seeds {
+    var pond = after_pouring_and_a_hunt(count, seed)
+    after_hunts += pond.percent_sorted() else panic("several coats are left")
+    run_for(edit pond, 78)
+    after_rests += pond.percent_sorted() else panic("several coats are left")
+  }
+
+  expect after_hunts / seeds >= least and after_rests / seeds <= 15
+}
+
 test "fish of one coat sort by size when the pike comes" {
   var pond = Pond.empty(landscape, each(1, 2, 3))
   mixed = List.filled_by(60, k => if k % 2 == 0 { small_coral } else { large_coral })
