@@ -3,7 +3,7 @@
 A pond seen from above, drawn in the browser by WebGPU and written in Stet. Its fish come in five
 coats and three sizes, and a pike goes for whichever looks least like its companions. When shoals
 meet, each fish weighs the safety of numbers against the danger of standing out, and some change
-sides. Fear sorts a well-stocked pond into ribbons of color, and quiet feeding blends them again.
+sides. Fear sorts the pond into ribbons of color, and quiet feeding blends them again.
 
     stet run     # serves it at http://127.0.0.1:8080. Add ?seed=7 to get the same pond each time.
     stet prove   # proves the claims
@@ -27,7 +27,7 @@ of the weeds for each one that was eaten, if there's room.
 A fish's *oddness* is its mean contrast with the rest of its shoal: 750 for a different coat, plus
 125 for each step in size. A fish that's alone has the most, 1,000. Its *risk* in a shoal is
 
-    4,000 / the shoal's size, counting itself  +  its oddness there × its fear, from 0 to 1
+    4,000 / the shoal's size, counting itself  +  4 × its oddness there × its fear, from 0 to 1
 
 So a calm fish only wants company, and a frightened one wants company that looks like it.
 
@@ -80,18 +80,21 @@ place of the old, as it does to start again, and that code is only tested.
 
 ### Where the sorting has been checked
 
-Sorting comes out of many choices, and no rule promises it. These tests each use one to three seeds.
+Sorting comes out of many choices, and no rule promises it. These tests each use one to eight seeds.
 
 | Pond | What happens | How sorted it has to get |
 |-|-|-|
 | The stocked one, of 495 | A whole hunt, in a wide window or a tall one | 85% by coat |
 | The stocked one | 80 seconds of fear, with no strikes | 75% by coat |
 | 180 of one coat, small and large | The pike is led after them for 60 seconds | Four in five have an oddness under 30 |
+| 100, 200, 400 or 900 assorted, poured in one place | A whole hunt | 90% by coat, as a mean |
+| 60 of those, or 30 | A whole hunt | 80%, or 70%, as a mean |
 
-**A small pond may sort poorly, or not at all.** With 100 assorted fish poured in one place in an
-empty pond, and the pike led after them for 80 seconds, seeds 1 to 6 were 41% to 66% sorted. With 30
-fish they were 0% to 39%. A second trial, in which the pike was led after one fish, gave 20% to 90%
-and 0% to 38%. No test holds those figures, and other sizes of pond haven't been checked.
+After the pike's rest, each size of poured pond has to be back to a mean of 15% or less.
+
+**The fewer the fish, the less surely they sort.** In a trial of twelve seeds, a hunt left 100 fish
+89% to 100% sorted, 30 or 60 fish 46% to 100%, and 15 fish anything from 0% to 100%. With three of a
+coat, less those that are eaten, numbers are often the safer choice.
 
 ### Where the brief was silent
 

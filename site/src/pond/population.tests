@@ -5,7 +5,7 @@ import ./pond { Pond }
 import ./trials { frighten_all, landscape, shoal_sizes }
 
 test "a fish judges by its own fear, whatever the others feel" {
-  (fear, standing_out, sizes) = each((F32(0), 0, [10, 40]), (F32(0.8), 600, [11, 39]))
+  (fear, standing_out, sizes) = each((F32(0), 0, [10, 40]), (F32(0.8), 2400, [11, 39]))
   var pond = Pond.empty(landscape, 1)
   pond.add_shoal(List.filled(39, small_azure) + [small_coral], vec2(0, 0), vec2(1, 0))
   pond.add_shoal(List.filled(10, small_coral), vec2(0, 0), vec2(1, 0))

@@ -55,7 +55,8 @@ pub fn Roster.oddness_of(self, fish: Int) -> Int {
 }
 
 pub fn Roster.risk_of(self, fish: Int, fear: Fear) -> Risk {
-  claim result.total() == 4000 / @shoals[@members[fish].shoal].size + @oddness_of(fish) * fear / 100
+  claim result.total()
+    == 4000 / @shoals[@members[fish].shoal].size + 4 * @oddness_of(fish) * fear / 100
 
   risk.judge(@members[fish].look, @companions_of(fish), fear)
 }
