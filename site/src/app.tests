@@ -8,7 +8,7 @@ import ./pond/trials { landscape }
 import ./rules/looks { Coat, Look }
 import ./viewing {
   brightness, coat_of, color_at, colors_around, first_pond, is_clear, is_glint, places_around,
-  is_olive, open_pond, press_at, skip,
+  fish_counted, is_olive, open_empty_pond, open_pond, press_at, skip,
 }
 
 with test_tabs
@@ -256,6 +256,16 @@ test "the keyboard can pour, change tools and open the help" {
   expect tab.is_visible("Things to try")
   tab.click("Back to the pond")
   expect not tab.is_visible("Things to try")
+}
+
+test "a finger goes on pouring when a second one brushes the water" {
+  set_time_limit(12m)
+  tab = open_empty_pond()
+  tab.finger_down(css("canvas"), 400.0, 300.0)
+  tab.finger_down(css("canvas"), 800.0, 300.0, finger: 2)
+  tab.finger_up(finger: 2)
+  so_far = fish_counted(tab)
+  expect fish_counted(tab) > so_far
 }
 
 test "the pond outlives the loss of the GPU" {

@@ -18,6 +18,25 @@ pub fn open_pond() -> BrowserTab {
   tab
 }
 
+// An emptied pond that isn't drawn, for tests that only read the page's words.
+pub fn open_empty_pond() -> BrowserTab {
+  tab = open_blank_tab()
+  tab.add_gpu()
+  tab.resize(960, 600)
+  tab.visit("/?seed=1")
+  tab.set_gpu_drawing(false)
+  tab.set_frame_rate(20)
+  tab.click("Empty the pond")
+  wait(300ms)
+  tab
+}
+
+// What the panel says, once it has caught up.
+pub fn fish_counted(tab: BrowserTab) -> Int {
+  wait(500ms)
+  tab.texts(css(".counts b"))[0].to_int() else panic("the first figure is the number of fish")
+}
+
 // The page has taken three steps by the time that `open_pond` returns.
 pub fn first_pond() -> Pond {
   var pond = Pond.stocked(landscape, 1)
