@@ -1,5 +1,5 @@
 import shading { Vec2, vec2 }
-import test_tabs { becomes_true, css, open_tab, wait }
+import test_tabs { BrowserTab, becomes_true, css, open_tab, wait }
 import ./picture/ripples { scales_in }
 import ./pond/bucket { Bucket }
 import ./pond/hand { Touch }
@@ -266,6 +266,50 @@ test "a finger goes on pouring when a second one brushes the water" {
   tab.finger_up(finger: 2)
   so_far = fish_counted(tab)
   expect fish_counted(tab) > so_far
+}
+
+type Means = finger(Int) | mouse | space_bar
+
+fn put_down(tab: BrowserTab, means: Means, x: F64) {
+  match means {
+    :finger(finger) => tab.finger_down(css("canvas"), x, 300.0, finger: finger)
+    :mouse => {
+      tab.point_at(css("canvas"), x, 300.0)
+      tab.pointer_down()
+    }
+    :space_bar => tab.key_down("space")
+  }
+}
+
+fn lift(tab: BrowserTab, means: Means) {
+  match means {
+    :finger(finger) => tab.finger_up(finger: finger)
+    :mouse => tab.pointer_up()
+    :space_bar => tab.key_up("space")
+  }
+}
+
+test "a touch lasts until whatever began it lets go, and no other pointer takes it over" {
+  set_time_limit(12m)
+  tab = open_empty_pond()
+  tab.focus(css("canvas"))
+  for holder in [Means.finger(1), :mouse, :space_bar] {
+    for other in [Means.finger(2), :mouse, :space_bar].filter(means => means != holder) {
+      put_down(tab, holder, 400.0)
+      aim = tab.attribute(css(".aim"), "style")
+      put_down(tab, other, 800.0)
+      lift(tab, other)
+
+      // Space has no place of its own, so a pointer may aim it.
+      expect (tab.attribute(css(".aim"), "style") == aim) or holder == :space_bar
+      while_held = fish_counted(tab)
+      expect fish_counted(tab) > while_held
+
+      lift(tab, holder)
+      once_lifted = fish_counted(tab)
+      expect fish_counted(tab) == once_lifted
+    }
+  }
 }
 
 test "the pond outlives the loss of the GPU" {
