@@ -128,14 +128,14 @@ view PondCanvas() {
     on.mount={@screen = element}
     on.pointerdown={
       controls.point(event)
-      if event.button == 0 { controls.press() }
+      if event.button == 0 { controls.press(:pointer(event.id)) }
     }
     on.pointermove={controls.point(event)}
-    on.pointerup={controls.release()}
-    on.pointercancel={controls.release()}
+    on.pointerup={controls.release(:pointer(event.id))}
+    on.pointercancel={controls.release(:pointer(event.id))}
     on.keydown={keys.press_on_water(event)}
-    on.keyup={if event.key == " " { controls.release() }}
-    on.blur={controls.release()}
+    on.keyup={if event.key == " " { controls.release(:space_bar) }}
+    on.blur={controls.release_all()}
   ></canvas>
   <div
     class="aim"

@@ -6,6 +6,9 @@ import ../pond/hand { Tool, Touch }
 
 pub type Restart = empty | stocked
 
+// What's touching the water. Several may be at once, and then only the first counts.
+pub type Toucher = pointer(id: Int) | space_bar
+
 pub var tool = Tool.pour
 pub var chosen_bucket = Bucket {}
 pub var is_paused = false
@@ -14,7 +17,7 @@ pub var is_help_open = false
 
 // This runs from (0, 0) to (1, 1) across the window.
 pub var pointer: Vec2 = vec2(0.5, 0.5)
-var is_pressed = false
+var held_by: Toucher? = none
 
 // These wait until the pond takes them, so a tap that falls between two frames isn't lost.
 var has_new_press = false
@@ -29,22 +32,25 @@ pub fn ask_to_restart(kind: Restart) { @restart = kind }
 pub fn take_restart() -> Restart? { @restart.take() }
 
 pub fn point(event: PointerEvent) {
+  if @held_by is some(:pointer(id)) and id != event.id { return }
   @pointer = vec2(F32(event.x / max(event.width, 1.0)), F32(event.y / max(event.height, 1.0)))
 }
 
 pub fn nudge_pointer(way: Vec2) { @pointer = (@pointer + way * 0.025).map(saturate) }
 
 // A fish can be picked out of a paused pond. The other tools need it moving, so they set it going.
-pub fn press() {
-  if @is_pressed { return }
-  (@is_pressed, @has_new_press) = (true, true)
+pub fn press(toucher: Toucher) {
+  if @held_by is not none { return }
+  (@held_by, @has_new_press) = (toucher, true)
   if @tool != :follow { @is_paused = false }
 }
 
-pub fn release() { @is_pressed = false }
+pub fn release(toucher: Toucher) { if @held_by == toucher { release_all() } }
+
+pub fn release_all() { @held_by = none }
 
 pub fn take_touch(shore: Shore) -> Touch? {
   is_new = replace(edit @has_new_press, false)
-  if not is_new and (@is_paused or not @is_pressed) { return none }
+  if not is_new and (@is_paused or @held_by is none) { return none }
   Touch { tool: @tool, at: shore.place_at(@pointer), is_new, bucket: @chosen_bucket }
 }

@@ -35,7 +35,7 @@ pub fn press_on_water(event: KeyEvent) {
     "ArrowRight" => controls.nudge_pointer(vec2(1, 0))
     "ArrowUp" => controls.nudge_pointer(vec2(0, -1))
     "ArrowDown" => controls.nudge_pointer(vec2(0, 1))
-    " " => controls.press()
+    " " => controls.press(:space_bar)
     else => return
   }
 
