@@ -8,7 +8,7 @@ import ./pond/trials { landscape }
 import ./rules/looks { Coat, Look }
 import ./viewing {
   brightness, coat_of, color_at, colors_around, first_pond, is_clear, is_glint, places_around,
-  fish_counted, is_olive, open_empty_pond, open_pond, press_at, skip,
+  fish_counted, is_olive, open_empty_pond, open_pond, press_at, skip, tap_at,
 }
 
 with test_tabs
@@ -310,6 +310,18 @@ test "a touch lasts until whatever began it lets go, and no other pointer takes 
       expect fish_counted(tab) == once_lifted
     }
   }
+}
+
+test "a tap picks the fish that it was on, though the pointer moves on before the next frame" {
+  set_time_limit(12m)
+  tab = open_empty_pond()
+  tap_at(tab, vec2(20, -10))
+  wait(100ms)
+  tab.click("Follow")
+  tap_at(tab, vec2(20, -10))
+  tab.point_at(css("canvas"), 800.0, 300.0)
+  wait(500ms)
+  expect tab.count(css(".portrait")) == 1
 }
 
 test "the pond outlives the loss of the GPU" {

@@ -81,6 +81,11 @@ pub fn press_at(tab: BrowserTab, at: Vec2) {
   tab.pointer_down()
 }
 
+pub fn tap_at(tab: BrowserTab, at: Vec2) {
+  press_at(tab, at)
+  tab.pointer_up()
+}
+
 // This many places, evenly spaced around a circle.
 pub fn places_around(center: Vec2, radius: F32, count: Size) -> List<Vec2> {
   List.filled_by(count, k => center + direction(F32(k) / F32(count) * tau) * radius)
