@@ -324,6 +324,23 @@ test "a tap picks the fish that it was on, though the pointer moves on before th
   expect tab.count(css(".portrait")) == 1
 }
 
+test "a tap has the tool, the bucket and the place that it was made with" {
+  set_time_limit(12m)
+  tab = open_empty_pond()
+  tab.click("Coral")
+  tab.click("Large")
+  tap_at(tab, vec2(20, -10))
+  match each("Feed", "Gold", "Small", "elsewhere") {
+    "elsewhere" => tab.point_at(css("canvas"), 800.0, 300.0)
+    button => tab.click(button)
+  }
+
+  wait(100ms)
+  tab.click("Follow")
+  tap_at(tab, vec2(20, -10))
+  expect fish_counted(tab) == 4 and tab.has_text(css(".portrait h2"), "a large coral")
+}
+
 test "the pond outlives the loss of the GPU" {
   set_time_limit(12m)
   tab = open_pond()
