@@ -9,6 +9,9 @@ pub type Restart = empty | stocked
 // What's touching the water. Several may be at once, and then only the first counts.
 pub type Toucher = pointer(id: Int) | space_bar
 
+// The controls as they were at one moment of a touch.
+data Press { tool: Tool, bucket: Bucket, pointer: Vec2 }
+
 pub var tool = Tool.pour
 pub var chosen_bucket = Bucket {}
 pub var is_paused = false
@@ -20,7 +23,7 @@ pub var pointer: Vec2 = vec2(0.5, 0.5)
 var held_by: Toucher? = none
 
 // These wait until the pond takes them, so a tap that falls between two frames isn't lost.
-var has_new_press = false
+var new_press: Press? = none
 var restart: Restart? = none
 
 pub fn choose_tool(chosen: Tool) { @tool = chosen }
@@ -41,7 +44,7 @@ pub fn nudge_pointer(way: Vec2) { @pointer = (@pointer + way * 0.025).map(satura
 // A fish can be picked out of a paused pond. The other tools need it moving, so they set it going.
 pub fn press(toucher: Toucher) {
   if @held_by is not none { return }
-  (@held_by, @has_new_press) = (toucher, true)
+  (@held_by, @new_press) = (toucher, current_press())
   if @tool != :follow { @is_paused = false }
 }
 
@@ -50,7 +53,13 @@ pub fn release(toucher: Toucher) { if @held_by == toucher { release_all() } }
 pub fn release_all() { @held_by = none }
 
 pub fn take_touch(shore: Shore) -> Touch? {
-  is_new = replace(edit @has_new_press, false)
-  if not is_new and (@is_paused or @held_by is none) { return none }
-  Touch { tool: @tool, at: shore.place_at(@pointer), is_new, bucket: @chosen_bucket }
+  if @new_press.take() is some(waiting) { return waiting.touch_on(shore, is_new: true) }
+  if @is_paused or @held_by is none { return none }
+  current_press().touch_on(shore)
+}
+
+fn current_press() -> Press { Press { tool: @tool, bucket: @chosen_bucket, pointer: @pointer } }
+
+fn Press.touch_on(self, shore: Shore, is_new: Bool = false) -> Touch {
+  Touch { tool: self.tool, at: shore.place_at(self.pointer), is_new, bucket: self.bucket }
 }
