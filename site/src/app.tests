@@ -341,6 +341,14 @@ test "a tap has the tool, the bucket and the place that it was made with" {
   expect fish_counted(tab) == 4 and tab.has_text(css(".portrait h2"), "a large coral")
 }
 
+test "holding P leaves the pond paused" {
+  set_time_limit(12m)
+  tab = open_empty_pond()
+  tab.key_down("p")
+  tab.key_repeat("p")
+  expect tab.is_visible("Play")
+}
+
 test "the pond outlives the loss of the GPU" {
   set_time_limit(12m)
   tab = open_pond()
