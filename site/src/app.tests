@@ -349,6 +349,23 @@ test "holding P leaves the pond paused" {
   expect tab.is_visible("Play")
 }
 
+test "no shortcut does more when its key is held" {
+  set_time_limit(12m)
+  tab = open_empty_pond()
+
+  // This puts away the tooltip of the button that was clicked.
+  tab.hover(css("canvas"))
+  tab.focus(css("canvas"))
+  wait(1s)
+  for command in keys.commands {
+    tab.key_down(command.keys)
+    pressed_once = tab.screen()
+    tab.key_repeat(command.keys)
+    tab.key_up(command.keys)
+    expect tab.screen() == pressed_once
+  }
+}
+
 test "the pond outlives the loss of the GPU" {
   set_time_limit(12m)
   tab = open_pond()
