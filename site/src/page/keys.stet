@@ -20,6 +20,7 @@ var listener = Listener()
 
 pub fn press_anywhere(event: KeyEvent) {
   shortcut = @listener.press(event, commands) else return
+  if event.repeat { return }
   match shortcut {
     :choose(tool) => controls.choose_tool(tool)
     :pike_eyes => controls.toggle_pike_eyes()
