@@ -48,7 +48,9 @@ pub fn press(toucher: Toucher) {
   if @tool != :follow { @is_paused = false }
 }
 
-pub fn release(toucher: Toucher) { if @held_by == toucher { release_all() } }
+pub fn release(toucher: Toucher) {
+  if @held_by == toucher { release_all() }
+}
 
 pub fn release_all() { @held_by = none }
 
@@ -58,8 +60,10 @@ pub fn take_touch(shore: Shore) -> Touch? {
   current_press().touch_on(shore)
 }
 
-fn current_press() -> Press { Press { tool: @tool, bucket: @chosen_bucket, pointer: @pointer } }
+fn current_press() -> Press {
+  Press { tool: @tool, bucket: @chosen_bucket, pointer: @pointer }
+}
 
 fn Press.touch_on(self, shore: Shore, is_new: Bool = false) -> Touch {
-  Touch { tool: self.tool, at: shore.place_at(self.pointer), is_new, bucket: self.bucket }
+  Touch { tool: @tool, at: shore.place_at(@pointer), is_new, bucket: @bucket }
 }
