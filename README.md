@@ -42,7 +42,8 @@ it.
   poured or eaten.
 - **Counts survive every split and merger.** Each shoal's count of its fish, its coats and its
   sizes always equals a fresh count. The shoals add up to all the fish, and every fish that was
-  poured is either swimming or eaten. No step or touch takes the pond past 900.
+  poured is either swimming or eaten. No step or touch takes the pond past 900, and `Pond.pour`
+  refuses no fish before then.
 - **A fish that considers another shoal goes over exactly when it judges that one safer,** and no
   other fish moves. It goes by the formula above, with its own look, and its own fear to the nearest
   hundredth. Its risk is then strictly lower, and it has more companions or less oddness.
@@ -62,10 +63,11 @@ it.
 - The oddness that the roster works out from its counts is the mean contrast that's defined above,
   both in a fish's own shoal and in one that it considers.
 
-The proofs cover calls that return, and it isn't proved that none panics. They go up to `Pond.step`
-and `hand.apply`. Above those, the compiler checks that the page has no other way to make a fish
-switch, split a shoal or have a fish eaten. But the page can put a new pond, population or hunt in
-place of the old, as it does to start again, and that code is only tested.
+The proofs cover calls that return, and it isn't proved that none panics. They go up to `Pond.step`,
+`Pond.reshape` and `hand.apply`. Above those, the compiler checks that the page has no other way to
+make a fish switch, split a shoal or have a fish eaten, and that once the pond is stocked it only
+adds fish by `Pond.pour`. But the page can move a fish or the pike, or put a new pond, population or
+hunt in place of the old, as it does to start again, and that code is only tested.
 
 ### Only tested
 

@@ -24,6 +24,16 @@ claim never uses Population.consider except [meetings.compare_shoals]
 claim never uses Population.split_off except [splits.cut]
 claim never uses Population.remove_eaten except [Hunt.step]
 
+// Those are only reached from a step, and a shoal is only cut by a strike or a fork.
+claim never uses meetings.compare_shoals except [Pond.step]
+claim never uses Hunt.step except [Pond.step]
+claim never uses splits.fork_large_shoals except [Pond.step]
+claim never uses splits.cut except [Hunt.step, splits.fork_large_shoals]
+
+// Once the pond is stocked, fish only arrive one by one, and only while there's room.
+claim never uses Population.pour_shoal except [Pond.stocked]
+claim never uses Population.pour except [Pond.stocked, Pond.pour]
+
 const step_seconds = 1.0 / 60.0
 const ms_between_reports = 250.0
 

@@ -81,7 +81,7 @@ pub fn Hunt.step(
 }
 
 // The reach is a circle of 9 units, around a point that's 8 ahead of the snout.
-spec fn is_in_reach(hunter: Pike, at: Vec2) -> Bool {
+pub spec fn is_in_reach(hunter: Pike, at: Vec2) -> Bool {
   (at - (hunter.spine[0] + hunter.heading * 8)).length() <= 9
 }
 

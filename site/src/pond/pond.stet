@@ -8,7 +8,7 @@ import ./bucket { Bucket }
 import ./feeding { Crumb }
 import ./fright
 import ./geometry { Shore, random_heading, random_place_near }
-import ./hunt { Hunt, is_oddest_in_reach }
+import ./hunt { Hunt, is_in_reach, is_oddest_in_reach }
 import ./meetings
 import ./nursery { Nursery }
 import ./population { Population, keeps_every_fish }
@@ -78,6 +78,8 @@ pub fn Pond.is_full(self) -> Bool { @fishes.size() >= capacity }
 
 // Drops in one fish, if there's room.
 pub fn Pond.pour(edit self, look: Look, near: Vec2) {
+  claim @fishes.size() == old @fishes.size() + (if old @fishes.size() < 900 { 1 } else { 0 })
+
   if @is_full() { return }
   (at, heading) = (@shore.keep_inside(near, 3), random_heading(edit @rng))
   @fishes.pour(look, at, heading, edit @rng)
@@ -106,6 +108,13 @@ pub fn Pond.percent_sorted(self) -> Int? { sorting.percent_sorted(@fishes.roster
 
 // Moves everything on by one short step. The page uses 1/60 of a second.
 pub fn Pond.step(edit self, seconds: F32) {
+  // A pike that's ready and hunting strikes as soon as any fish is in reach.
+  claim if old @hunt.jaws is :ready {
+    (@hunt.jaws is :striking(_, _))
+      == (@hunt.pike.is_hunting
+        and any body in @fishes.swimmers { is_in_reach(@hunt.pike, body.at) })
+  }
+
   // A strike starts at the oddest fish in reach, and its `prey` names that fish until it ends.
   claim if @hunt.jaws is :striking(prey, _) {
     if old @hunt.jaws is :striking(first_prey, _) {
