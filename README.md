@@ -73,10 +73,13 @@ hunt in place of the old, as it does to start again, and that code is only teste
 
 - Fear sorts the ponds in the next section, and calm blends a sorted pond of 450 gradually.
 - The fish near a hunting pike are the most afraid, and frightened fish look around the most.
-- An odd fish is nearly always caught, and one among its likes seldom is.
+- Once the pike gets to it, the oddest possible fish is nearly always caught, and one among its
+  likes seldom is.
 - Eaten fish are replaced by their likes, and a bite of food calms a fish.
 - Food stays in the water, and a calm shoal gets to it wherever it's dropped.
 - The fish stay in the water, each with a body of its own size, through random touches and resizes.
+- A touch belongs to the finger, mouse or key that began it, a tap lands where it was made, and a
+  held shortcut acts once.
 - The picture has the fish, the pike, wakes, shadows, ripples, food and rings where they should be,
   and the page shows the right figures. It has only been run on Chromium's software GPU.
 
@@ -104,6 +107,11 @@ coat, less those that are eaten, numbers are often the safer choice.
 - A split isn't a switch, so nobody judges it. A strike cuts a shoal along the pike's path, and one
   that's too large forks. Both go by where the fish are, and never by their looks.
 - The pike picks its prey as a strike starts, and keeps to it for the moment that the strike lasts.
+  It does so even if the prey changes shoals in that moment, and is no longer the oddest.
+- A fish that's due to come out of the weeds while the pond is full never comes.
+- A followed fish's card goes on showing a change of sides, and skips any choice to stay that the
+  fish makes in the next four seconds.
+- With fewer than two coats in company there's no figure for sorting, and its chart runs along 0.
 
 ## The code
 
