@@ -1,3 +1,6 @@
+import shading { vec2 }
+import ../rules/looks { Coat }
+import ../rules/samples { medium_azure, medium_gold }
 import ./geometry { Shore }
 import ./pond { Pond }
 
@@ -22,3 +25,22 @@ pub fn frighten_all(edit pond: Pond, fear: F32) {
 pub fn keep_pike_resting(edit pond: Pond) { pond.hunt.pike.mood_seconds_left = 1e6 }
 
 pub fn stop_windfalls(edit pond: Pond) { pond.seconds_to_windfall = 1e6 }
+
+// The first fish is gold, is followed, and swims with 19 azures. Nine more golds are too far off
+// for the shoals to meet by themselves.
+pub fn gold_among_azures() -> Pond {
+  var pond = Pond.empty(landscape, 1)
+  pond.add_shoal([medium_gold] + List.filled(19, medium_azure), vec2(-60, -30), vec2(-1, 0))
+  pond.add_shoal(List.filled(9, medium_gold), vec2(60, 30), vec2(1, 0))
+  stop_windfalls(edit pond)
+  pond.followed = 1
+  pond
+}
+
+// At full fear, the first fish weighs up the shoal where the others of this coat are.
+pub fn meet(edit pond: Pond, coat: Coat) {
+  stranger = pond.fishes.roster.members.last_where(member => member.look.coat == coat)
+    else panic("no fish has that coat")
+  frighten_all(edit pond, 1)
+  pond.fishes.consider(0, stranger.shoal)
+}

@@ -5,6 +5,8 @@ pub const small_coral = Look { coat: :coral, build: :small }
 pub const large_coral = Look { coat: :coral, build: :large }
 pub const small_azure = Look { coat: :azure, build: :small }
 pub const large_azure = Look { coat: :azure, build: :large }
+pub const medium_azure = Look { coat: :azure, build: :medium }
+pub const medium_gold = Look { coat: :gold, build: :medium }
 
 pub fn tally_of(looks: [Look]) -> Tally {
   var counted = Tally {}
