@@ -10,6 +10,14 @@ pub data Portrait { member: Member, companions: Int, oddness: Int, fear: Int, ve
 pub type Followed = nobody | swimming(Portrait) | eaten(number: Int)
 
 pub fn followed_in(pond: Pond) -> Followed {
+  // A portrait has the latest choice of the very fish that's followed.
+  claim every fish, member in pond.fishes.roster.members {
+    if pond.followed == member.number {
+      result is :swimming(portrait)
+        and portrait.verdict == pond.fishes.swimmers[fish].choice?.verdict
+    }
+  }
+
   number = pond.followed else return :nobody
   fish = pond.fishes.find(number) else return :eaten(number)
   (roster, body) = (pond.fishes.roster, pond.fishes.swimmers[fish])

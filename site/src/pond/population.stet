@@ -130,6 +130,15 @@ pub fn Population.consider(edit self, fish: Int, other: Int) {
     identical(@roster, old @roster)
   }
 
+  // Whatever it chose before, this is now its latest choice, and no other fish's.
+  claim @swimmers[fish].choice is some(latest)
+    and latest.verdict.stay == stay
+    and latest.verdict.go == go
+    and latest.age == 0
+  claim every bystander, body in old @swimmers {
+    bystander == fish or identical(@swimmers[bystander], body)
+  }
+
   edit body = @swimmers[fish]
   verdict = @roster.consider(fish, other, body.whole_fear())
   body.remember(verdict)
