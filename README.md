@@ -109,8 +109,6 @@ coat, less those that are eaten, numbers are often the safer choice.
 - The pike picks its prey as a strike starts, and keeps to it for the moment that the strike lasts.
   It does so even if the prey changes shoals in that moment, and is no longer the oddest.
 - A fish that's due to come out of the weeds while the pond is full never comes.
-- A followed fish's card goes on showing a change of sides, and skips any choice to stay that the
-  fish makes in the next four seconds.
 - With fewer than two coats in company there's no figure for sorting, and its chart runs along 0.
 
 ## The code

@@ -33,9 +33,9 @@ pub fn draw(edit pass: RenderPass, pond: Pond, blur: F32) {
 fn switch_rings(pond: Pond) -> List<Ring> {
   var rings = List<Ring>()
   for k, body in pond.fishes.swimmers {
-    choice = body.choice else continue
-    progress = choice.age / switch_seconds
-    if progress >= 1 or not choice.verdict.is_to_go() { continue }
+    change = body.change else continue
+    progress = change.age / switch_seconds
+    if progress >= 1 { continue }
     color = fish.color_of(pond.fishes.roster.members[k].look.coat)
     rings.push(Ring {
       at: body.at,

@@ -1,5 +1,5 @@
 import shading { vec2 }
-import ../pond/trials { landscape, run_for }
+import ../pond/trials { gold_among_azures, landscape, meet, run_for }
 import ../rules/samples { small_azure, small_coral }
 
 test "the reach and the target are ringed only while the pike hunts" {
@@ -23,5 +23,17 @@ test "a fish that changes sides is ringed for a moment, and one that stays isn't
   pond.fishes.consider(3, pond.fishes.shoal_of(0))
   expect switch_rings(pond).map(ring => ring.at) == [vec2(5, 5)]
   run_for(edit pond, 1)
+  expect switch_rings(pond).is_empty()
+}
+
+test "a later choice to stay neither cuts short the ring of a change nor prolongs it" {
+  var pond = gold_among_azures()
+  meet(edit pond, :gold)
+  for _ in 0..30 { pond.step(1.0 / 60.0) }
+  rings = switch_rings(pond)
+  meet(edit pond, :azure)
+  expect switch_rings(pond) == rings and rings.size == 1
+
+  for _ in 0..15 { pond.step(1.0 / 60.0) }
   expect switch_rings(pond).is_empty()
 }

@@ -139,6 +139,13 @@ pub fn Population.consider(edit self, fish: Int, other: Int) {
     bystander == fish or identical(@swimmers[bystander], body)
   }
 
+  // It remembers a change of sides when it really makes one, and staying doesn't make it forget.
+  claim if @shoal_of(fish) == old @shoal_of(fish) {
+    identical(@swimmers[fish].change, old @swimmers[fish].change)
+  } else {
+    identical(@swimmers[fish].change, @swimmers[fish].choice)
+  }
+
   edit body = @swimmers[fish]
   verdict = @roster.consider(fish, other, body.whole_fear())
   body.remember(verdict)

@@ -7,7 +7,8 @@ import ./geometry { angle_between, turn_toward }
 
 // `stroke` is the angle that the tail has reached in its beat, and `fear` runs from 0 to 1.
 // `behind` is how far back along its shoal's course it swims. `to_crumb` is the way to some food
-// that it has seen, and `chewing` is in seconds.
+// that it has seen, and `chewing` is in seconds. `choice` is the latest that it made, and `change`
+// is the latest in which it changed sides.
 pub data Swimmer {
   at: Vec2,
   heading: Vec2,
@@ -17,6 +18,7 @@ pub data Swimmer {
   stroke: F32 = 0,
   fear: F32 = 0,
   choice: Choice? = none,
+  change: Choice? = none,
   to_crumb: Vec2? = none,
   chewing: F32 = 0,
 }
@@ -48,15 +50,15 @@ pub fn Swimmer.whole_fear(self) -> Fear {
   (@fear * F32(max_fear)).round().to_int_clamped(0, max_fear)
 }
 
-// A change of sides is remembered for long enough that the viewer can see it.
 pub fn Swimmer.remember(edit self, verdict: Verdict) {
-  has_just_gone = @choice is some(last) and last.verdict.is_to_go() and last.age < 4
-  if verdict.is_to_go() or not has_just_gone { @choice = Choice { verdict } }
+  @choice = Choice { verdict }
+  if verdict.is_to_go() { @change = @choice }
 }
 
 pub fn Swimmer.pass_time(edit self, seconds: F32) {
   @chewing = max(@chewing - seconds, 0)
   if edit @choice is some(made) { made.age += seconds }
+  if edit @change is some(made) { made.age += seconds }
 }
 
 // How hard a neighbor's nearness pushes this fish, from 0 to 1. Frightened fish put up with less
