@@ -15,7 +15,9 @@ sides. Fear sorts the pond into ribbons of color, and quiet feeding blends them 
 - **Lead the pike,** which circles your hand. A dashed ring shows its reach, and a smaller one its
   target.
 - **Feed** the fish, which sends the pike home and draws the shoals together.
-- **Follow** one fish, to see who is in its shoal and how it weighed its last choice.
+- **Follow** one fish, to see who is in its shoal and how it weighed its last choice. If it has
+  stayed since it last changed sides, its card shows that change too, and how long ago it was, in
+  whole seconds of the pond's time, rounded down.
 - **See as the pike does,** with each fish as bright as it is odd.
 - Pause, or empty the pond for an experiment of your own. `?` lists the keys.
 
@@ -49,6 +51,11 @@ it.
   hundredth. Its risk is then strictly lower, and it has more companions or less oddness.
 - **It only considers a shoal that has a fish within 13 units.** A medium fish is about 3 long. That
   it notices the shoals in sight, and how often it looks, are only tested.
+- **A fish that considers a shoal remembers that as its latest choice,** with the risks that it
+  weighed. If it goes over, that's also its latest change of sides, and if it stays, it keeps the
+  change that it had. The followed fish's card is given that fish's latest choice, and its latest
+  change just when it has stayed since. That a fish keeps these between meetings, how long ago they
+  were, and how the card puts them, are only tested.
 - **Only such a choice brings strangers together.** No split, pouring or catch gives a fish that's
   in the pond a companion that it didn't have. A cut parts the fish of one shoal by their side of a
   line, and leaves every other shoal whole. When and where a large shoal forks is only tested.

@@ -68,9 +68,13 @@ canvas:focus-visible + .aim { display: block; }
   .history { display: none; }
 }
 
-@media (max-width: 700px) {
+/* A phone on its side has no room for one card above the other. */
+@media (max-width: 500px), (max-width: 700px) and (orientation: portrait) {
   .cards { flex-direction: column; align-items: stretch; }
   .glass { width: auto; }
+}
+
+@media (max-width: 700px) {
   .toolbar, .trays { gap: 3px; }
   .tray { gap: 0; padding: 2px; }
   .tray button { padding-inline: 7px; }

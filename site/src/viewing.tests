@@ -18,14 +18,30 @@ pub fn open_pond() -> BrowserTab {
   tab
 }
 
-// An emptied pond that isn't drawn, for tests that only read the page's words.
-pub fn open_empty_pond() -> BrowserTab {
+// A pond that isn't drawn, for tests that only read the page's words.
+pub fn open_undrawn_pond(seed: Int = 1) -> BrowserTab {
   tab = open_blank_tab()
   tab.add_gpu()
   tab.resize(960, 600)
-  tab.visit("/?seed=1")
+  tab.visit("/?seed={seed}")
   tab.set_gpu_drawing(false)
   tab.set_frame_rate(20)
+  tab
+}
+
+// Pauses the pond of `open_undrawn_pond` after its first seconds, and returns one just like it.
+pub fn pause_after(tab: BrowserTab, seconds: Int) -> Pond {
+  wait(1s * seconds)
+  tab.click("Pause")
+  wait(300ms)
+
+  var pond = Pond.stocked(landscape, 1)
+  for _ in 0..seconds * 60 { pond.step(1.0 / 60.0) }
+  pond
+}
+
+pub fn open_empty_pond() -> BrowserTab {
+  tab = open_undrawn_pond()
   tab.click("Empty the pond")
   wait(300ms)
   tab

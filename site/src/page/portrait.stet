@@ -1,33 +1,53 @@
 // The card for the fish that the viewer is following, which shows how it makes up its mind.
 import ../pond/pond { Pond }
+import ../pond/swimmer { Choice, Swimmer }
 import ../rules/risk { Risk, Verdict }
 import ../rules/roster { Member }
 import ../rules/tally { max_oddness }
 
-// `oddness` and `fear` are percentages.
-pub data Portrait { member: Member, companions: Int, oddness: Int, fear: Int, verdict: Verdict? }
+// `oddness` and `fear` are percentages. `verdict` is from the fish's last meeting, and
+// `earlier_change` is its latest change of sides, if it has stayed since.
+pub data Portrait {
+  member: Member,
+  companions: Int,
+  oddness: Int,
+  fear: Int,
+  verdict: Verdict?,
+  earlier_change: Choice?,
+}
 
 pub type Followed = nobody | swimming(Portrait) | eaten(number: Int)
 
 pub fn followed_in(pond: Pond) -> Followed {
-  // A portrait has the latest choice of the very fish that's followed.
+  // A portrait has the choices of the very fish that's followed.
   claim every fish, member in pond.fishes.roster.members {
     if pond.followed == member.number {
-      result is :swimming(portrait)
-        and portrait.verdict == pond.fishes.swimmers[fish].choice?.verdict
+      result is :swimming(portrait) and has_choices_of(portrait, pond.fishes.swimmers[fish])
     }
   }
 
   number = pond.followed else return :nobody
   fish = pond.fishes.find(number) else return :eaten(number)
   (roster, body) = (pond.fishes.roster, pond.fishes.swimmers[fish])
+  has_stayed = body.choice is some(latest) and not latest.verdict.is_to_go()
   :swimming(Portrait {
     member: roster.members[fish],
     companions: roster.companions_of(fish).size,
     oddness: roster.oddness_of(fish) * 100 / max_oddness,
     fear: body.whole_fear(),
     verdict: body.choice?.verdict,
+    earlier_change: if has_stayed { body.change } else { none },
   })
+}
+
+spec fn has_choices_of(portrait: Portrait, body: Swimmer) -> Bool {
+  has_stayed = portrait.verdict is some(verdict) and verdict.stay.total() <= verdict.go.total()
+  portrait.verdict == body.choice?.verdict
+    and if has_stayed {
+      identical(portrait.earlier_change, body.change)
+    } else {
+      portrait.earlier_change is none
+    }
 }
 
 pub view FollowedCard(followed: Followed) {
@@ -53,7 +73,23 @@ view Details(portrait: Portrait) {
     <span>"Fear "<b>"{portrait.fear}%"</b></span>
   </p>
   if portrait.verdict is some(verdict) {
+    <p>
+      "At its last meeting, it "
+      <b>
+        if verdict.is_to_go() { "changed sides" } else { "stayed" }
+      </b>"."
+    </p>
     <Weighing verdict={verdict}/>
+    if portrait.earlier_change is some(change) {
+      <p>"It "<b>"changed sides"</b>" {change.whole_age().with_noun("second", "seconds")} ago."</p>
+      <Weighing verdict={change.verdict}/>
+    }
+    <p class="legend">
+      "The risk of "
+      <span class="too-few">"being few"</span>
+      " and of "
+      <span class="standing-out">"standing out"</span>
+    </p>
   } else {
     <p>"It hasn't weighed up another shoal yet."</p>
   }
@@ -62,20 +98,8 @@ view Details(portrait: Portrait) {
 view Weighing(verdict: Verdict) {
   highest = max(verdict.stay.total(), verdict.go.total())
 
-  <p>
-    "At its last meeting, it "
-    <b>
-      if verdict.is_to_go() { "changed sides" } else { "stayed" }
-    </b>"."
-  </p>
   <RiskBar label="Stay" risk={verdict.stay} highest={highest}/>
   <RiskBar label="Go" risk={verdict.go} highest={highest}/>
-  <p class="legend">
-    "The risk of "
-    <span class="too-few">"being few"</span>
-    " and of "
-    <span class="standing-out">"standing out"</span>
-  </p>
 }
 
 view RiskBar(label: Str, risk: Risk, highest: Int) {

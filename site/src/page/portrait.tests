@@ -1,6 +1,8 @@
 import shading { vec2 }
+import test_tabs { BrowserTab, css, wait }
 import ../pond/trials { frighten_all, gold_among_azures, landscape, meet }
 import ../rules/samples { small_azure, small_coral }
+import ../viewing { open_undrawn_pond, pause_after, tap_at }
 
 test "the portrait stays with its fish when another is eaten, and ends when it is" {
   var pond = Pond.empty(landscape, 1)
@@ -35,4 +37,116 @@ test "a fish that changes sides, and stays half a second later, is shown to have
   for _ in 0..30 { pond.step(1.0 / 60.0) }
   meet(edit pond, :azure)
   expect portrait_in(pond).verdict == Verdict { stay: with_golds, go: with_azures }
+}
+
+test "a change of sides is kept beside a later choice to stay, until the fish changes again" {
+  var pond = gold_among_azures()
+  meet(edit pond, :gold)
+  expect portrait_in(pond).earlier_change is none
+
+  for _ in 0..30 { pond.step(1.0 / 60.0) }
+  meet(edit pond, :azure)
+  for _ in 0..6 * 60 { pond.step(1.0 / 60.0) }
+  expect portrait_in(pond).verdict == Verdict { stay: with_golds, go: with_azures }
+  expect portrait_in(pond).earlier_change is some(change)
+    and change.verdict == Verdict { stay: with_azures, go: with_golds }
+    and change.whole_age() == 6
+
+  // Once it's calm, it goes back to the larger shoal, and then stays there.
+  (golds, azures) = (pond.fishes.shoal_of(0), pond.fishes.shoal_of(1))
+  frighten_all(edit pond, 0)
+  pond.fishes.consider(0, azures)
+  expect portrait_in(pond).earlier_change is none
+  pond.fishes.consider(0, golds)
+  expect portrait_in(pond).earlier_change
+    == Choice { verdict: Verdict { stay: with_golds, go: Risk { too_few: 200, standing_out: 0 } } }
+}
+
+test "a fish that has only ever stayed has no change to show" {
+  var pond = gold_among_azures()
+  for _ in 0..2 { pond.fishes.consider(0, pond.fishes.shoal_of(20)) }
+  expect portrait_in(pond) is Portrait { verdict: some(_), earlier_change: none, .. }
+}
+
+test "the age of a change keeps to the pond's time for an hour, rounded down" {
+  var pond = gold_among_azures()
+  meet(edit pond, :gold)
+  edit body = pond.fishes.body(0)
+  for steps in 1..=60 * 60 * 60 {
+    body.pass_time(1.0 / 60.0)
+    expect body.change?.whole_age() == steps / 60
+  }
+}
+
+type Past = no_meeting | only_stayed | just_changed | stayed_since(seconds: Int)
+
+fn past_of(body: Swimmer) -> Past {
+  latest = body.choice else return :no_meeting
+  change = body.change else return :only_stayed
+  if change == latest { :just_changed } else { :stayed_since(change.whole_age()) }
+}
+
+// Taps a fish with this past, away from the toolbar. `pond` is the one that's paused in the tab.
+fn follow_one(tab: BrowserTab, pond: Pond, past: Past) -> Swimmer {
+  body = pond.fishes.swimmers.first_where(other => past_of(other) == past and other.at.y < 30)
+    else panic("no fish has that past")
+  tab.click("Follow")
+  tap_at(tab, body.at)
+  wait(300ms)
+  body
+}
+
+// The card's lines, from below the figures to above the legend.
+fn choices_shown(tab: BrowserTab) -> List<Text> {
+  tab.texts(css(".portrait p:not(.figures):not(.legend)"))
+}
+
+fn lines_for(sentence: Str, choice: Choice?) -> List<Text> {
+  verdict = choice?.verdict else panic("the fish made no such choice")
+  [sentence, "Stay {verdict.stay.total()}", "Go {verdict.go.total()}"]
+}
+
+test "the card gives a fish's last meeting, and any change of sides before it" with test_tabs {
+  set_time_limit(12m)
+  tab = open_undrawn_pond()
+  pond = pause_after(tab, 20)
+
+  _ = follow_one(tab, pond, :no_meeting)
+  expect choices_shown(tab) == ["It hasn't weighed up another shoal yet."]
+  stayer = follow_one(tab, pond, :only_stayed)
+  expect choices_shown(tab) == lines_for("At its last meeting, it stayed.", stayer.choice)
+  mover = follow_one(tab, pond, :just_changed)
+  expect choices_shown(tab) == lines_for("At its last meeting, it changed sides.", mover.choice)
+
+  for (seconds, in_words) in [(0, "0 seconds"), (1, "1 second"), (6, "6 seconds")] {
+    body = follow_one(tab, pond, :stayed_since(seconds))
+    lines = lines_for("At its last meeting, it stayed.", body.choice)
+      + lines_for("It changed sides {in_words} ago.", body.change)
+    expect choices_shown(tab) == lines
+
+    // The count stands still, since the pond is paused.
+    wait(2s)
+    expect choices_shown(tab) == lines
+  }
+}
+
+test "on a phone, the longest card is whole, and clear of the panel and the tools" with test_tabs {
+  set_time_limit(12m)
+  tab = open_undrawn_pond()
+  _ = follow_one(tab, pause_after(tab, 20), :stayed_since(6))
+
+  // These make the toolbar as tall as it gets.
+  tab.click("Pour")
+  tab.click("See as the pike does")
+  for (width, height) in [(360, 640), (640, 360), (844, 390)] {
+    tab.resize(width, height)
+    card = tab.bounding_box(css(".portrait"))
+    expect choices_shown(tab).size == 6 and not tab.overflows_horizontally(css(".glass"))
+    expect card.x >= 0.0 and card.x + card.width <= F64(width)
+    expect card.y >= 0.0 and card.y + card.height <= F64(height)
+    expect tab.bounding_boxes(css(".portrait p"))
+      .all(line => line.y + line.height <= card.y + card.height)
+    expect not tab.bounding_boxes(css(".panel, .hint, .toolbar button"))
+      .any(box => box.overlaps(card))
+  }
 }

@@ -34,7 +34,7 @@ fn switch_rings(pond: Pond) -> List<Ring> {
   var rings = List<Ring>()
   for k, body in pond.fishes.swimmers {
     change = body.change else continue
-    progress = change.age / switch_seconds
+    progress = F32(change.age) / switch_seconds
     if progress >= 1 { continue }
     color = fish.color_of(pond.fishes.roster.members[k].look.coat)
     rings.push(Ring {

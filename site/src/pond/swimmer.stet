@@ -23,8 +23,10 @@ pub data Swimmer {
   chewing: F32 = 0,
 }
 
-// A comparison that a fish made, and how many seconds ago.
-pub data Choice { verdict: Verdict, age: F32 = 0 }
+// A comparison that a fish made, and how many seconds ago. An F32 would drift from the pond's time.
+pub data Choice { verdict: Verdict, age: F64 = 0 }
+
+pub fn Choice.whole_age(self) -> Int { @age.floor().to_int_clamped() }
 
 pub table length_of(build: Build) -> F32 {
   :small  => 2.3

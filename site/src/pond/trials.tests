@@ -26,12 +26,13 @@ pub fn keep_pike_resting(edit pond: Pond) { pond.hunt.pike.mood_seconds_left = 1
 
 pub fn stop_windfalls(edit pond: Pond) { pond.seconds_to_windfall = 1e6 }
 
-// The first fish is gold, is followed, and swims with 19 azures. Nine more golds are too far off
-// for the shoals to meet by themselves.
+// The first fish is gold, and is followed. It belongs with 19 azures, but has strayed to a shoal
+// of nine golds, which is too far off for the two shoals to meet by themselves.
 pub fn gold_among_azures() -> Pond {
   var pond = Pond.empty(landscape, 1)
   pond.add_shoal([medium_gold] + List.filled(19, medium_azure), vec2(-60, -30), vec2(-1, 0))
   pond.add_shoal(List.filled(9, medium_gold), vec2(60, 30), vec2(1, 0))
+  pond.fishes.body(0).at = vec2(60, 30)
   stop_windfalls(edit pond)
   pond.followed = 1
   pond
