@@ -1,7 +1,7 @@
 import shading { vec2 }
 import ../rules/samples { large_coral, small_coral, tally_of }
 import ./hand { Tool, Touch }
-import ./swimmer { length_of }
+import ./swimmer { Choice, length_of }
 import ./trials { landscape, run_for, step_seconds }
 
 test "left alone, the pond sorts and blends by turns, and makes up its losses" {
@@ -147,4 +147,39 @@ test "each fish that changes sides at a meeting has just judged that safer" {
   }
 
   expect switches > 200
+}
+
+fn one_step_older(choice: Choice?) -> Choice? {
+  choice.map(made => Choice { ..made, age: made.age + step_seconds })
+}
+
+test "through splits and catches, a fish keeps its choices until its next meeting" {
+  set_time_limit(2m)
+  var pond = Pond.stocked(landscape, 1)
+  while pond.fishes.roster.eaten < 3 {
+    before = copy pond.fishes
+    pond.step(step_seconds)
+    for fish, body in pond.fishes.swimmers {
+      if body.choice?.age == 0.0 { continue }
+      was_at =
+        before.find(pond.fishes.roster.members[fish].number) else panic("no fish has hatched")
+      expect body.choice == one_step_older(before.swimmers[was_at].choice)
+      expect body.change == one_step_older(before.swimmers[was_at].change)
+    }
+  }
+}
+
+test "what the fish remember is only for the viewer, and changes nothing in the pond" {
+  var pond = Pond.stocked(landscape, 1), forgetful = Pond.stocked(landscape, 1)
+  for _ in 0..30 {
+    run_for(edit pond, 1)
+    run_for(edit forgetful, 1)
+    for fish in 0..forgetful.fishes.size() {
+      edit body = forgetful.fishes.body(fish)
+      (body.choice, body.change) = (none, none)
+    }
+  }
+
+  expect pond.fishes.roster == forgetful.fishes.roster and pond.hunt == forgetful.hunt
+  expect pond.fishes.swimmers.map(body => body.at) == forgetful.fishes.swimmers.map(body => body.at)
 }
