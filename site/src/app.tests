@@ -8,7 +8,7 @@ import ./pond/trials { landscape }
 import ./rules/looks { Coat, Look }
 import ./viewing {
   brightness, coat_of, color_at, colors_around, first_pond, is_clear, is_glint, places_around,
-  fish_counted, is_olive, open_empty_pond, open_pond, press_at, skip, tap_at,
+  fish_counted, is_olive, open_empty_pond, open_pond, open_undrawn_pond, press_at, skip, tap_at,
 }
 
 with test_tabs
@@ -375,6 +375,23 @@ test "the pond outlives the loss of the GPU" {
   skip(tab, 3s)
   expect tab.texts(css(".counts span"))[0] == "0 fish"
   expect is_olive(color_at(tab, first_pond().hunt.pike.spine[1]))
+}
+
+const waiting = "Waiting for the graphics to come back."
+
+test "when the GPU goes in mid-hunt, the page waits for it, and the same pond carries on" {
+  set_time_limit(12m)
+  tab = open_undrawn_pond()
+  wait(11s)
+  expect tab.is_visible("1 eaten")
+
+  tab.lose_gpu(missing_for: 10s)
+  wait(5s)
+  expect tab.texts(css(".no-gpu")) == [waiting]
+  expect becomes_true(8s, () => tab.count(css(".no-gpu")) == 0)
+  expect tab.is_visible("1 eaten")
+  wait(4s)
+  expect tab.is_visible("2 eaten")
 }
 
 test "on a phone, every button is in the window and clear of the panel" {
