@@ -394,6 +394,20 @@ test "when the GPU goes in mid-hunt, the page waits for it, and the same pond ca
   expect tab.is_visible("2 eaten")
 }
 
+test "however often and however long the GPU is away, the page says only that it's waiting" {
+  set_time_limit(12m)
+  tab = open_empty_pond()
+  for seconds in [1, 2, 3, 60, 5] {
+    tab.lose_gpu(missing_for: 1s * seconds)
+    wait(100ms)
+    always(() => tab.texts(css(".no-gpu")) == [waiting], () => wait(1s * seconds - 200ms))
+
+    // The page asks for a GPU every two seconds.
+    always(() => tab.texts(css(".no-gpu")).all(message => message == waiting), () => wait(2200ms))
+    expect tab.count(css(".no-gpu")) == 0 and tab.is_visible("0 fish")
+  }
+}
+
 test "on a phone, every button is in the window and clear of the panel" {
   set_time_limit(12m)
   tab = open_pond()
@@ -406,4 +420,10 @@ test "on a phone, every button is in the window and clear of the panel" {
 
 test "a browser without WebGPU is told so" {
   expect open_tab("/").is_visible("This pond needs a browser that has WebGPU.")
+}
+
+test "a browser that has never given the page a GPU goes on being told so" {
+  tab = open_tab("/")
+  wait(1m)
+  expect tab.texts(css(".no-gpu")) == ["This pond needs a browser that has WebGPU."]
 }
