@@ -116,6 +116,9 @@ coat, less those that are eaten, numbers are often the safer choice.
 - The pike picks its prey as a strike starts, and keeps to it for the moment that the strike lasts.
   It does so even if the prey changes shoals in that moment, and is no longer the oddest.
 - A fish that's due to come out of the weeds while the pond is full never comes.
+- If the browser takes its GPU away, the pond stands still, and the page says that it's waiting for
+  the graphics, until it has them again. It asks every two seconds. It only says that it needs
+  WebGPU in a browser that has never given it a GPU.
 - With fewer than two coats in company there's no figure for sorting, and its chart runs along 0.
 
 ## The code

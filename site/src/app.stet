@@ -37,17 +37,22 @@ claim never uses Population.pour except [Pond.stocked, Pond.pour]
 const step_seconds = 1.0 / 60.0
 const ms_between_reports = 250.0
 
+// A GPU is `absent` if the browser has never given the page one, and `away` if it took one back.
+type GpuState = unknown | absent | ready | away
+
 var screen: HTMLCanvasElement? = none
-var has_gpu: Bool? = none
+var gpu_state = GpuState.unknown
 var latest = Report {}
 
 // A browser may take its GPU away, as after a long sleep, and then have none for a while.
 task find_gpu {
   loop {
-    @has_gpu = await gpu.start()
-    if @has_gpu == true {
+    if await gpu.start() {
+      @gpu_state = :ready
       await gpu.lost()
-      @has_gpu = none
+      @gpu_state = :away
+    } else if @gpu_state == :unknown {
+      @gpu_state = :absent
     }
 
     await sleep(2s)
@@ -66,7 +71,7 @@ task play {
     // Steps are all the same length. A hidden tab gets no frames, so the gap is limited.
     unspent = min(unspent + (now - last_frame) / 1000.0, 4.25 * step_seconds)
     last_frame = now
-    if @has_gpu != true { continue }
+    if @gpu_state != :ready { continue }
 
     pond.reshape(fit_to_window(canvas))
     restart_if_asked(edit pond)
@@ -116,8 +121,10 @@ fn fit_to_window(canvas: HTMLCanvasElement) -> Shore {
 view Page() {
   <main class="dark" on.keydown={keys.press_anywhere(event)}>
     <PondCanvas/>
-    if @has_gpu == false {
+    if @gpu_state == :absent {
       <p class="no-gpu" role="alert">"This pond needs a browser that has WebGPU."</p>
+    } else if @gpu_state == :away {
+      <p class="no-gpu" role="alert">"Waiting for the graphics to come back."</p>
     } else {
       <div class="cards">
         <Panel latest={@latest}/>
