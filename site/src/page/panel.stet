@@ -1,5 +1,5 @@
 // The card in the top corner, which has the title and the pond's figures.
-import ./report { Reading, Report, history_seconds }
+import ./report { Line, Reading, Report, history_seconds, lines_through }
 
 pub view Panel(latest: Report) {
   <section class="glass panel" aria-label="The pond">
@@ -53,11 +53,15 @@ view HistoryChart(history: [Reading]) {
     role="img"
     aria-label="Fear and sorting over the last three minutes"
   >
-    <polyline class="fear" points={points_of(history.map(reading => reading.fear))}/>
-    <polyline class="sorted" points={points_of(history.map(reading => reading.sorted else 0))}/>
+    for line in lines_through(history.map(reading => some(reading.fear))) key line.start {
+      <polyline class="fear" points={points_of(line)}/>
+    }
+    for line in lines_through(history.map(reading => reading.sorted)) key line.start {
+      <polyline class="sorted" points={points_of(line)}/>
+    }
   </svg>
 }
 
-fn points_of(percents: [Int]) -> Text {
-  List.filled_by(percents.size, second => "{second},{100 - percents[second]}").join(" ")
+fn points_of(line: Line) -> Text {
+  List.filled_by(line.percents.size, k => "{line.start + k},{100 - line.percents[k]}").join(" ")
 }

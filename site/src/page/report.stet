@@ -77,3 +77,28 @@ pub fn Report.blocks(self) -> List<Block> {
 
   blocks
 }
+
+// An unbroken line in the history's chart, with a point for each second from `start` on.
+pub data Line { start: Int, percents: List<Int> }
+
+fn Line.end(self) -> Int { @start + @percents.size }
+
+// `figures` has an entry for each of the chart's seconds.
+pub fn lines_through(figures: [Int?]) -> List<Line> {
+  // Every point is its own second's figure, so no line crosses a second that has none.
+  claim every line in result {
+    every k, percent in line.percents {
+      0 <= line.start + k < figures.size and figures[line.start + k] == percent
+    }
+  }
+
+  // Every figure is on a line, which goes on to the next second if that has one too.
+  claim every second, figure in figures {
+    figure is none or any line in result {
+      line.start <= second < line.end()
+        and (line.end() == figures.size or figures.get(line.end()) is some(none))
+    }
+  }
+
+  [Line { start: 0, percents: figures.map(figure => figure else 0) }]
+}
