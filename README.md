@@ -67,6 +67,8 @@ it.
 - **A strike that ends cuts its prey's shoal** along the pike's path, after a catch or a miss.
 - **No step leaves the pike's snout beyond the shore.** Nor does a change in the window's shape,
   which leaves no fish or food there either, and keeps every fish in its shoal.
+- **The chart's lines have each figure that they're given, at its own second, and no other point.**
+  A line stops just where the figures do. Taking the readings and drawing the lines are only tested.
 - The oddness that the roster works out from its counts is the mean contrast that's defined above,
   both in a fish's own shoal and in one that it considers.
 
@@ -119,7 +121,8 @@ coat, less those that are eaten, numbers are often the safer choice.
 - If the browser takes its GPU away, the pond stands still, and the page says that it's waiting for
   the graphics, until it has them again. It asks every two seconds. It only says that it needs
   WebGPU in a browser that has never given it a GPU.
-- With fewer than two coats in company there's no figure for sorting, and its chart runs along 0.
+- With fewer than two coats in company there's no figure for sorting, and its line has a gap. A
+  figure with a gap on each side is a dot. The line for fear is whole, and at 0 in an empty pond.
 
 ## The code
 

@@ -47,7 +47,7 @@ canvas:focus-visible + .aim { display: block; }
 .shoals { width: 100%; height: 30px; }
 .shoals rect { fill: var(--coat); }
 .history { width: 100%; height: 32px; border-radius: 4px; background: rgb(255 255 255 / 0.06); }
-.history polyline { fill: none; stroke: currentColor; stroke-width: 1.5px; vector-effect: non-scaling-stroke; }
+.history polyline { fill: none; stroke: currentColor; stroke-width: 1.5px; stroke-linecap: round; vector-effect: non-scaling-stroke; }
 .fear { color: #ffa184; }
 .sorted { color: #8ff0de; }
 

@@ -63,5 +63,8 @@ view HistoryChart(history: [Reading]) {
 }
 
 fn points_of(line: Line) -> Text {
-  List.filled_by(line.percents.size, k => "{line.start + k},{100 - line.percents[k]}").join(" ")
+  points = List.filled_by(line.percents.size, k => "{line.start + k},{100 - line.percents[k]}")
+
+  // SVG draws nothing for one point, and a dot for the same point twice.
+  if points is [only] { "{only} {only}" } else { points.join(" ") }
 }

@@ -81,24 +81,41 @@ pub fn Report.blocks(self) -> List<Block> {
 // An unbroken line in the history's chart, with a point for each second from `start` on.
 pub data Line { start: Int, percents: List<Int> }
 
-fn Line.end(self) -> Int { @start + @percents.size }
-
 // `figures` has an entry for each of the chart's seconds.
 pub fn lines_through(figures: [Int?]) -> List<Line> {
   // Every point is its own second's figure, so no line crosses a second that has none.
-  claim every line in result {
-    every k, percent in line.percents {
-      0 <= line.start + k < figures.size and figures[line.start + k] == percent
+  claim every line in result { are_figures_from(line.start, line.percents, figures) }
+
+  // Every figure is on a line, and a line only stops where the figures do.
+  claim every second, figure in figures { figure is none or is_drawn(second, result) }
+  claim every line in result { line.end() == figures.size or figures[line.end()] is none }
+
+  var lines = List<Line>(), percents = List<Int>()
+  for second, figure in figures {
+    invariant are_figures_from(second - percents.size, percents, figures)
+    invariant percents.is_empty() or figures.get(second) is some(some(_))
+    invariant every done in 0..second - percents.size {
+      figures[done] is none or is_drawn(done, lines)
+    }
+
+    percent = figure else continue
+    percents.push(percent)
+    if second + 1 == figures.size or figures[second + 1] is none {
+      lines.push(Line { start: second + 1 - percents.size, percents })
+      percents = []
     }
   }
 
-  // Every figure is on a line, which goes on to the next second if that has one too.
-  claim every second, figure in figures {
-    figure is none or any line in result {
-      line.start <= second < line.end()
-        and (line.end() == figures.size or figures.get(line.end()) is some(none))
-    }
-  }
+  lines
+}
 
-  [Line { start: 0, percents: figures.map(figure => figure else 0) }]
+spec fn Line.end(self) -> Int { @start + @percents.size }
+
+spec fn are_figures_from(start: Int, percents: [Int], figures: [Int?]) -> Bool {
+  0 <= start <= figures.size - percents.size
+    and every k, percent in percents { figures[start + k] == percent }
+}
+
+spec fn is_drawn(second: Int, lines: [Line]) -> Bool {
+  any line in lines { line.start <= second < line.end() }
 }
