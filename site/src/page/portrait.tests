@@ -130,6 +130,32 @@ test "the card gives a fish's last meeting, and any change of sides before it" w
   }
 }
 
+test "each part of a risk bar has the color that the legend gives its cause" with test_tabs {
+  set_time_limit(12m)
+  tab = open_undrawn_pond()
+  body = follow_one(tab, pause_after(tab, 20), :stayed_since(6))
+  expect tab.texts(css(".legend .too-few")) == ["being few"]
+  expect tab.texts(css(".legend .standing-out")) == ["standing out"]
+
+  // In each pair, the greater risk fills its bar.
+  var too_few = List<Int>(), standing_out = List<Int>()
+  for verdict in [body.choice, body.change].filter_map(choice => choice?.verdict) {
+    greater = max(verdict.stay.total(), verdict.go.total())
+    for weighed in [verdict.stay, verdict.go] {
+      too_few.push(weighed.too_few * 100 / greater)
+      standing_out.push(weighed.standing_out * 100 / greater)
+    }
+  }
+
+  expect percents_filled(tab, css(".bar .too-few")) == too_few
+  expect percents_filled(tab, css(".bar .standing-out")) == standing_out
+}
+
+fn percents_filled(tab: BrowserTab, parts: Str) -> List<Int> {
+  full = tab.bounding_boxes(css(".bar"))[0].width
+  tab.bounding_boxes(parts).map(part => (part.width / full * 100.0).round().to_int_clamped())
+}
+
 test "on a phone, the longest card is whole, and clear of the panel and the tools" with test_tabs {
   set_time_limit(12m)
   tab = open_undrawn_pond()
