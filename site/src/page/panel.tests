@@ -1,6 +1,6 @@
 import shading { vec2 }
-import test_tabs { css, wait }
-import ../viewing { open_empty_pond, tap_at }
+import test_tabs { BrowserTab, css, wait }
+import ../viewing { open_empty_pond, open_undrawn_pond, pause_after, tap_at }
 
 test "with only gold fish, the chart has a line for fear and none for sorting" with test_tabs {
   set_time_limit(12m)
@@ -15,4 +15,31 @@ test "with only gold fish, the chart has a line for fear and none for sorting" w
 test "a line stops at a second that has no figure, and the next starts at its own second" {
   expect lines_through([40, 50, none, none, 0, 10]).map(points_of) == ["0,60 1,50", "4,100 5,90"]
   expect lines_through([none, 30, none]).map(points_of) == ["1,70 1,70"]
+}
+
+fn last_point(tab: BrowserTab, line: Str) -> Text? {
+  points = try tab.attribute(line, "points")
+  Text(try points.cut_last(' ').1)
+}
+
+test "each line ends at this pond's last reading, and a new pond has new lines" with test_tabs {
+  set_time_limit(12m)
+  (tab, fear_line, sorted_line) =
+    (open_undrawn_pond(), css(".history .fear"), css(".history .sorted"))
+  pond = pause_after(tab, 40)
+  fear = (pond.fishes.mean_fear() * 100).round().to_int_clamped()
+  sorted = pond.percent_sorted() else panic("the stocked pond has five coats")
+  expect fear != sorted
+  expect last_point(tab, fear_line) == "40,{100 - fear}"
+  expect last_point(tab, sorted_line) == "40,{100 - sorted}"
+
+  // The new pond is still paused, calm and well mixed.
+  tab.click("Start again")
+  wait(300ms)
+  expect tab.attribute(fear_line, "points") == "0,100 0,100"
+  expect tab.attribute(sorted_line, "points") == "0,100 0,100"
+
+  tab.click("Empty the pond")
+  wait(300ms)
+  expect tab.count(sorted_line) == 0
 }
