@@ -10,6 +10,8 @@ test "with only gold fish, the chart has a line for fear and none for sorting" w
   wait(10s)
   expect tab.is_visible("4 fish") and tab.count(css(".history .fear")) == 1
   expect tab.count(css(".history .sorted")) == 0
+  expect tab.attribute(css(".history .fear"), "points")
+    == List.filled_by(11, second => "{second},100").join(" ")
 }
 
 test "a line stops at a second that has no figure, and the next starts at its own second" {
