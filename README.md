@@ -65,6 +65,8 @@ it.
   The prey can only be eaten within 2.2 units of the snout. That the pike gets to it or gives up,
   and its chance of a catch, are only tested.
 - **A strike that ends cuts its prey's shoal** along the pike's path, after a catch or a miss.
+- **The count of misses goes up by one for each strike that ends with no fish eaten,** and at no
+  other step of the hunt. That the panel gives it as "got away" is only tested.
 - **No step leaves the pike's snout beyond the shore.** Nor does a change in the window's shape,
   which leaves no fish or food there either, and keeps every fish in its shoal.
 - **The chart's lines have each figure that they're given, at its own second, and no other point.**

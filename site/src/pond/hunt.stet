@@ -55,6 +55,13 @@ pub fn Hunt.step(
     }
   }
 
+  // A miss is counted for each strike that ends with no fish eaten, and for nothing else.
+  claim if result is not none and fishes.size() == old fishes.size() {
+    @misses == old @misses + 1
+  } else {
+    @misses == old @misses
+  }
+
   // Whether or not it's eaten, its shoal is cut along the pike's path.
   claim if old @jaws is :striking(prey, _) and result is not none {
     any splits.cut(_, shoal, through, along, _) returned _ {
