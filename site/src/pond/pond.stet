@@ -150,6 +150,7 @@ pub fn Pond.step(edit self, seconds: F32) {
   swimming.steer_shoals(edit @fishes, around, seconds)
   swimming.move_fish(edit @fishes, around, seconds)
 
+  // No fish has left so far, so only the hunt can lose one.
   prove keeps_every_fish(old @fishes.roster, @fishes.roster)
 
   // This comes last, since eating a fish leaves `nearby` out of date.
