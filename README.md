@@ -91,6 +91,12 @@ hunt in place of the old, as it does to start again, and that code is only teste
 - The fish stay in the water, each with a body of its own size, through random touches and resizes.
 - A touch belongs to the finger, mouse or key that began it, a tap lands where it was made, and a
   held shortcut acts once.
+- What a fish remembers is only for the viewer, and changes nothing that the fish or the pike do.
+- A later choice to stay doesn't cut short the ring that marks a change of sides.
+- Each part of a risk bar has the color of its cause. The longest card is clear of the panel and the
+  tools in a window of 360 by 640, 640 by 360 or 844 by 390.
+- The chart has this pond's own fear and sorting, and starts afresh with each new pond.
+- The page says that it's waiting for as long as its GPU is away, and the same pond then carries on.
 - The picture has the fish, the pike, wakes, shadows, ripples, food and rings where they should be,
   and the page shows the right figures. It has only been run on Chromium's software GPU.
 
@@ -120,6 +126,8 @@ coat, less those that are eaten, numbers are often the safer choice.
 - The pike picks its prey as a strike starts, and keeps to it for the moment that the strike lasts.
   It does so even if the prey changes shoals in that moment, and is no longer the oddest.
 - A fish that's due to come out of the weeds while the pond is full never comes.
+- The panel and the card are brought up to date four times a second.
+- Each pair of bars on the card has its own scale, on which the greater risk fills its bar.
 - If the browser takes its GPU away, the pond stands still, and the page says that it's waiting for
   the graphics, until it has them again. It asks every two seconds. It only says that it needs
   WebGPU in a browser that has never given it a GPU.
