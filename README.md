@@ -12,13 +12,15 @@ sides. Fear sorts the pond into ribbons of color, and quiet feeding blends them 
 ## What you can do
 
 - **Pour** in fish, assorted or of one coat or size. The pond holds 900.
-- **Lead the pike,** which circles your hand. A dashed ring shows its reach, and a smaller one its
-  target.
+- **Lead the pike,** which circles your hand until it has a fish to stalk. A dashed ring shows its
+  reach, and a bold one closes on its mark.
 - **Feed** the fish, which sends the pike home and draws the shoals together.
 - **Follow** one fish, to see who is in its shoal and how it weighed its last choice. If it has
   stayed since it last changed sides, its card shows that change too, and how long ago it was, in
   whole seconds of the pond's time, rounded down.
 - **See as the pike does,** with each fish as bright as it is odd.
+- **Fold** the panel, the fish's card or the pickers to one line, to see more of the water. A tool's
+  hint goes once you've used that tool, until the page is reloaded.
 - Pause, or empty the pond for an experiment of your own. `?` lists the keys.
 
 Left alone, the pike hunts and rests by turns. While it rests, food blows in, and a fish comes out
@@ -32,6 +34,17 @@ A fish's *oddness* is its mean contrast with the rest of its shoal: 750 for a di
     4,000 / the shoal's size, counting itself  +  4 × its oddness there × its fear, from 0 to 1
 
 So a calm fish only wants company, and a frightened one wants company that looks like it.
+
+A pike that's hunting and ready *marks* one of the oddest fish in its reach, and *stalks* for 1.5
+seconds. It swims after its mark, even while it's led. The mark moves if it leaves the reach, or an
+odder fish is there, and the clock runs on. The stalk is dropped if the reach empties or the pike
+stops hunting. When the time is up, the pike *loses track* if two or more other fish in reach have
+the mark's coat and size. That cuts the mark's shoal, and the pike recovers for two seconds.
+Otherwise it strikes.
+
+The panel's *record* counts each stalk that ran its time as eaten, got away or lost track, once
+that's known. It goes under "Stood out" if the mark's oddness was 200 or more when the time was up,
+and otherwise under "Blended in". A line gives the latest, and a new pond starts a new record.
 
 ### Proved
 
