@@ -381,8 +381,10 @@ const waiting = "Waiting for the graphics to come back."
 
 test "when the GPU goes in mid-hunt, the page waits for it, and the same pond carries on" {
   set_time_limit(12m)
-  tab = open_undrawn_pond()
-  wait(11s)
+
+  // This pike catches at 11.7 and 18 seconds.
+  tab = open_undrawn_pond(seed: 3)
+  wait(13s)
   expect tab.is_visible("1 eaten")
 
   tab.lose_gpu(missing_for: 10s)
@@ -390,7 +392,7 @@ test "when the GPU goes in mid-hunt, the page waits for it, and the same pond ca
   expect tab.texts(css(".no-gpu")) == [waiting]
   expect becomes_true(8s, () => tab.count(css(".no-gpu")) == 0)
   expect tab.is_visible("1 eaten")
-  wait(4s)
+  wait(6s)
   expect tab.is_visible("2 eaten")
 }
 

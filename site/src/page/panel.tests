@@ -49,9 +49,9 @@ test "each line ends at this pond's last reading, and a new pond has new lines" 
 test "a strike that catches counts as eaten, and only one that misses got away" with test_tabs {
   set_time_limit(12m)
 
-  // This pike catches at 9.2 and 13.9 seconds, and misses at 18.6.
-  tab = open_undrawn_pond(seed: 7)
-  wait(16s)
+  // This pike catches at 11.7 and 18 seconds, and misses at 24.2.
+  tab = open_undrawn_pond(seed: 3)
+  wait(22s)
   expect tab.texts(css(".counts span")) is ["493 fish", _, "2 eaten", "0 got away"]
   wait(4s)
   expect tab.texts(css(".counts span")) is ["493 fish", _, "2 eaten", "1 got away"]

@@ -109,7 +109,7 @@ fn lines_for(sentence: Str, choice: Choice?) -> List<Text> {
 test "the card gives a fish's last meeting, and any change of sides before it" with test_tabs {
   set_time_limit(12m)
   tab = open_undrawn_pond()
-  pond = pause_after(tab, 20)
+  pond = pause_after(tab, 18)
 
   _ = follow_one(tab, pond, :no_meeting)
   expect choices_shown(tab) == ["It hasn't weighed up another shoal yet."]

@@ -63,7 +63,7 @@ fn hunt_rings(pond: Pond) -> List<Ring> {
     rings.push(Ring { at, radius: 1.5, color: white, opacity: 0.6 })
   }
 
-  if pond.hunt.target(pond.fishes) is some(prey) {
+  if pond.hunt.target() is some(prey) {
     rings.push(Ring {
       at: pond.fishes.swimmers[prey].at,
       radius: 2.6,

@@ -11,6 +11,7 @@ test "the reach and the target are ringed only while the pike hunts" {
 
   pond.hunt.pike.is_hunting = true
   pond.hunt.pike.pass_time(1)
+  _ = pond.hunt.step(edit pond.fishes, landscape, edit pond.rng, 0)
   expect hunt_rings(pond).filter(ring => ring.opacity > 0).map(ring => ring.at)
     == [center, center + vec2(1, 2)]
 }

@@ -70,7 +70,7 @@ test "the pike keeps to its prey, whatever the viewer does during the strike" {
 }
 
 fn prey_number(pond: Pond) -> Int? {
-  pond.hunt.target(pond.fishes).map(prey => pond.fishes.roster.members[prey].number)
+  pond.hunt.target().map(prey => pond.fishes.roster.members[prey].number)
 }
 
 test "feeding calls off the pike, and only so much food stays afloat" {

@@ -8,11 +8,21 @@ import ./population { Population, keeps_every_fish, loses_only }
 import ./splash { Splash }
 import ./splits
 
+pub const stalk_seconds: F32 = 1.5
 const longest_strike: F32 = 0.6
 const bite_radius: F32 = 2.2
 
-// Nothing else removes a fish, so `prey` keeps its position in the roster for the whole strike.
-pub type Jaws = ready | striking(prey: Int, seconds_left: F32) | recovering(seconds_left: F32)
+// This many fish that look just like its mark make the pike lose track, for this long.
+const confusing_look_alikes = 2
+pub const confusion_seconds: F32 = 2
+
+// Only the end of a strike removes a fish, so those named here keep their positions in the roster.
+pub type Jaws =
+  | ready
+  | stalking(mark: Int, seconds_left: F32)
+  | striking(prey: Int, seconds_left: F32)
+  | recovering(seconds_left: F32)
+  | confused(look_alikes: List<Int>, seconds_left: F32)
 
 pub type Hunt { pub pike: Pike, pub readonly jaws: Jaws = :ready, pub readonly misses: Int = 0 }
 
@@ -26,25 +36,53 @@ pub fn Hunt.step(
   edit rng: Rng,
   seconds: F32,
 ) -> Splash? {
-  // A pike that's ready and hunting strikes as soon as any fish is in reach, and at the oddest.
-  claim if old @jaws is :ready {
-    (@jaws is :striking(_, _))
-      == (@pike.is_hunting and any body in fishes.swimmers { is_in_reach(@pike, body.at) })
-  }
+  // A pike that's ready and hunting marks a fish as soon as any is in reach.
+  claim if old @jaws is :ready { (@jaws is :stalking(_, _)) == has_quarry(@pike, fishes) }
 
-  claim if @jaws is :striking(prey, _) {
-    match old @jaws {
-      :ready => is_oddest_in_reach(@pike, fishes, prey)
-      :striking(first_prey, _) => prey == first_prey
-      :recovering(_) => false
+  // A stalk starts with 1.5 seconds, and its clock runs on whichever fish is the mark. That's
+  // always one of the oddest in reach, and it doesn't move while it's still one of them.
+  claim if @jaws is :stalking(mark, left) {
+    @pike.is_hunting and is_oddest_in_reach(@pike, fishes, mark) and match old @jaws {
+      :ready => left == 1.5
+      :stalking(last_mark, last_left) =>
+        left == last_left - seconds and keeps_to(last_mark, mark, @pike, fishes)
+      else => false
     }
   }
 
-  // Nothing happens to the fish until a strike ends.
-  claim (result is not none) == (old @jaws is :striking(_, _) and @jaws is not :striking(_, _))
-  claim if result is none { identical(fishes, old fishes) }
+  // It's dropped just when the reach empties or the hunt stops, and otherwise runs its time.
+  claim if old @jaws is :stalking(_, left) {
+    if not has_quarry(@pike, old fishes) {
+      @jaws is :ready
+    } else if left - seconds > 0 {
+      @jaws is :stalking(_, _)
+    } else {
+      @jaws is :striking(_, _) | :confused(_, _)
+    }
+  }
 
-  // Then only the prey can be eaten, and only if the pike's snout has got to it.
+  // A strike only starts as a stalk's time runs out, and at a mark that has few look-alikes.
+  claim if @jaws is :striking(prey, _) {
+    match old @jaws {
+      :stalking(mark, left) => not (left - seconds > 0)
+        and is_oddest_in_reach(@pike, fishes, prey)
+        and keeps_to(mark, prey, @pike, fishes)
+        and not has_two_look_alikes(@pike, fishes, prey)
+      :striking(first_prey, _) => prey == first_prey
+      else => false
+    }
+  }
+
+  // Nothing happens to the fish until a strike ends, or the pike loses track.
+  claim (result is not none) == (old @jaws is :striking(_, _) and @jaws is not :striking(_, _))
+  claim if result is none and not loses_track(old @jaws, @jaws) { identical(fishes, old fishes) }
+
+  // Losing track takes no fish.
+  claim if loses_track(old @jaws, @jaws) {
+    keeps_every_fish(old fishes.roster, fishes.roster) and fishes.size() == old fishes.size()
+  }
+
+  // Only a strike's prey can be eaten, and only if the pike's snout has got to it.
   claim if old @jaws is :striking(prey, _) and result is some(splash) {
     if splash.caught is some(look) {
       loses_only(old fishes.roster, fishes.roster, prey)
@@ -77,11 +115,17 @@ pub fn Hunt.step(
   @move_pike(fishes, shore, seconds)
   @pike.keep_afloat(shore)
   match @jaws {
-    :ready => if @target(fishes) is some(prey) { @jaws = :striking(prey, longest_strike) }
+    :ready => if @choose_mark(fishes) is some(mark) { @jaws = :stalking(mark, stalk_seconds) }
+    :stalking(_, left) => @stalk(edit fishes, left - seconds, edit rng)
     :striking(prey, left) if left > 0 and not @can_bite(fishes, prey) =>
       @jaws = :striking(prey, left - seconds)
     :striking(prey, _) => return @snap(edit fishes, prey, edit rng)
     :recovering(left) => @jaws = if left > 0 { :recovering(left - seconds) } else { :ready }
+    :confused(look_alikes, left) => @jaws = if left - seconds > 0 {
+      :confused(look_alikes, left - seconds)
+    } else {
+      :ready
+    }
   }
 
   none
@@ -102,19 +146,81 @@ pub spec fn is_oddest_in_reach(hunter: Pike, fishes: Population, prey: Int) -> B
     }
 }
 
-// The fish that the pike is striking at, or would if it were ready.
-pub fn Hunt.target(self, fishes: Population) -> Int? {
-  claim if @jaws is not :striking(_, _) {
-    match result {
-      some(prey) => @pike.is_hunting and is_oddest_in_reach(@pike, fishes, prey)
-      none => not @pike.is_hunting
-        or every body in fishes.swimmers { not is_in_reach(@pike, body.at) }
+pub spec fn has_quarry(hunter: Pike, fishes: Population) -> Bool {
+  hunter.is_hunting and any body in fishes.swimmers { is_in_reach(hunter, body.at) }
+}
+
+spec fn loses_track(before: Jaws, after: Jaws) -> Bool {
+  before is not :confused(_, _) and after is :confused(_, _)
+}
+
+spec fn keeps_to(last_mark: Int, mark: Int, hunter: Pike, fishes: Population) -> Bool {
+  mark == last_mark or not is_oddest_in_reach(hunter, fishes, last_mark)
+}
+
+spec fn is_look_alike(hunter: Pike, fishes: Population, mark: Int, fish: Int) -> Bool {
+  0 <= mark < fishes.size()
+    and 0 <= fish < fishes.size()
+    and fish != mark
+    and is_in_reach(hunter, fishes.swimmers[fish].at)
+    and fishes.roster.members[fish].look == fishes.roster.members[mark].look
+}
+
+spec fn has_two_look_alikes(hunter: Pike, fishes: Population, mark: Int) -> Bool {
+  any one in 0..fishes.size() {
+    any other in 0..one {
+      is_look_alike(hunter, fishes, mark, one) and is_look_alike(hunter, fishes, mark, other)
     }
   }
+}
 
-  if @jaws is :striking(prey, _) { return prey }
+// The fish that the pike is stalking or striking at.
+pub fn Hunt.target(self) -> Int? {
+  match @jaws {
+    :stalking(fish, _) | :striking(fish, _) => fish
+    else => none
+  }
+}
+
+fn Hunt.in_reach(self, fishes: Population) -> List<Int> {
+  fishes.within(pike.reach, @pike.reach_center())
+}
+
+// One of the oddest in reach. If the pike's mark is still one of those, it keeps to it.
+fn Hunt.choose_mark(self, fishes: Population) -> Int? {
+  claim match result {
+    some(mark) => @pike.is_hunting and is_oddest_in_reach(@pike, fishes, mark)
+    none => not has_quarry(@pike, fishes)
+  }
+
   if not @pike.is_hunting { return none }
-  fishes.roster.most_conspicuous(fishes.within(pike.reach, @pike.reach_center()))
+  in_reach = @in_reach(fishes)
+  oddest = try fishes.roster.most_conspicuous(in_reach)
+  :stalking(mark, _) = @jaws else return oddest
+  is_as_odd = fishes.roster.oddness_of(mark) == fishes.roster.oddness_of(oddest)
+  if is_as_odd and in_reach.has(mark) { mark } else { oddest }
+}
+
+fn Hunt.stalk(edit self, edit fishes: Population, seconds_left: F32, edit rng: Rng) {
+  mark = @choose_mark(fishes) else {
+    @jaws = :ready
+    return
+  }
+
+  if seconds_left > 0 {
+    @jaws = :stalking(mark, seconds_left)
+    return
+  }
+
+  look = fishes.roster.members[mark].look
+  look_alikes =
+    @in_reach(fishes).filter(fish => fish != mark and fishes.roster.members[fish].look == look)
+  if look_alikes.size < confusing_look_alikes {
+    @jaws = :striking(mark, longest_strike)
+  } else {
+    @jaws = :confused(look_alikes, confusion_seconds)
+    splits.cut(edit fishes, fishes.shoal_of(mark), @pike.snout(), @pike.heading, edit rng)
+  }
 }
 
 fn Hunt.move_pike(edit self, fishes: Population, shore: Shore, seconds: F32) {
@@ -122,6 +228,8 @@ fn Hunt.move_pike(edit self, fishes: Population, shore: Shore, seconds: F32) {
     @pike.dart_at(fishes.swimmers[prey].at, seconds)
   } else if not @pike.is_hunting {
     @pike.drift_to(pike.lair(shore), seconds)
+  } else if @jaws is :stalking(mark, _) {
+    @pike.shadow(fishes.swimmers[mark].at, seconds)
   } else if @pike.lure is some(lure) {
     @pike.circle(shore.keep_inside(lure, 10), 11, seconds)
   } else {
@@ -161,5 +269,5 @@ fn Hunt.snap(edit self, edit fishes: Population, prey: Int, edit rng: Rng) -> Sp
   splash
 }
 
-// The pike loses track of a fish that looks like all the others.
+// The pike fumbles a fish that looks like the rest of its shoal.
 fn catch_chance(oddness: Int) -> F32 { mix(0.03, 0.98, F32(oddness) / F32(max_oddness)) }

@@ -1,7 +1,15 @@
-import shading { vec2 }
-import ../rules/samples { large_azure, large_coral, small_azure, small_coral }
+import math { tau }
+import shading { direction, vec2 }
+import ../rules/samples {
+  large_azure, large_coral, large_gold, medium_gold, medium_pearl, small_azure, small_coral,
+  small_gold,
+}
+import ./hand { Touch }
 import ./pond { Pond }
-import ./trials { landscape, run_for, shoal_sizes, step_seconds }
+import ./trials {
+  finish_stalk, hunt_for, hunt_until, landscape, pike_among, place, run_for, shoal_sizes,
+  step_seconds,
+}
 
 test "the pike passes over a nearer fish for an odder one, but not for one out of reach" {
   var pond = Pond.empty(landscape, 1)
@@ -14,10 +22,133 @@ test "the pike passes over a nearer fish for an odder one, but not for one out o
   for fish in 0..pond.fishes.size() { pond.fishes.body(fish).at = center }
   pond.fishes.body(0).at = center + vec2(9.1, 0)
   pond.fishes.body(2).at = center + vec2(8.9, 0)
-  expect pond.hunt.target(pond.fishes) is none
+  expect pond.hunt.choose_mark(pond.fishes) is none
 
   pond.hunt.pike.lead_to(center)
-  expect pond.hunt.target(pond.fishes) == 2
+  expect pond.hunt.choose_mark(pond.fishes) == 2
+}
+
+// An F32 may leave a sliver of a stalk's 90 steps over.
+test "the odd fish is marked at once, and struck at a second and a half later" {
+  var pond = pike_among([[large_azure] + List.filled(9, small_coral)])
+  hunt_for(edit pond, 1)
+  expect pond.hunt.jaws == :stalking(0, 1.5)
+  expect finish_stalk(edit pond) is 90..=91
+  expect pond.hunt.jaws is :striking(0, _) and shoal_sizes(pond) == [10]
+}
+
+// The time is about to run out on a stalk of ten golds, with this many in reach. Four are left of
+// the pike's path, and six are right of it.
+fn ten_golds(in_reach: Int) -> Pond {
+  var pond = pike_among([List.filled(10, medium_gold)])
+  _ = hunt_until(edit pond, jaws => jaws is :stalking(_, left) and left <= 1.0 / 60.0)
+  for fish in 0..10 {
+    place(edit pond, fish, if fish < in_reach { 0 } else { 20 }, if fish < 4 { -4 } else { 4 })
+  }
+
+  pond
+}
+
+test "two look-alikes make the pike lose track, which cuts the shoal and costs it two seconds" {
+  var pond = ten_golds(3)
+  hunt_for(edit pond, 1)
+  expect pond.hunt.jaws == :confused([1, 2], 2)
+  expect shoal_sizes(pond) == [4, 6] and pond.hunt.misses == 0
+  expect pond.fishes.shoal_of(0) == pond.fishes.shoal_of(3)
+
+  var steps = 0
+  while pond.hunt.jaws is not :stalking(_, _) {
+    place(edit pond, 0, 0, 0)
+    hunt_for(edit pond, 1)
+    steps += 1
+  }
+
+  expect steps is 120..=122
+}
+
+test "one look-alike in reach isn't enough, however many are out of it" {
+  var pond = ten_golds(2)
+  hunt_for(edit pond, 1)
+  expect pond.hunt.jaws is :striking(0, _) and shoal_sizes(pond) == [10]
+}
+
+test "a look-alike may be of any shoal, but needs the mark's coat and its size" {
+  (others, is_lost) = each(
+    (List.filled(5, small_gold), false),
+    (List.filled(5, large_azure), false),
+    (List.filled(2, large_gold), true),
+  )
+  var pond = pike_among([[large_gold], others])
+  _ = finish_stalk(edit pond)
+  expect pond.hunt.jaws == (if is_lost { :confused([1, 2], 2) } else { :striking(0, 0.6) })
+
+  // Only the mark's shoal is cut, though the other lies across the pike's path.
+  expect shoal_sizes(pond) == [1, others.size]
+}
+
+// The pike is a second into a stalk of fish 1. Fish 2 is in reach too, but fish 0, which is a gold
+// of their shoal, and fish 3, which is a lone pearl, are far off.
+fn a_second_into_a_stalk() -> Pond {
+  var pond = pike_among([List.filled(3, medium_gold), [medium_pearl]])
+  for fish in [0, 3] { place(edit pond, fish, 40, 0) }
+  hunt_for(edit pond, 61)
+  expect pond.hunt.target() == 1
+  pond
+}
+
+test "the mark moves to an odder fish, or when it leaves the reach, and the clock runs on" {
+  (fish, ahead, mark) = each((3, 3, 3), (0, 3, 1), (1, 40, 2))
+  var pond = a_second_into_a_stalk()
+  place(edit pond, fish, F32(ahead), 0)
+  hunt_for(edit pond, 1)
+  expect pond.hunt.jaws is :stalking(marked, _) and marked == mark
+  expect 1 + finish_stalk(edit pond) is 30..=31
+  expect pond.hunt.jaws == (if fish == 0 { :confused([0, 2], 2) } else { :striking(mark, 0.6) })
+}
+
+test "an odder fish that comes on the very last step is the one that's struck at" {
+  var pond = ten_golds(3)
+  pond.pour(medium_pearl, pond.hunt.pike.reach_center())
+  hunt_for(edit pond, 1)
+  expect pond.hunt.jaws is :striking(10, _)
+}
+
+test "food, the end of the hunt or an empty reach drops a stalk, and the next takes its full time" {
+  var pond = a_second_into_a_stalk()
+  place(edit pond, 2, 0, 4)
+  match each("food", "the end of the hunt", "an empty reach") {
+    "food" => hand.apply(edit pond, Touch { tool: :feed, at: vec2(0, 0), is_new: true }, 0)
+    "the end of the hunt" => pond.hunt.pike.mood_seconds_left = 0
+    else => for fish in [1, 2] { place(edit pond, fish, 40, 0) }
+  }
+
+  fishes = copy pond.fishes
+  hunt_for(edit pond, 1)
+  expect pond.hunt.jaws == :ready and pond.fishes == fishes and pond.hunt.misses == 0
+
+  pond.hunt.pike.lead_to(vec2(0, 0))
+  place(edit pond, 3, 0, 0)
+  hunt_for(edit pond, 1)
+  expect pond.hunt.jaws == :stalking(3, 1.5) and finish_stalk(edit pond) is 90..=91
+}
+
+test "the pike keeps its mark in reach, whichever way it swims and wherever the pike is led" {
+  var pond = pike_among([[large_azure]])
+  pond.hunt.pike.slide_to(vec2(0, 0))
+  pond.hunt.pike.speed = each(0.0, 26.0)
+  start = direction(F32(each(-2..3)) * tau / 8) * 8
+  place(edit pond, 0, start.x, start.y)
+
+  // This is as fast as a frightened shoal, or else still.
+  stride = direction(F32(each(0..8)) * tau / 8) * F32(each(0, 12)) / 60
+  lure = each(none, some(vec2(-70, 40)))
+  hunt_for(edit pond, 1)
+  for _ in 0..89 {
+    pond.fishes.body(0).at += stride
+    pond.hunt.pike.lead_to(lure)
+    hunt_for(edit pond, 1)
+    expect pond.hunt.jaws is :stalking(0, _)
+  }
 }
 
 // This looks at each companion, and doesn't use the roster's tallies.
@@ -40,17 +171,24 @@ fn expect_oddest_in_reach(pond: Pond, prey: Int) {
   }
 }
 
-test "in a whole hunt, each strike is at the oddest fish in reach, and no other is eaten" {
-  var pond = Pond.stocked(landscape, each(1, 2, 3)), strikes = 0
+test "in a whole hunt, each strike ends a stalk of the oddest in reach, and no other is eaten" {
+  var pond = Pond.stocked(landscape, each(1, 2, 3)), strikes = 0, losses = 0, marked_at = 0.0
   while pond.time < 85.0 {
     (jaws, members) = (copy pond.hunt.jaws, copy pond.fishes.roster.members)
     poured = pond.fishes.roster.poured
     pond.step(step_seconds)
-    if jaws is :ready and pond.hunt.jaws is :striking(prey, _) {
+    if pond.hunt.jaws is :stalking(mark, _) {
+      if jaws is :ready { marked_at = pond.time }
+      expect_oddest_in_reach(pond, mark)
+    }
+
+    if jaws is not :striking(_, _) and pond.hunt.jaws is :striking(prey, _) {
       strikes += 1
+      expect jaws is :stalking(_, _) and 1.499 < pond.time - marked_at < 1.54
       expect_oddest_in_reach(pond, prey)
     }
 
+    if jaws is :stalking(_, _) and pond.hunt.jaws is :confused(_, _) { losses += 1 }
     survivors = pond.fishes.roster.members.count(member => member.number <= poured)
     if survivors != members.size {
       expect survivors == members.size - 1
@@ -59,7 +197,7 @@ test "in a whole hunt, each strike is at the oddest fish in reach, and no other 
     }
   }
 
-  expect strikes >= 8 and strikes == pond.fishes.roster.eaten + pond.hunt.misses
+  expect strikes + losses >= 8 and strikes == pond.fishes.roster.eaten + pond.hunt.misses
   expect pond.fishes.roster.eaten > 0 and pond.hunt.misses > 0
   expect pond.percent_sorted() is some(85..=100)
 }
@@ -113,7 +251,7 @@ fn striking(seed: Int) -> Pond {
   }
 
   pond.hunt.pike.lead_to(center)
-  _ = pond.hunt.step(edit pond.fishes, landscape, edit pond.rng, step_seconds)
+  _ = finish_stalk(edit pond)
   expect pond.hunt.jaws is :striking(3, _)
   pond
 }
@@ -162,12 +300,15 @@ test "the pike circles where it's led, and goes home a while after it's let go" 
 
 test "a pike that's led along the shore stays in the pond, even after a strike" {
   var pond = Pond.empty(landscape, 1)
-  pond.add_shoal(List.filled(40, small_coral), vec2(0, 30), vec2(1, 0))
+
+  // It loses track among forty of a kind, but not among two.
+  count = each(2, 40)
+  pond.add_shoal(List.filled(count, small_coral), vec2(0, 30), vec2(1, 0))
   for _ in 0..30 * 30 {
     pond.hunt.pike.lead_to(vec2(pond.fishes.swimmers[0].at.x, 50))
     pond.step(step_seconds)
     expect pond.hunt.pike.snout().x.abs() <= 80 and pond.hunt.pike.snout().y.abs() <= 50
   }
 
-  expect pond.hunt.misses > 0
+  expect pond.hunt.misses > 0 or count == 40
 }

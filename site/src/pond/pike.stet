@@ -71,6 +71,13 @@ pub fn Pike.drift_to(edit self, place: Vec2, seconds: F32) {
   @glide(clamp(((place - @snout()).length() - 9) * 0.6, 0, 10), 1.5, seconds)
 }
 
+// Swims after a fish, so as to hold it in the middle of its reach. It brakes hard, or it would run
+// past one that's beside its snout.
+pub fn Pike.shadow(edit self, place: Vec2, seconds: F32) {
+  @heading = turn_toward(@heading, place - @snout(), 4 * seconds)
+  @glide(clamp((place - @reach_center()).dot(@heading) * 5, 0, 34), 12, seconds)
+}
+
 pub fn Pike.dart_at(edit self, place: Vec2, seconds: F32) {
   @heading = turn_toward(@heading, place - @snout(), 9 * seconds)
   @glide(62, 12, seconds)

@@ -8,7 +8,7 @@ import ./bucket { Bucket }
 import ./feeding { Crumb }
 import ./fright
 import ./geometry { Shore, random_heading, random_place_near }
-import ./hunt { Hunt, is_in_reach, is_oddest_in_reach }
+import ./hunt { Hunt, has_quarry, is_oddest_in_reach }
 import ./meetings
 import ./nursery { Nursery }
 import ./population { Population, keeps_every_fish }
@@ -59,7 +59,7 @@ pub fn Pond.reshape(edit self, shore: Shore) {
   claim every body in @fishes.swimmers { not shore.is_land(body.at) }
   claim every crumb in @crumbs { not shore.is_land(crumb.at) }
 
-  // Every fish stays in its shoal, and a strike keeps to its prey.
+  // Every fish stays in its shoal, and a stalk or a strike keeps to its fish.
   claim identical(@fishes.roster, old @fishes.roster) and identical(@hunt.jaws, old @hunt.jaws)
 
   stretch = shore.size / @shore.size
@@ -108,19 +108,25 @@ pub fn Pond.percent_sorted(self) -> Int? { sorting.percent_sorted(@fishes.roster
 
 // Moves everything on by one short step. The page uses 1/60 of a second.
 pub fn Pond.step(edit self, seconds: F32) {
-  // A pike that's ready and hunting strikes as soon as any fish is in reach.
+  // A pike that's ready and hunting starts a stalk as soon as any fish is in reach.
   claim if old @hunt.jaws is :ready {
-    (@hunt.jaws is :striking(_, _))
-      == (@hunt.pike.is_hunting
-        and any body in @fishes.swimmers { is_in_reach(@hunt.pike, body.at) })
+    (@hunt.jaws is :stalking(_, _)) == has_quarry(@hunt.pike, @fishes)
   }
 
-  // A strike starts at the oddest fish in reach, and its `prey` names that fish until it ends.
+  // Each stalk has 1.5 seconds, which run down with the pond's time.
+  claim if @hunt.jaws is :stalking(_, left) {
+    left == (if old @hunt.jaws is :stalking(_, last_left) { last_left - seconds } else { 1.5 })
+  }
+
+  // A strike starts when they've run out, at the oddest fish in reach. Its `prey` names that fish
+  // until it ends.
   claim if @hunt.jaws is :striking(prey, _) {
-    if old @hunt.jaws is :striking(first_prey, _) {
-      prey == first_prey and keeps_every_fish(old @fishes.roster, @fishes.roster)
-    } else {
-      is_oddest_in_reach(@hunt.pike, @fishes, prey)
+    match old @hunt.jaws {
+      :stalking(_, left) =>
+        not (left - seconds > 0) and is_oddest_in_reach(@hunt.pike, @fishes, prey)
+      :striking(first_prey, _) =>
+        prey == first_prey and keeps_every_fish(old @fishes.roster, @fishes.roster)
+      else => false
     }
   }
 

@@ -1,7 +1,8 @@
 import shading { vec2 }
-import ../rules/looks { Coat }
+import ../rules/looks { Coat, Look }
 import ../rules/samples { medium_azure, medium_gold }
 import ./geometry { Shore }
+import ./hunt { Jaws }
 import ./pond { Pond }
 
 // This is 160 units by 100.
@@ -44,4 +45,47 @@ pub fn meet(edit pond: Pond, coat: Coat) {
     else panic("no fish has that coat")
   frighten_all(edit pond, 1)
   pond.fishes.consider(0, stranger.shoal)
+}
+
+// Puts a fish this far ahead of the middle of the pike's reach, and this far right of its path.
+pub fn place(edit pond: Pond, fish: Int, ahead: F32, right: F32) {
+  hunter = pond.hunt.pike
+  pond.fishes.body(fish).at = hunter.reach_center() + vec2(ahead, right).rotate(hunter.heading)
+}
+
+// A pike that has just woken, with every fish of these shoals in its reach.
+pub fn pike_among(shoals: [List<Look>], seed: Int = 1) -> Pond {
+  var pond = Pond.empty(landscape, seed)
+  for looks in shoals { pond.add_shoal(looks, vec2(0, 0), vec2(1, 0)) }
+  for fish in 0..pond.fishes.size() { place(edit pond, fish, F32(fish % 3), F32(fish % 4) - 1.5) }
+
+  pond.hunt.pike.lead_to(vec2(0, 0))
+  pond.hunt.pike.lead_to(none)
+  pond
+}
+
+// Lets the pike take this many of the page's steps, 60 to a second, while the fish hold still.
+pub fn hunt_for(edit pond: Pond, steps: Int) {
+  for _ in 0..steps {
+    _ = pond.hunt.step(edit pond.fishes, landscape, edit pond.rng, 1.0 / 60.0)
+  }
+}
+
+// The same, until its jaws are as wanted. This returns the number of steps.
+pub fn hunt_until(edit pond: Pond, is_wanted: fn(Jaws) -> Bool) -> Int {
+  for steps in 0..3600 {
+    if is_wanted(pond.hunt.jaws) { return steps }
+    hunt_for(edit pond, 1)
+  }
+
+  panic("the pike never did that")
+}
+
+// Plays out the next stalk, or the rest of this one.
+pub fn finish_stalk(edit pond: Pond) -> Int {
+  if pond.hunt.jaws is not :stalking(_, _) {
+    _ = hunt_until(edit pond, jaws => jaws is :stalking(_, _))
+  }
+
+  hunt_until(edit pond, jaws => jaws is not :stalking(_, _))
 }
