@@ -13,9 +13,9 @@ pub data Touch { tool: Tool, at: Vec2, is_new: Bool, bucket: Bucket = Bucket {} 
 
 // Call this before each step, with none if the viewer isn't touching the water.
 pub fn apply(edit pond: Pond, touching: Touch?, seconds: F32) {
-  // No touch removes a fish, changes which one the pike is after, or overfills the pond.
+  // No touch removes a fish, changes the pike's mark or its record, or overfills the pond.
   claim keeps_every_fish(old pond.fishes.roster, pond.fishes.roster)
-  claim identical(pond.hunt.jaws, old pond.hunt.jaws)
+  claim identical(pond.hunt.jaws, old pond.hunt.jaws) and pond.hunt.record == old pond.hunt.record
   claim if old pond.fishes.size() <= 900 { pond.fishes.size() <= 900 }
 
   pond.hunt.pike.lead_to(none)

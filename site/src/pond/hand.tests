@@ -50,7 +50,7 @@ test "leading wakes the pike, and it hunts on when it's let go" {
 
 test "the pike keeps to its prey, whatever the viewer does during the strike" {
   var pond = Pond.stocked(landscape, 1)
-  while pond.hunt.jaws is not :striking(_, _) { pond.step(step_seconds) }
+  while pond.hunt.jaws is not :striking(_, _, _) { pond.step(step_seconds) }
   number = prey_number(pond)
   touch = Touch {
     tool: each(Tool.pour, :lead, :feed),
@@ -59,7 +59,7 @@ test "the pike keeps to its prey, whatever the viewer does during the strike" {
   }
 
   var steps = 0
-  while pond.hunt.jaws is :striking(_, _) {
+  while pond.hunt.jaws is :striking(_, _, _) {
     expect prey_number(pond) == number
     apply(edit pond, touch, step_seconds)
     pond.step(step_seconds)

@@ -1,6 +1,8 @@
 // The pike stalks the shoals, and strikes at the most conspicuous fish in reach.
 import random { Rng }
 import shading { Vec2, mix }
+import ../rules/record { Mark, Outcome, Record, adds_only }
+import ../rules/roster { Member }
 import ../rules/tally { max_oddness }
 import ./geometry { Shore }
 import ./pike { Pike }
@@ -20,11 +22,18 @@ pub const confusion_seconds: F32 = 2
 pub type Jaws =
   | ready
   | stalking(mark: Int, seconds_left: F32)
-  | striking(prey: Int, seconds_left: F32)
+  | striking(prey: Int, marked: Mark, seconds_left: F32)
   | recovering(seconds_left: F32)
   | confused(look_alikes: List<Int>, seconds_left: F32)
 
-pub type Hunt { pub pike: Pike, pub readonly jaws: Jaws = :ready, pub readonly misses: Int = 0 }
+pub type Hunt {
+  pub pike: Pike,
+  pub readonly jaws: Jaws = :ready,
+  pub readonly misses: Int = 0,
+  pub readonly record: Record = Record {},
+}
+  // The rows of the record add up to all the misses.
+  claim @record.stood_out.got_away + @record.blended_in.got_away == @misses
 
 pub fn Hunt.new(shore: Shore) -> Hunt { Hunt { pike: Pike(shore) } }
 
@@ -57,33 +66,58 @@ pub fn Hunt.step(
     } else if left - seconds > 0 {
       @jaws is :stalking(_, _)
     } else {
-      @jaws is :striking(_, _) | :confused(_, _)
+      @jaws is :striking(_, _, _) | :confused(_, _)
     }
   }
 
   // A strike only starts as a stalk's time runs out, and at a mark that has few look-alikes.
-  claim if @jaws is :striking(prey, _) {
+  // It notes how that fish is then, and keeps to both the fish and the note.
+  claim if @jaws is :striking(prey, marked, _) {
     match old @jaws {
       :stalking(mark, left) => not (left - seconds > 0)
         and is_oddest_in_reach(@pike, fishes, prey)
         and keeps_to(mark, prey, @pike, fishes)
         and not has_two_look_alikes(@pike, fishes, prey)
-      :striking(first_prey, _) => prey == first_prey
+        and describes(marked, fishes, prey)
+      :striking(first_prey, first_marked, _) => prey == first_prey and marked == first_marked
       else => false
     }
   }
 
   // Nothing happens to the fish until a strike ends, or the pike loses track.
-  claim (result is not none) == (old @jaws is :striking(_, _) and @jaws is not :striking(_, _))
+  claim (result is not none)
+    == (old @jaws is :striking(_, _, _) and @jaws is not :striking(_, _, _))
   claim if result is none and not loses_track(old @jaws, @jaws) { identical(fishes, old fishes) }
 
-  // Losing track takes no fish.
+  // It only loses track as a stalk's time runs out, and of a mark that has two look-alikes or more.
+  // That's counted, and cuts the mark's shoal along the pike's path, but takes no fish.
   claim if loses_track(old @jaws, @jaws) {
-    keeps_every_fish(old fishes.roster, fishes.roster) and fishes.size() == old fishes.size()
+    old @jaws is :stalking(last_mark, _)
+      and @jaws is :confused(look_alikes, left)
+      and left == 2
+      and @record.latest is some(outcome)
+      and outcome.ending == :lost_track(look_alikes.size)
+      and adds_only(old @record, @record, outcome)
+      and any mark in 0..old fishes.size() {
+        is_oddest_in_reach(@pike, old fishes, mark)
+          and keeps_to(last_mark, mark, @pike, old fishes)
+          and describes(outcome.mark, old fishes, mark)
+          and has_two_look_alikes(@pike, old fishes, mark)
+          and splits.is_cut(
+            old fishes,
+            fishes,
+            (old fishes).shoal_of(mark),
+            @pike.spine[0],
+            @pike.heading,
+          )
+          and every fish: Int {
+            look_alikes.has(fish) == is_look_alike(@pike, old fishes, mark, fish)
+          }
+      }
   }
 
   // Only a strike's prey can be eaten, and only if the pike's snout has got to it.
-  claim if old @jaws is :striking(prey, _) and result is some(splash) {
+  claim if old @jaws is :striking(prey, _, _) and result is some(splash) {
     if splash.caught is some(look) {
       loses_only(old fishes.roster, fishes.roster, prey)
         and look == (old fishes).roster.members[prey].look
@@ -101,11 +135,21 @@ pub fn Hunt.step(
   }
 
   // Whether or not it's eaten, its shoal is cut along the pike's path.
-  claim if old @jaws is :striking(prey, _) and result is not none {
+  claim if old @jaws is :striking(prey, _, _) and result is not none {
     any splits.cut(_, shoal, through, along, _) returned _ {
       shoal == (old fishes).shoal_of(prey)
         and identical((through, along), (@pike.spine[0], @pike.heading))
     }
+  }
+
+  // A stalk is counted as the pike loses track or its strike ends, and at no other step.
+  claim if old @jaws is :striking(_, marked, _) and result is not none {
+    adds_only(old @record, @record, Outcome {
+      mark: marked,
+      ending: if fishes.size() < old fishes.size() { :eaten } else { :got_away },
+    })
+  } else {
+    loses_track(old @jaws, @jaws) or @record == old @record
   }
 
   // No move takes the pike out of the water.
@@ -117,9 +161,9 @@ pub fn Hunt.step(
   match @jaws {
     :ready => if @choose_mark(fishes) is some(mark) { @jaws = :stalking(mark, stalk_seconds) }
     :stalking(_, left) => @stalk(edit fishes, left - seconds, edit rng)
-    :striking(prey, left) if left > 0 and not @can_bite(fishes, prey) =>
-      @jaws = :striking(prey, left - seconds)
-    :striking(prey, _) => return @snap(edit fishes, prey, edit rng)
+    :striking(prey, marked, left) if left > 0 and not @can_bite(fishes, prey) =>
+      @jaws = :striking(prey, marked, left - seconds)
+    :striking(prey, marked, _) => return @snap(edit fishes, prey, marked, edit rng)
     :recovering(left) => @jaws = if left > 0 { :recovering(left - seconds) } else { :ready }
     :confused(look_alikes, left) => @jaws = if left - seconds > 0 {
       :confused(look_alikes, left - seconds)
@@ -174,10 +218,17 @@ spec fn has_two_look_alikes(hunter: Pike, fishes: Population, mark: Int) -> Bool
   }
 }
 
+spec fn describes(marked: Mark, fishes: Population, fish: Int) -> Bool {
+  0 <= fish < fishes.size()
+    and marked.number == fishes.roster.members[fish].number
+    and marked.look == fishes.roster.members[fish].look
+    and marked.oddness == fishes.roster.oddness_of(fish)
+}
+
 // The fish that the pike is stalking or striking at.
 pub fn Hunt.target(self) -> Int? {
   match @jaws {
-    :stalking(fish, _) | :striking(fish, _) => fish
+    :stalking(fish, _) | :striking(fish, _, _) => fish
     else => none
   }
 }
@@ -212,19 +263,21 @@ fn Hunt.stalk(edit self, edit fishes: Population, seconds_left: F32, edit rng: R
     return
   }
 
-  look = fishes.roster.members[mark].look
+  Member { number, look, shoal } = fishes.roster.members[mark]
+  marked = Mark { number, look, oddness: fishes.roster.oddness_of(mark) }
   look_alikes =
     @in_reach(fishes).filter(fish => fish != mark and fishes.roster.members[fish].look == look)
   if look_alikes.size < confusing_look_alikes {
-    @jaws = :striking(mark, longest_strike)
+    @jaws = :striking(mark, marked, longest_strike)
   } else {
+    @record.add(marked, :lost_track(look_alikes.size))
     @jaws = :confused(look_alikes, confusion_seconds)
-    splits.cut(edit fishes, fishes.shoal_of(mark), @pike.snout(), @pike.heading, edit rng)
+    splits.cut(edit fishes, shoal, @pike.snout(), @pike.heading, edit rng)
   }
 }
 
 fn Hunt.move_pike(edit self, fishes: Population, shore: Shore, seconds: F32) {
-  if @jaws is :striking(prey, _) {
+  if @jaws is :striking(prey, _, _) {
     @pike.dart_at(fishes.swimmers[prey].at, seconds)
   } else if not @pike.is_hunting {
     @pike.drift_to(pike.lair(shore), seconds)
@@ -253,15 +306,17 @@ fn Hunt.can_bite(self, fishes: Population, prey: Int) -> Bool {
 }
 
 // Whether or not it catches anything, the strike cuts its prey's shoal in two.
-fn Hunt.snap(edit self, edit fishes: Population, prey: Int, edit rng: Rng) -> Splash {
+fn Hunt.snap(edit self, edit fishes: Population, prey: Int, marked: Mark, edit rng: Rng) -> Splash {
   shoal = fishes.shoal_of(prey)
   var splash = Splash { at: @pike.snout(), radius: 20 }
   if @can_bite(fishes, prey) and rng.chance(catch_chance(fishes.roster.oddness_of(prey))) {
     splash.caught = fishes.roster.members[prey].look
     fishes.remove_eaten(prey)
+    @record.add(marked, :eaten)
     @jaws = :recovering(4.5)
   } else {
     @misses += 1
+    @record.add(marked, :got_away)
     @jaws = :recovering(3.5)
   }
 

@@ -1,5 +1,6 @@
 import math { tau }
 import shading { direction, vec2 }
+import ../rules/record { Row }
 import ../rules/samples {
   large_azure, large_coral, large_gold, medium_gold, medium_pearl, small_azure, small_coral,
   small_gold,
@@ -34,7 +35,16 @@ test "the odd fish is marked at once, and struck at a second and a half later" {
   hunt_for(edit pond, 1)
   expect pond.hunt.jaws == :stalking(0, 1.5)
   expect finish_stalk(edit pond) is 90..=91
-  expect pond.hunt.jaws is :striking(0, _) and shoal_sizes(pond) == [10]
+  expect pond.hunt.jaws is :striking(0, _, _) and shoal_sizes(pond) == [10]
+
+  // It's only counted once the strike has ended.
+  while pond.hunt.jaws is :striking(_, _, _) {
+    expect pond.hunt.record == Record {}
+    hunt_for(edit pond, 1)
+  }
+
+  latest = Outcome { mark: Mark { number: 1, look: large_azure, oddness: 1000 }, ending: :eaten }
+  expect pond.hunt.record == Record { stood_out: Row { eaten: 1 }, latest }
 }
 
 // The time is about to run out on a stalk of ten golds, with this many in reach. Four are left of
@@ -55,6 +65,8 @@ test "two look-alikes make the pike lose track, which cuts the shoal and costs i
   expect pond.hunt.jaws == :confused([1, 2], 2)
   expect shoal_sizes(pond) == [4, 6] and pond.hunt.misses == 0
   expect pond.fishes.shoal_of(0) == pond.fishes.shoal_of(3)
+  mark = Mark { number: 1, look: medium_gold, oddness: 0 }
+  latest = Outcome { mark, ending: :lost_track(2) }
 
   var steps = 0
   while pond.hunt.jaws is not :stalking(_, _) {
@@ -64,12 +76,13 @@ test "two look-alikes make the pike lose track, which cuts the shoal and costs i
   }
 
   expect steps is 120..=122
+  expect pond.hunt.record == Record { blended_in: Row { lost_track: 1 }, latest }
 }
 
 test "one look-alike in reach isn't enough, however many are out of it" {
   var pond = ten_golds(2)
   hunt_for(edit pond, 1)
-  expect pond.hunt.jaws is :striking(0, _) and shoal_sizes(pond) == [10]
+  expect pond.hunt.jaws is :striking(0, _, _) and shoal_sizes(pond) == [10]
 }
 
 test "a look-alike may be of any shoal, but needs the mark's coat and its size" {
@@ -80,7 +93,13 @@ test "a look-alike may be of any shoal, but needs the mark's coat and its size" 
   )
   var pond = pike_among([[large_gold], others])
   _ = finish_stalk(edit pond)
-  expect pond.hunt.jaws == (if is_lost { :confused([1, 2], 2) } else { :striking(0, 0.6) })
+  expect if is_lost {
+    pond.hunt.jaws == :confused([1, 2], 2)
+  } else {
+    pond.hunt.jaws is :striking(0, _, _)
+  }
+
+  expect pond.hunt.record.stood_out == Row { lost_track: if is_lost { 1 } else { 0 } }
 
   // Only the mark's shoal is cut, though the other lies across the pike's path.
   expect shoal_sizes(pond) == [1, others.size]
@@ -103,14 +122,18 @@ test "the mark moves to an odder fish, or when it leaves the reach, and the cloc
   hunt_for(edit pond, 1)
   expect pond.hunt.jaws is :stalking(marked, _) and marked == mark
   expect 1 + finish_stalk(edit pond) is 30..=31
-  expect pond.hunt.jaws == (if fish == 0 { :confused([0, 2], 2) } else { :striking(mark, 0.6) })
+  expect if fish == 0 {
+    pond.hunt.jaws == :confused([0, 2], 2)
+  } else {
+    pond.hunt.jaws is :striking(prey, _, _) and prey == mark
+  }
 }
 
 test "an odder fish that comes on the very last step is the one that's struck at" {
   var pond = ten_golds(3)
   pond.pour(medium_pearl, pond.hunt.pike.reach_center())
   hunt_for(edit pond, 1)
-  expect pond.hunt.jaws is :striking(10, _)
+  expect pond.hunt.jaws is :striking(10, _, _)
 }
 
 test "food, the end of the hunt or an empty reach drops a stalk, and the next takes its full time" {
@@ -124,12 +147,38 @@ test "food, the end of the hunt or an empty reach drops a stalk, and the next ta
 
   fishes = copy pond.fishes
   hunt_for(edit pond, 1)
-  expect pond.hunt.jaws == :ready and pond.fishes == fishes and pond.hunt.misses == 0
+  expect pond.hunt.jaws == :ready and pond.fishes == fishes and pond.hunt.record == Record {}
 
   pond.hunt.pike.lead_to(vec2(0, 0))
   place(edit pond, 3, 0, 0)
   hunt_for(edit pond, 1)
   expect pond.hunt.jaws == :stalking(3, 1.5) and finish_stalk(edit pond) is 90..=91
+}
+
+test "a stalk keeps the row and the oddness that it had when its time was up" {
+  (larges, oddness, totals) = each((4, 200, (1, 0)), (3, 187, (0, 1)))
+  var pond =
+    pike_among([[small_gold, small_gold] + List.filled(larges, large_gold)], seed: each(1..=10))
+  _ = finish_stalk(edit pond)
+
+  // In mid-strike, it may go over to a shoal in which it's as odd as can be, or not odd at all.
+  if each(none, some(large_azure), some(small_gold)) is some(look) {
+    pond.add_shoal(List.filled(20, look), vec2(60, -30), vec2(1, 0))
+    pond.fishes.consider(0, pond.fishes.shoal_of(10))
+    expect pond.fishes.roster.oddness_of(0) is 0 | 1000
+  }
+
+  _ = hunt_until(edit pond, jaws => jaws is :recovering(_))
+  Record { stood_out, blended_in, latest } = pond.hunt.record
+  expect (stood_out.total(), blended_in.total()) == totals
+  expect latest?.mark == Mark { number: 1, look: small_gold, oddness }
+}
+
+test "food in mid-strike lets that strike end and be counted" {
+  var pond = striking(1)
+  hand.apply(edit pond, Touch { tool: :feed, at: vec2(0, 0), is_new: true }, 0)
+  _ = hunt_until(edit pond, jaws => jaws is :recovering(_))
+  expect pond.hunt.record.stood_out == Row { eaten: 1 } and pond.fishes.size() == 3
 }
 
 test "the pike keeps its mark in reach, whichever way it swims and wherever the pike is led" {
@@ -182,7 +231,7 @@ test "in a whole hunt, each strike ends a stalk of the oddest in reach, and no o
       expect_oddest_in_reach(pond, mark)
     }
 
-    if jaws is not :striking(_, _) and pond.hunt.jaws is :striking(prey, _) {
+    if jaws is not :striking(_, _, _) and pond.hunt.jaws is :striking(prey, _, _) {
       strikes += 1
       expect jaws is :stalking(_, _) and 1.499 < pond.time - marked_at < 1.54
       expect_oddest_in_reach(pond, prey)
@@ -192,12 +241,16 @@ test "in a whole hunt, each strike ends a stalk of the oddest in reach, and no o
     survivors = pond.fishes.roster.members.count(member => member.number <= poured)
     if survivors != members.size {
       expect survivors == members.size - 1
-      expect jaws is :striking(prey, _)
+      expect jaws is :striking(prey, _, _)
         and pond.fishes.roster.members.all(left => left.number != members[prey].number)
     }
   }
 
   expect strikes + losses >= 8 and strikes == pond.fishes.roster.eaten + pond.hunt.misses
+  Record { stood_out, blended_in, .. } = pond.hunt.record
+  expect stood_out.eaten + blended_in.eaten == pond.fishes.roster.eaten
+  expect stood_out.got_away + blended_in.got_away == pond.hunt.misses
+  expect stood_out.lost_track + blended_in.lost_track == losses
   expect pond.fishes.roster.eaten > 0 and pond.hunt.misses > 0
   expect pond.percent_sorted() is some(85..=100)
 }
@@ -209,7 +262,8 @@ test "the pike seldom catches a fish among its likes, and nearly always one that
     var pond = Pond.empty(landscape, seed)
     pond.add_shoal([look, small_coral, small_coral], vec2(0, 0), vec2(1, 0))
     pond.fishes.body(0).at = pond.hunt.pike.snout()
-    splash = pond.hunt.snap(edit pond.fishes, 0, edit pond.rng)
+    splash =
+      pond.hunt.snap(edit pond.fishes, 0, Mark { number: 1, look, oddness: 0 }, edit pond.rng)
     expect (splash.caught == look) == (pond.fishes.roster.eaten == 1)
     eaten += pond.fishes.roster.eaten
   }
@@ -228,7 +282,7 @@ fn about_to_snap(distance: F32, seed: Int) -> Pond {
     pond.fishes.body(fish).at = snout + vec2(4, if fish < 3 { 5 } else { -5 }).rotate(heading)
   }
 
-  pond.hunt.jaws = :striking(0, 0)
+  pond.hunt.jaws = :striking(0, Mark { number: 1, look: large_azure, oddness: 1000 }, 0)
   pond
 }
 
@@ -252,7 +306,7 @@ fn striking(seed: Int) -> Pond {
 
   pond.hunt.pike.lead_to(center)
   _ = finish_stalk(edit pond)
-  expect pond.hunt.jaws is :striking(3, _)
+  expect pond.hunt.jaws is :striking(3, _, _)
   pond
 }
 

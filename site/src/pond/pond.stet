@@ -3,6 +3,7 @@ import math { tau }
 import random { Rng }
 import shading { Vec2, direction }
 import ../rules/looks { Look }
+import ../rules/record { Record }
 import ../rules/sorting
 import ./bucket { Bucket }
 import ./feeding { Crumb }
@@ -36,11 +37,15 @@ pub type Pond {
 }
 
 pub fn Pond.empty(shore: Shore, seed: Int) -> Pond {
+  claim result.hunt.record == Record {} and result.records_all_eaten()
+
   Pond { shore, fishes: Population(), hunt: Hunt(shore), rng: random.new(seed) }
 }
 
 // A pond with a ring of shoals, each of them well mixed.
 pub fn Pond.stocked(shore: Shore, seed: Int) -> Pond {
+  claim result.hunt.record == Record {} and result.records_all_eaten()
+
   var pond = Pond.empty(shore, seed)
   for k in 0..first_shoals {
     outward = direction(F32(k) / F32(first_shoals) * tau)
@@ -61,6 +66,7 @@ pub fn Pond.reshape(edit self, shore: Shore) {
 
   // Every fish stays in its shoal, and a stalk or a strike keeps to its fish.
   claim identical(@fishes.roster, old @fishes.roster) and identical(@hunt.jaws, old @hunt.jaws)
+  claim @hunt.record == old @hunt.record
 
   stretch = shore.size / @shore.size
   @shore = shore
@@ -72,6 +78,11 @@ pub fn Pond.reshape(edit self, shore: Shore) {
   }
 
   @hunt.pike.slide_to(shore.keep_inside(@hunt.pike.snout() * stretch, 0))
+}
+
+// The rows of the record add up to all the fish that have been eaten.
+spec fn Pond.records_all_eaten(self) -> Bool {
+  @hunt.record.stood_out.eaten + @hunt.record.blended_in.eaten == @fishes.roster.eaten
 }
 
 pub fn Pond.is_full(self) -> Bool { @fishes.size() >= capacity }
@@ -120,11 +131,11 @@ pub fn Pond.step(edit self, seconds: F32) {
 
   // A strike starts when they've run out, at the oddest fish in reach. Its `prey` names that fish
   // until it ends.
-  claim if @hunt.jaws is :striking(prey, _) {
+  claim if @hunt.jaws is :striking(prey, _, _) {
     match old @hunt.jaws {
       :stalking(_, left) =>
         not (left - seconds > 0) and is_oddest_in_reach(@hunt.pike, @fishes, prey)
-      :striking(first_prey, _) =>
+      :striking(first_prey, _, _) =>
         prey == first_prey and keeps_every_fish(old @fishes.roster, @fishes.roster)
       else => false
     }
@@ -132,11 +143,12 @@ pub fn Pond.step(edit self, seconds: F32) {
 
   // No fish but that one ever leaves the pond.
   claim every fish, member in old @fishes.roster.members {
-    (old @hunt.jaws is :striking(prey, _) and prey == fish)
+    (old @hunt.jaws is :striking(prey, _, _) and prey == fish)
       or any survivor in @fishes.roster.members { survivor.number == member.number }
   }
 
   claim if old @fishes.size() <= 900 { @fishes.size() <= 900 }
+  claim if old @records_all_eaten() { @records_all_eaten() }
 
   // Whatever the pike is doing, it stays in the water.
   claim not @shore.is_land(@hunt.pike.spine[0])

@@ -25,6 +25,23 @@ test "a hunt sorts the stocked pond at the page's own step, in a wide window or 
   expect pond.percent_sorted() is some(85..=100)
 }
 
+test "in ten ponds, a mark that stands out is eaten at least twice as often as one that blends in" {
+  set_time_limit(6m)
+  var records = List<Record>()
+  for seed in 1..=10 {
+    var pond = Pond.stocked(landscape, seed)
+    for _ in 0..80 * 60 { pond.step(1.0 / 60.0) }
+    records.push(pond.hunt.record)
+  }
+
+  (odd, plain) = (records.map(kept => kept.stood_out), records.map(kept => kept.blended_in))
+  (odd_stalks, plain_stalks) = (odd.sum(row => row.total()), plain.sum(row => row.total()))
+  expect odd_stalks >= 25 and plain_stalks >= 25
+  expect odd.sum(row => row.eaten) * plain_stalks
+    >= 2 * plain.sum(row => row.eaten) * odd_stalks
+    > 0
+}
+
 // The viewer empties the pond and pours this many assorted fish in one place. Then the pike hunts
 // until it's ready to go home.
 fn after_pouring_and_a_hunt(count: Int, seed: Int) -> Pond {
@@ -126,6 +143,8 @@ test "whatever the viewer does, each fish has its own body, and is in the water"
         and (body.heading.length() - 1).abs() < 0.01
     )
     expect pond.hunt.pike.snout().is_finite()
+    expect pond.hunt.record.stood_out.eaten + pond.hunt.record.blended_in.eaten
+      == fishes.roster.eaten
   }
 }
 
