@@ -244,12 +244,29 @@ fn Hunt.choose_mark(self, fishes: Population) -> Int? {
     none => not has_quarry(@pike, fishes)
   }
 
+  claim if @jaws is :stalking(last_mark, _) and result is some(mark) {
+    keeps_to(last_mark, mark, @pike, fishes)
+  }
+
   if not @pike.is_hunting { return none }
   in_reach = @in_reach(fishes)
   oddest = try fishes.roster.most_conspicuous(in_reach)
   :stalking(mark, _) = @jaws else return oddest
   is_as_odd = fishes.roster.oddness_of(mark) == fishes.roster.oddness_of(oddest)
   if is_as_odd and in_reach.has(mark) { mark } else { oddest }
+}
+
+// The other fish in reach that have the mark's coat and size, whatever their shoal.
+fn Hunt.look_alikes_of(self, fishes: Population, mark: Int) -> List<Int> {
+  claim every fish: Int { result.has(fish) == is_look_alike(@pike, fishes, mark, fish) }
+  claim every later in 0..result.size {
+    every earlier in 0..later { result[earlier] < result[later] }
+  }
+
+  claim (result.size >= 2) == has_two_look_alikes(@pike, fishes, mark)
+
+  look = fishes.roster.members[mark].look
+  @in_reach(fishes).filter(fish => fish != mark and fishes.roster.members[fish].look == look)
 }
 
 fn Hunt.stalk(edit self, edit fishes: Population, seconds_left: F32, edit rng: Rng) {
@@ -265,8 +282,7 @@ fn Hunt.stalk(edit self, edit fishes: Population, seconds_left: F32, edit rng: R
 
   Member { number, look, shoal } = fishes.roster.members[mark]
   marked = Mark { number, look, oddness: fishes.roster.oddness_of(mark) }
-  look_alikes =
-    @in_reach(fishes).filter(fish => fish != mark and fishes.roster.members[fish].look == look)
+  look_alikes = @look_alikes_of(fishes, mark)
   if look_alikes.size < confusing_look_alikes {
     @jaws = :striking(mark, marked, longest_strike)
   } else {

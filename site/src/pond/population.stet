@@ -74,6 +74,10 @@ pub fn Population.within(self, radius: F32, center: Vec2) -> List<Int> {
     result.has(fish) == (0 <= fish < @size() and (@swimmers[fish].at - center).length() <= radius)
   }
 
+  claim every later in 0..result.size {
+    every earlier in 0..later { result[earlier] < result[later] }
+  }
+
   var found = List<Int>()
   for fish, body in @swimmers {
     if (body.at - center).length() <= radius { found.push(fish) }
