@@ -51,6 +51,16 @@ canvas:focus-visible + .aim { display: block; }
 .fear { color: #ffa184; }
 .sorted { color: #8ff0de; }
 
+/* A row of the record. Each figure has the color of its share of the bar. */
+.outcomes { display: grid; grid-template: "label bar" "figures figures" / 4.4rem 1fr; align-items: center; font-size: 0.75rem; line-height: 1.35; }
+.outcomes .figures { grid-area: figures; }
+.shares { grid-area: bar; display: flex; height: 9px; }
+.shares div { background: currentColor; }
+.eaten { color: #ff8a80; }
+.got-away { color: #ffe08a; }
+.lost-track { color: #8fe3ff; }
+.latest { font-size: 0.75rem; }
+
 .portrait h2 { display: flex; align-items: center; gap: 8px; margin: 0; font-size: 1.05rem; font-weight: 500; }
 .risk { display: grid; grid-template-columns: 2.2rem 1fr 2.4rem; align-items: center; }
 .risk b { text-align: end; }
@@ -66,12 +76,15 @@ canvas:focus-visible + .aim { display: block; }
   .story { min-height: 0; }
   .shoals { height: 16px; }
   .history { display: none; }
+  .panel { width: 21.5rem; }
+  .outcomes { grid-template: "label figures" "bar bar" 4px / 4.4rem 1fr; }
+  .shares { height: 4px; }
 }
 
 /* A phone on its side has no room for one card above the other. */
 @media (max-width: 500px), (max-width: 700px) and (orientation: portrait) {
   .cards { flex-direction: column; align-items: stretch; }
-  .glass { width: auto; }
+  .glass, .panel { width: auto; }
 }
 
 @media (max-width: 700px) {

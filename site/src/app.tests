@@ -385,15 +385,15 @@ test "when the GPU goes in mid-hunt, the page waits for it, and the same pond ca
   // This pike catches at 11.7 and 18 seconds.
   tab = open_undrawn_pond(seed: 3)
   wait(13s)
-  expect tab.is_visible("1 eaten")
+  expect tab.texts(css(".counts span")).has("1 eaten")
 
   tab.lose_gpu(missing_for: 10s)
   wait(5s)
   expect tab.texts(css(".no-gpu")) == [waiting]
   expect becomes_true(8s, () => tab.count(css(".no-gpu")) == 0)
-  expect tab.is_visible("1 eaten")
+  expect tab.texts(css(".counts span")).has("1 eaten")
   wait(6s)
-  expect tab.is_visible("2 eaten")
+  expect tab.texts(css(".counts span")).has("2 eaten")
 }
 
 test "however often and however long the GPU is away, the page says only that it's waiting" {

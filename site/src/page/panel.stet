@@ -1,4 +1,5 @@
 // The card in the top corner, which has the title and the pond's figures.
+import ./outcomes { Outcomes }
 import ./report { Line, Reading, Report, history_seconds, lines_through }
 
 pub view Panel(latest: Report) {
@@ -21,6 +22,7 @@ pub view Panel(latest: Report) {
         <span class="sorted">"Sorted "<b>"{percent}%"</b></span>
       }
     </p>
+    <Outcomes kept={latest.record}/>
   </section>
 }
 

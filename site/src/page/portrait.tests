@@ -156,7 +156,7 @@ fn percents_filled(tab: BrowserTab, parts: Str) -> List<Int> {
   tab.bounding_boxes(parts).map(part => (part.width / full * 100.0).round().to_int_clamped())
 }
 
-test "on a phone, the longest card is whole, and clear of the panel and the tools" with test_tabs {
+test "on a phone, the longest card, the panel and the tools are whole and apart" with test_tabs {
   set_time_limit(12m)
   tab = open_undrawn_pond()
   _ = follow_one(tab, pause_after(tab, 20), :stayed_since(6))
@@ -174,5 +174,12 @@ test "on a phone, the longest card is whole, and clear of the panel and the tool
       .all(line => line.y + line.height <= card.y + card.height)
     expect not tab.bounding_boxes(css(".panel, .hint, .toolbar button"))
       .any(box => box.overlaps(card))
+
+    // So is the panel, with its record.
+    panel = tab.bounding_box(css(".panel"))
+    expect panel.x >= 0.0 and panel.y >= 0.0 and panel.x + panel.width <= F64(width)
+    expect tab.is_visible(css(".latest")) and tab.count(css(".outcomes")) == 2
+    expect not tab.bounding_boxes(css(".hint, .tray"))
+      .any(box => box.overlaps(panel) or box.overlaps(card))
   }
 }

@@ -1,6 +1,7 @@
 // The figures that the page shows about the pond.
 import ../pond/pond { Pond }
 import ../rules/looks { Coat }
+import ../rules/record { Record }
 import ../rules/tally { Tally }
 import ./portrait { Followed, followed_in }
 
@@ -14,6 +15,7 @@ pub data Report {
   fish: Int = 0,
   eaten: Int = 0,
   misses: Int = 0,
+  record: Record = Record {},
   shoals: List<Tally> = [],
   now: Reading = Reading {},
   history: List<Reading> = [],
@@ -23,8 +25,14 @@ pub data Report {
 }
 
 pub fn Report.update(edit self, pond: Pond) {
+  // The record is the pond's own, and its rows add up to the figures beside it.
+  claim @record == pond.hunt.record
+  claim @record.stood_out.got_away + @record.blended_in.got_away == @misses
+  claim if pond.records_all_eaten() { @record.stood_out.eaten + @record.blended_in.eaten == @eaten }
+
   roster = pond.fishes.roster
   (@fish, @eaten, @misses) = (roster.members.size, roster.eaten, pond.hunt.misses)
+  @record = pond.hunt.record
   (@is_hunting, @is_full) = (pond.hunt.pike.is_hunting, pond.is_full())
   @shoals = roster.shoals.filter(shoal => shoal.size > 0).sorted_by(shoal => -shoal.size)
   @followed = followed_in(pond)

@@ -81,7 +81,7 @@ pub fn Pond.reshape(edit self, shore: Shore) {
 }
 
 // The rows of the record add up to all the fish that have been eaten.
-spec fn Pond.records_all_eaten(self) -> Bool {
+pub spec fn Pond.records_all_eaten(self) -> Bool {
   @hunt.record.stood_out.eaten + @hunt.record.blended_in.eaten == @fishes.roster.eaten
 }
 
