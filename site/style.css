@@ -77,7 +77,7 @@ canvas:focus-visible + .aim { display: block; }
   .shoals { height: 16px; }
   .history { display: none; }
   .panel { width: 21.5rem; }
-  .outcomes { grid-template: "label figures" "bar bar" 4px / 4.4rem 1fr; }
+  .outcomes { grid-template: "label figures" "bar bar" 4px / 5rem 1fr; }
   .shares { height: 4px; }
 }
 

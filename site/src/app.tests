@@ -8,7 +8,8 @@ import ./pond/trials { landscape }
 import ./rules/looks { Coat, Look }
 import ./viewing {
   brightness, coat_of, color_at, colors_around, first_pond, is_clear, is_glint, places_around,
-  fish_counted, is_olive, open_empty_pond, open_pond, open_undrawn_pond, press_at, skip, tap_at,
+  fish_counted, is_lime, is_olive, open_empty_pond, open_pond, open_undrawn_pond, pause_after,
+  press_at, skip, tap_at,
 }
 
 with test_tabs
@@ -96,6 +97,37 @@ test "a hunt shows the pike's reach, the scales of its catch and the wakes of th
   }
 
   expect behind_corals.count(at => color_at(tab, at).r > 70) * 2 > behind_corals.size > 2
+}
+
+test "a pause holds the mark's ring still, in either view, and the look-alikes flash as it goes" {
+  set_time_limit(12m)
+
+  // This pike starts a stalk at 9 seconds, and loses track of a small pearl at 10.5.
+  tab = open_undrawn_pond(seed: 10)
+  var pond = pause_after(tab, 10, seed: 10)
+  :stalking(mark, left) = pond.hunt.jaws else panic("the pike is stalking")
+  (at, radius) = (pond.fishes.swimmers[mark].at, 4 + 5 * left / 1.5)
+  skip(tab, 100ms)
+  expect colors_around(tab, at, radius, 8).all(is_lime)
+  expect not colors_around(tab, at, radius + 1.5, 8).any(is_lime)
+
+  // The mark is the one bright fish inside the sights.
+  expect brightness(color_at(tab, at)) > 450
+  expect colors_around(tab, at, 2.6, 8).all(color => brightness(color) < 270)
+
+  tab.click("See as the pike does")
+  skip(tab, 2s)
+  expect colors_around(tab, at, radius, 8).all(is_lime)
+
+  tab.click("Play")
+  skip(tab, 400ms)
+  for _ in 0..36 { pond.step(1.0 / 60.0) }
+  :confused(look_alikes, _) = pond.hunt.jaws else panic("the pike has lost track")
+  expect not colors_around(tab, pond.fishes.swimmers[mark].at, 4, 8).any(is_lime)
+  for fish in look_alikes {
+    expect colors_around(tab, pond.fishes.swimmers[fish].at, 2.6, 6)
+      .all(color => color.b > 230 and color.g > 200 and color.r < 180)
+  }
 }
 
 test "pouring puts the chosen fish under the pointer, with a splash" {

@@ -30,12 +30,12 @@ pub fn open_undrawn_pond(seed: Int = 1) -> BrowserTab {
 }
 
 // Pauses the pond of `open_undrawn_pond` after its first seconds, and returns one just like it.
-pub fn pause_after(tab: BrowserTab, seconds: Int) -> Pond {
+pub fn pause_after(tab: BrowserTab, seconds: Int, seed: Int = 1) -> Pond {
   wait(1s * seconds)
   tab.click("Pause")
   wait(300ms)
 
-  var pond = Pond.stocked(landscape, 1)
+  var pond = Pond.stocked(landscape, seed)
   for _ in 0..seconds * 60 { pond.step(1.0 / 60.0) }
   pond
 }
@@ -75,6 +75,8 @@ pub fn coat_of(color: TestColor) -> Coat? {
   if b > 170 and r > 130 and g < 125 { return :violet }
   none
 }
+
+pub fn is_lime(color: TestColor) -> Bool { color.g > 230 and color.r < 210 and color.b < 90 }
 
 pub fn is_olive(color: TestColor) -> Bool { color.g > color.r > color.b + 12 }
 

@@ -26,13 +26,13 @@ pub fn draw(pond: Pond, canvas: HTMLCanvasElement, seconds: F32, has_pike_eyes: 
   var frame = Frame.new(canvas)
   gloom: F32 = if has_pike_eyes { 1.2 } else { smoothstep(0, 0.7, pond.fishes.mean_fear()) }
   water = Water(pond, frame.height, gloom)
-  figures = gpu.Buffer.of(
-    if has_pike_eyes {
-      fish.figures_seen_by_pike(pond.fishes)
-    } else {
-      fish.figures_of(pond.fishes)
-    }
-  )
+  seen = if has_pike_eyes {
+    fish.figures_seen_by_pike(pond.fishes)
+  } else {
+    fish.figures_of(pond.fishes)
+  }
+
+  figures = gpu.Buffer.of(seen)
   scene = Scene { pond, seconds, water, figures, lilies: gpu.Buffer.of(lilies_in(water)) }
   underwater = scene.render_underwater(edit frame)
   slopes = ripples.render_slopes(edit frame, water, pond.splashes)
@@ -43,6 +43,11 @@ pub fn draw(pond: Pond, canvas: HTMLCanvasElement, seconds: F32, has_pike_eyes: 
     crumbs.draw(edit pass, pond.crumbs)
     scene.draw_lilies(edit pass, water.pixel_size * 0.7)
     marks.draw(edit pass, pond, water.pixel_size * 0.7)
+
+    // The mark is drawn again, over the crowd and the shade that it's in.
+    if pond.hunt.target() is some(mark) {
+      draw_fish(edit pass, gpu.Buffer.of([seen[mark]]), water.pixel_size * 0.55)
+    }
   })
 }
 
@@ -58,13 +63,17 @@ fn Scene.render_underwater(self, edit frame: Frame) -> Texture {
 }
 
 fn Scene.draw_animals(self, edit pass: RenderPass, blur: F32) {
+  draw_fish(edit pass, @figures, blur)
+  hunter.draw(edit pass, @pond.hunt.pike, blur)
+}
+
+fn draw_fish(edit pass: RenderPass, figures: gpu.Buffer<Figure>, blur: F32) {
   pass.draw_quads(
-    @figures,
+    figures,
     :alpha,
     figure => figure.quad(),
     (pixel, figure) => figure.color_at(pixel.uv, blur),
   )
-  hunter.draw(edit pass, @pond.hunt.pike, blur)
 }
 
 fn Scene.draw_lilies(self, edit pass: RenderPass, blur: F32) {
