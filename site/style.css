@@ -35,11 +35,14 @@ canvas:focus-visible + .aim { display: block; }
 .tray button { color: var(--ink); }
 .tray button[aria-pressed="true"] { color: #04222b; background: #bff0ea; }
 .tray button.small[aria-pressed="true"] { color: var(--ink); background: #27606c; }
+.chosen { display: flex; align-items: center; gap: 6px; margin: 0; padding-inline: 10px 4px; font-size: 0.8rem; }
 
-/* The cards only show things, so a touch goes through them to the water. */
+/* The cards only show things, so a touch goes through them to the water, except on a fold's button. */
 .cards { position: fixed; inset: 0.6rem 0.6rem auto; display: flex; align-items: start; justify-content: space-between; gap: 4px; pointer-events: none; }
 .glass { display: grid; gap: 7px; width: 17rem; padding: 12px 14px; border-radius: 16px; background: var(--glass); font-size: 0.8rem; }
 .glass p { margin: 0; line-height: 1.35; }
+.glass header { display: flex; align-items: center; justify-content: space-between; }
+.glass .fold { flex: none; width: 40px; height: 36px; min-height: 0; margin: -9px -12px -9px 0; color: var(--ink); pointer-events: auto; }
 .panel h1 { margin: 0; font-size: 1.35rem; font-weight: 500; font-style: italic; line-height: 1.1; }
 .story { min-height: 2.7em; }
 .figures { display: flex; justify-content: space-between; color: var(--faint-ink); font-size: 0.75rem; font-variant-numeric: tabular-nums; }
@@ -61,7 +64,7 @@ canvas:focus-visible + .aim { display: block; }
 .lost-track { color: #8fe3ff; }
 .latest { font-size: 0.75rem; }
 
-.portrait h2 { display: flex; align-items: center; gap: 8px; margin: 0; font-size: 1.05rem; font-weight: 500; }
+.portrait h2 { display: flex; align-items: center; gap: 8px; margin: 0; font-size: 0.95rem; font-weight: 500; white-space: nowrap; }
 .risk { display: grid; grid-template-columns: 2.2rem 1fr 2.4rem; align-items: center; }
 .risk b { text-align: end; }
 .bar { display: flex; height: 9px; }
@@ -71,6 +74,8 @@ canvas:focus-visible + .aim { display: block; }
 .standing-out { color: #ffce7c; }
 
 @media (max-width: 700px), (max-height: 500px) {
+  .cards { top: 4px; }
+  .toolbar { bottom: 4px; }
   .glass { gap: 4px; padding: 8px 12px; }
   .panel h1 { font-size: 1.05rem; }
   .story { min-height: 0; }
@@ -93,4 +98,10 @@ canvas:focus-visible + .aim { display: block; }
   .tray button { padding-inline: 7px; }
   .tray button.icon { width: 32px; min-width: 0; }
   .tray button:not(.icon) svg { display: none; }
+}
+
+/* This keeps the tools to one line on a narrow phone, though a touch screen's buttons are larger. */
+@media (max-width: 380px) {
+  .toolbar { inset-inline: 2px; }
+  .tray button:not(.small, .icon) { padding-inline: 5px; font-size: 0.875rem; }
 }

@@ -19,8 +19,9 @@ pub fn open_pond() -> BrowserTab {
 }
 
 // A pond that isn't drawn, for tests that only read the page's words.
-pub fn open_undrawn_pond(seed: Int = 1) -> BrowserTab {
+pub fn open_undrawn_pond(seed: Int = 1, has_touch_screen: Bool = false) -> BrowserTab {
   tab = open_blank_tab()
+  if has_touch_screen { tab.add_touch_screen() }
   tab.add_gpu()
   tab.resize(960, 600)
   tab.visit("/?seed={seed}")

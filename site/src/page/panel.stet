@@ -1,29 +1,34 @@
 // The card in the top corner, which has the title and the pond's figures.
+import ./folds { FoldButton }
 import ./outcomes { Outcomes }
 import ./report { Line, Reading, Report, history_seconds, lines_through }
 
 pub view Panel(latest: Report) {
   <section class="glass panel" aria-label="The pond">
-    <h1>"Never the Odd One"</h1>
-    <p class="story">{latest.story()}</p>
-    <ShoalChart latest={latest}/>
-    <p class="figures counts">
-      <span><b>"{latest.fish}"</b>" fish"</span>
-      <span>
-        <b>"{latest.shoals.size}"</b>if latest.shoals.size == 1 { " shoal" } else { " shoals" }
-      </span>
-      <span><b>"{latest.eaten}"</b>" eaten"</span>
-      <span><b>"{latest.misses}"</b>" got away"</span>
-    </p>
-    <HistoryChart history={latest.history}/>
-    <p class="figures moods">
-      <span class="fear">"Fear "<b>"{latest.now.fear}%"</b></span>
-      if latest.now.sorted is some(percent) {
-        <span class="sorted">"Sorted "<b>"{percent}%"</b></span>
-      }
-    </p>
-    <Outcomes kept={latest.record}/>
+    <header><h1>"Never the Odd One"</h1><FoldButton part={:panel}/></header>
+    if folds.is_open(:panel) { <Figures latest={latest}/> }
   </section>
+}
+
+view Figures(latest: Report) {
+  <p class="story">{latest.story()}</p>
+  <ShoalChart latest={latest}/>
+  <p class="figures counts">
+    <span><b>"{latest.fish}"</b>" fish"</span>
+    <span>
+      <b>"{latest.shoals.size}"</b>if latest.shoals.size == 1 { " shoal" } else { " shoals" }
+    </span>
+    <span><b>"{latest.eaten}"</b>" eaten"</span>
+    <span><b>"{latest.misses}"</b>" got away"</span>
+  </p>
+  <HistoryChart history={latest.history}/>
+  <p class="figures moods">
+    <span class="fear">"Fear "<b>"{latest.now.fear}%"</b></span>
+    if latest.now.sorted is some(percent) {
+      <span class="sorted">"Sorted "<b>"{percent}%"</b></span>
+    }
+  </p>
+  <Outcomes kept={latest.record}/>
 }
 
 view ShoalChart(latest: Report) {

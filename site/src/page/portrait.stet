@@ -4,6 +4,7 @@ import ../pond/swimmer { Choice, Swimmer }
 import ../rules/risk { Risk, Verdict }
 import ../rules/roster { Member }
 import ../rules/tally { max_oddness }
+import ./folds { FoldButton }
 
 // `oddness` and `fear` are percentages. `verdict` is from the fish's last meeting, and
 // `earlier_change` is its latest change of sides, if it has stayed since.
@@ -53,18 +54,27 @@ spec fn has_choices_of(portrait: Portrait, body: Swimmer) -> Bool {
 pub view FollowedCard(followed: Followed) {
   if followed is :nobody { return }
   <section class="glass portrait" aria-label="The fish that you're following">
-    if followed is :swimming(portrait) { <Details portrait={portrait}/> }
+    if followed is :swimming(portrait) {
+      <Heading member={portrait.member}/>
+      if folds.is_open(:card) { <Details portrait={portrait}/> }
+    }
     if followed is :eaten(number) { <h2>"The pike got no. {number}."</h2> }
   </section>
 }
 
-view Details(portrait: Portrait) {
-  Member { number, look, .. } = portrait.member
+view Heading(member: Member) {
+  Member { number, look, .. } = member
 
-  <h2>
-    <span class="swatch coat-{look.coat.name}"></span>
-    "No. {number}, a {look.build.name} {look.coat.name}"
-  </h2>
+  <header>
+    <h2>
+      <span class="swatch coat-{look.coat.name}"></span>
+      "No. {number}, a {look.build.name} {look.coat.name}"
+    </h2>
+    <FoldButton part={:card}/>
+  </header>
+}
+
+view Details(portrait: Portrait) {
   <p class="figures">
     <span>
       if portrait.companions == 0 { "Alone" } else { "One of "<b>"{portrait.companions + 1}"</b> }

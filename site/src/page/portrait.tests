@@ -158,7 +158,9 @@ fn percents_filled(tab: BrowserTab, parts: Str) -> List<Int> {
 
 test "on a phone, the longest card, the panel and the tools are whole and apart" with test_tabs {
   set_time_limit(12m)
-  tab = open_undrawn_pond()
+
+  // A touch screen has larger buttons.
+  tab = open_undrawn_pond(has_touch_screen: each(false, true))
   _ = follow_one(tab, pause_after(tab, 20), :stayed_since(6))
 
   // These make the toolbar as tall as it gets.

@@ -4,6 +4,7 @@ import ../pond/bucket { Bucket }
 import ../pond/hand { Tool }
 import ../rules/looks { Build, Coat }
 import ./controls
+import ./folds { FoldButton }
 
 table hint_for(tool: Tool) -> Str {
   :pour   => "Hold on the water to pour in fish."
@@ -72,30 +73,41 @@ view IconButton(label: Str, children: view(), ...button) {
 
 view BucketPicker() {
   <div class="trays">
-    <div class="tray" role="group" aria-label="Coat">
-      <BucketButton choice={Bucket { ..controls.chosen_bucket, coat: none }}>
-        "Any coat"
-      </BucketButton>
-      for coat in Coat.all {
-        <BucketButton
-          choice={Bucket { ..controls.chosen_bucket, coat }}
-          aria-label={coat.label}
-          data-tip="{coat.label}, with {coat.pattern}"
-        >
-          <span class="swatch coat-{coat.name}"></span>
-        </BucketButton>
-      }
+    if folds.is_open(:pickers) { <Pickers/> }
+    <div class="tray">
+      if not folds.is_open(:pickers) { <Chosen bucket={controls.chosen_bucket}/> }
+      <FoldButton part={:pickers}/>
     </div>
-    <div class="tray" role="group" aria-label="Size">
-      <BucketButton choice={Bucket { ..controls.chosen_bucket, build: none }}>
-        "Any size"
+  </div>
+}
+
+view Chosen(bucket: Bucket) {
+  <p class="chosen">
+    if bucket.coat is some(coat) { <span class="swatch coat-{coat.name}"></span> }
+    "{bucket.coat?.label else "Any coat"}, {bucket.build?.name else "any size"}"
+  </p>
+}
+
+view Pickers() {
+  <div class="tray" role="group" aria-label="Coat">
+    <BucketButton choice={Bucket { ..controls.chosen_bucket, coat: none }}>"Any coat"</BucketButton>
+    for coat in Coat.all {
+      <BucketButton
+        choice={Bucket { ..controls.chosen_bucket, coat }}
+        aria-label={coat.label}
+        data-tip="{coat.label}, with {coat.pattern}"
+      >
+        <span class="swatch coat-{coat.name}"></span>
       </BucketButton>
-      for build in Build.all {
-        <BucketButton choice={Bucket { ..controls.chosen_bucket, build }}>
-          {build.label}
-        </BucketButton>
-      }
-    </div>
+    }
+  </div>
+  <div class="tray" role="group" aria-label="Size">
+    <BucketButton choice={Bucket { ..controls.chosen_bucket, build: none }}>
+      "Any size"
+    </BucketButton>
+    for build in Build.all {
+      <BucketButton choice={Bucket { ..controls.chosen_bucket, build }}>{build.label}</BucketButton>
+    }
   </div>
 }
 
