@@ -17,6 +17,7 @@ pub var chosen_bucket = Bucket {}
 pub var is_paused = false
 pub var has_pike_eyes = false
 pub var is_help_open = false
+pub var used_tools = Set<Tool>()
 
 // This runs from (0, 0) to (1, 1) across the window.
 pub var pointer: Vec2 = vec2(0.5, 0.5)
@@ -55,9 +56,20 @@ pub fn release(toucher: Toucher) {
 pub fn release_all() { @held_by = none }
 
 pub fn take_touch(shore: Shore) -> Touch? {
-  if @new_press.take() is some(waiting) { return waiting.touch_on(shore, is_new: true) }
+  if @new_press.take() is some(waiting) {
+    note_use(waiting.tool)
+    return waiting.touch_on(shore, is_new: true)
+  }
+
   if @is_paused or @held_by is none { return none }
+
+  // A key can change the tool in mid-touch, but only a new press picks out a fish.
+  if @tool != :follow { note_use(@tool) }
   current_press().touch_on(shore)
+}
+
+fn note_use(used: Tool) {
+  if not @used_tools.has(used) { _ = @used_tools.add(used) }
 }
 
 fn current_press() -> Press {

@@ -18,13 +18,11 @@ pub view Toolbar(is_full: Bool) {
     if controls.has_pike_eyes {
       <p class="hint">"To the pike, the brightest fish are those least like their shoal."</p>
     }
-    <p class="hint">
-      if is_full and controls.tool == :pour {
-        "The pond is full."
-      } else {
-        {hint_for(controls.tool)}
-      }
-    </p>
+    if is_full and controls.tool == :pour {
+      <p class="hint">"The pond is full."</p>
+    } else if not controls.used_tools.has(controls.tool) {
+      <p class="hint">{hint_for(controls.tool)}</p>
+    }
     if controls.tool == :pour { <BucketPicker/> }
     <div class="trays">
       <div class="tray" role="group" aria-label="Tool">
