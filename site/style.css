@@ -19,6 +19,18 @@ canvas:focus-visible + .aim { display: block; }
 
 .help { background: #07222d; --gap: 0.7rem; }
 
+/* The help's key to the rings. src/picture/marks.stet draws the real ones. */
+.rings { display: grid; gap: 6px; padding: 0; }
+.rings li { display: flex; align-items: center; gap: 12px; margin: 0; }
+.rings li::before { content: ""; flex: none; box-sizing: border-box; width: 24px; height: 24px; border: var(--ring); border-radius: 50%; }
+.rings .reach { --ring: 1.5px dashed #ffce7c; }
+.rings .mark { --ring: 4px solid #b6ff1a; }
+.rings .look-alike { --ring: 3px solid #8fe3ff; }
+.rings .switch { --ring: 1px solid var(--coat); }
+.rings .followed { --ring: 3px solid white; }
+.rings .hand { --ring: 2px solid white; }
+.rings .hand::before { scale: 0.6; }
+
 /* The coats. src/picture/fish.stet has the same colors. */
 .coat-coral { --coat: #ff4f38; --pattern: repeating-linear-gradient(90deg, #0000 0 6px, #fff3e4 0 9px); }
 .coat-gold { --coat: #ffc61f; --pattern: repeating-linear-gradient(90deg, #0000 0 4px, #5a3208 0 6px); }
