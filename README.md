@@ -72,12 +72,25 @@ it.
 - **Only such a choice brings strangers together.** No split, pouring or catch gives a fish that's
   in the pond a companion that it didn't have. A cut parts the fish of one shoal by their side of a
   line, and leaves every other shoal whole. When and where a large shoal forks is only tested.
-- **A pike that's hunting and ready strikes as soon as a fish is in reach, at one of the oddest
-  there.** Its reach is a circle of 9 units, around a point 8 ahead of its snout.
+- **A pike that's hunting and ready starts a stalk as soon as a fish is in reach.** Its reach is a
+  circle of 9 units, around a point 8 ahead of its snout. After each step of the stalk, its mark is
+  one of the oddest there, and the mark hasn't moved if it's still one of them. The stalk is dropped
+  just when a step finds the reach empty or the pike not hunting, with nothing cut or counted. That
+  the pike keeps up with its mark is only tested.
+- **The pike only strikes at the end of a full stalk, and at one of the oddest fish then in reach.**
+  It loses track instead just when two or more other fish in reach have that one's coat and size.
+  That cuts the mark's shoal along the pike's path, and takes no fish. How long the pike takes to
+  recover is only tested.
 - **A strike keeps to one fish,** through every step and touch, and no other fish leaves the pond.
   The prey can only be eaten within 2.2 units of the snout. That the pike gets to it or gives up,
   and its chance of a catch, are only tested.
 - **A strike that ends cuts its prey's shoal** along the pike's path, after a catch or a miss.
+- **A stalk that runs its time is counted once,** as the pike loses track or its strike ends, and
+  the record changes at no other step. It has the mark's number, look and oddness from when the time
+  was up, goes in the row for that oddness, and counts as eaten just if a fish was.
+- **The rows' "eaten" and "got away" add up to the pond's own counts.** They start at zero, and no
+  step, touch or change of shape puts them out. The panel is given those same figures. How it draws
+  them, its bars and its line are only tested.
 - **The count of misses goes up by one for each strike that ends with no fish eaten,** and at no
   other step of the hunt. That the panel gives it as "got away" is only tested.
 - **No step leaves the pike's snout beyond the shore.** Nor does a change in the window's shape,
@@ -99,6 +112,10 @@ hunt in place of the old, as it does to start again, and that code is only teste
 - The fish near a hunting pike are the most afraid, and frightened fish look around the most.
 - Once the pike gets to it, the oddest possible fish is nearly always caught, and one among its
   likes seldom is.
+- In ten stocked ponds, left alone for 80 seconds each, both rows of the record get at least 25
+  stalks, and the share that's eaten is at least twice as high in "Stood out".
+- The mark's ring closes with the stalk's time, holds still in a pause, and only shows in a stalk or
+  a strike. The look-alikes flash when the pike loses track.
 - Eaten fish are replaced by their likes, and a bite of food calms a fish.
 - Food stays in the water, and a calm shoal gets to it wherever it's dropped.
 - The fish stay in the water, each with a body of its own size, through random touches and resizes.
@@ -106,8 +123,12 @@ hunt in place of the old, as it does to start again, and that code is only teste
   held shortcut acts once.
 - What a fish remembers is only for the viewer, and changes nothing that the fish or the pike do.
 - A later choice to stay doesn't cut short the ring that marks a change of sides.
-- Each part of a risk bar has the color of its cause. The longest card is clear of the panel and the
-  tools in a window of 360 by 640, 640 by 360 or 844 by 390.
+- Each part of a risk bar has the color of its cause. The longest card, the panel and the tools are
+  clear of each other in a window of 360 by 640, 640 by 360 or 844 by 390, with a mouse or a touch
+  screen.
+- Folding works by touch and by key, and changes nothing in the pond. At 360 by 640, with everything
+  folded, two thirds of the window's height is clear water.
+- A tool's hint goes once the tool is used, and a full pond still says that it's full.
 - The chart has this pond's own fear and sorting, and starts afresh with each new pond.
 - The page says that it's waiting for as long as its GPU is away, and the same pond then carries on.
 - The picture has the fish, the pike, wakes, shadows, ripples, food and rings where they should be,
@@ -128,16 +149,21 @@ Sorting comes out of many choices, and no rule promises it. These tests each use
 After the pike's rest, each size of poured pond has to be back to a mean of 15% or less.
 
 **The fewer the fish, the less surely they sort.** In a trial of twelve seeds, a hunt left 100 fish
-89% to 100% sorted, 30 or 60 fish 46% to 100%, and 15 fish anything from 0% to 100%. With three of a
-coat, less those that are eaten, numbers are often the safer choice.
+90% to 100% sorted, 60 fish 95% to 100%, 30 fish 46% to 100%, and 15 fish anything from 0% to 100%.
+With three of a coat, less those that are eaten, numbers are often the safer choice.
 
 ### Where the brief was silent
 
 - A merger is no separate event. It's the last fish of a shoal choosing to go over.
-- A split isn't a switch, so nobody judges it. A strike cuts a shoal along the pike's path, and one
-  that's too large forks. Both go by where the fish are, and never by their looks.
-- The pike picks its prey as a strike starts, and keeps to it for the moment that the strike lasts.
-  It does so even if the prey changes shoals in that moment, and is no longer the oddest.
+- A split isn't a switch, so nobody judges it. The pike cuts a shoal along its path, and one that's
+  too large forks. Both go by where the fish are, and never by their looks.
+- The pike's mark becomes its prey as a strike starts, and it keeps to it for the moment that the
+  strike lasts. It does so even if the prey changes shoals in that moment, and is no longer the
+  oddest. The chance of a catch then goes by its new oddness, and the record by its old.
+- The coat and size pickers fold together, to one line that names both. A part stays folded when it
+  goes and comes back, as the card does for another fish.
+- Follow counts as used even if the touch found no fish. The note on the pike's view isn't a tool's
+  hint, and shows for as long as that view does.
 - A fish that's due to come out of the weeds while the pond is full never comes.
 - The panel and the card are brought up to date four times a second.
 - Each pair of bars on the card has its own scale, on which the greater risk fills its bar.
@@ -151,11 +177,13 @@ coat, less those that are eaten, numbers are often the safer choice.
 
 It's all in site/src, and app.stet runs the frames.
 
-- rules/ has the roster and the sums that fish judge by, in whole numbers. Start at roster.stet.
+- rules/ has the roster, the sums that fish judge by and the record, in whole numbers. Start at
+  roster.stet.
 - pond/ moves everything, on the CPU. Start at pond.stet.
 - picture/ draws it, with no images. Start at scene.stet.
 - page/ has the tools and the cards.
 
 The page uses Stet's look, icons, dialog, tooltips and shortcuts. It leaves out toasts, since its
-one notice, that the pond is full, has to last as long as that's true. Stet has no part for charts
-here, so the two small ones are plain SVG.
+one notice, that the pond is full, has to last as long as that's true. It leaves out data_table,
+since the record is two fixed lines with a bar each, and has nothing to sort, filter or select. Stet
+has no part for charts here, so the two small ones are plain SVG.
