@@ -176,6 +176,13 @@ pub fn Pond.step(edit self, seconds: F32) {
     @splashes.push(ring)
     if ring.caught is some(look) { @fry.note_loss(look) }
   }
+
+  // Each survivor is where it was in the roster, unless it has taken the prey's position.
+  spec freed = if old @hunt.jaws is :striking(prey, _, _) { prey } else { -1 }
+  prove every fish, member in old @fishes.roster.members {
+    now_at = if fish == @fishes.size() { freed } else { fish }
+    fish == freed or @fishes.roster.members[now_at].number == member.number
+  }
 }
 
 fn Pond.pass_time(edit self, seconds: F32) {
