@@ -9,6 +9,13 @@ sides. Fear sorts the pond into ribbons of color, and quiet feeding blends them 
     stet prove   # proves the claims
     stet test    # runs the tests. Those that look at the picture need Chromium.
 
+## An open question
+
+**Should a carried fish join a shoal that it judges no safer?** The ticket on carrying says that it
+joins the nearest fish's shoal. SPEC.md says that a fish switches only when it judges the other
+shoal safer, and the ticket doesn't lift that rule. So where the two clash, SPEC.md's rule is kept:
+the fish stays in its own shoal, and its card shows why. A fish that's alone always goes over.
+
 ## What you can do
 
 - **Pour** in fish, assorted or of one coat or size. The pond holds 900.
@@ -18,6 +25,7 @@ sides. Fear sorts the pond into ribbons of color, and quiet feeding blends them 
 - **Follow** one fish, to see who is in its shoal and how it weighed its last choice. If it has
   stayed since it last changed sides, its card shows that change too, and how long ago it was, in
   whole seconds of the pond's time, rounded down.
+- **Carry** that fish to another shoal, by dragging it, or by holding Space and using the arrows.
 - **See as the pike does,** with each fish as bright as it is odd.
 - **Fold** the panel, the fish's card or the pickers to one line, to see more of the water. A tool's
   hint goes once you've used that tool, until the page is reloaded.
@@ -45,6 +53,15 @@ Otherwise it strikes.
 The panel's *record* counts each stalk that ran its time as eaten, got away or lost track, once
 that's known. It goes under "Stood out" if the mark's oddness was 200 or more when the time was up,
 and otherwise under "Blended in". A line gives the latest, and a new pond starts a new record.
+
+A press with Follow picks out the nearest fish within 7 units. Once that touch is 3 units or more
+from where it began, the fish is *carried:* it stays under the touch, as far as the shore. On the
+way it keeps its shoal and weighs up no other, and the pike treats it like any fish. When it's let
+go, it at once weighs up the shoal of the nearest other fish within 7 units, and joins that shoal if
+it's safer. If that fish is of its own shoal, or there's none so near, it keeps its shoal and its
+last meeting. It's still the followed fish afterward. Choosing another tool, or a touch that's
+cancelled, counts as letting go. If the fish is eaten, or a new pond starts, the carrying just ends.
+All of this works in a paused pond, which stays paused.
 
 ### Proved
 
