@@ -2,6 +2,7 @@
 import random { Rng }
 import shading { Vec2 }
 import ./bucket { Bucket }
+import ./carrying
 import ./geometry { random_place_near }
 import ./pond { Pond }
 import ./population { keeps_every_fish }
@@ -19,10 +20,12 @@ pub fn apply(edit pond: Pond, touching: Touch?, seconds: F32) {
   claim if old pond.fishes.size() <= 900 { pond.fishes.size() <= 900 }
 
   pond.hunt.pike.lead_to(none)
+  if touching is not some(Touch { tool: :follow, is_new: false, .. }) { carrying.let_go(edit pond) }
   touch = touching else return
   match touch.tool {
     :lead => pond.hunt.pike.lead_to(touch.at)
-    :follow => if touch.is_new { pond.follow_nearest(touch.at) }
+    :follow if touch.is_new => carrying.press(edit pond, touch.at)
+    :follow => carrying.drag_to(edit pond, touch.at)
     :pour => for _ in 0..handful(touch, edit pond.rng, seconds) {
       at = random_place_near(touch.at, 3, edit pond.rng)
       look = touch.bucket.scoop(edit pond.rng)

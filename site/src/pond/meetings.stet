@@ -7,7 +7,13 @@ import ./population { Population, keeps_every_fish }
 // A fish can judge another shoal when one of that shoal's fish is this near.
 const sight: F32 = 13
 
-pub fn compare_shoals(edit fishes: Population, nearby: Neighbors, edit rng: Rng, seconds: F32) {
+pub fn compare_shoals(
+  edit fishes: Population,
+  nearby: Neighbors,
+  edit rng: Rng,
+  seconds: F32,
+  carried: Int? = none,
+) {
   proved require is_up_to_date(nearby, fishes)
 
   // A fish only weighs up a shoal that it can see.
@@ -21,6 +27,7 @@ pub fn compare_shoals(edit fishes: Population, nearby: Neighbors, edit rng: Rng,
   claim keeps_every_fish(old fishes.roster, fishes.roster)
 
   for fish in 0..fishes.size() {
+    if carried == fish { continue }
     if not rng.chance(glances_per_second(fishes, fish) * seconds) { continue }
     strangers = nearby.within(sight, fishes.swimmers[fish].at)
       .filter(other => fishes.shoal_of(other) != fishes.shoal_of(fish))

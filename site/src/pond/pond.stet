@@ -6,6 +6,7 @@ import ../rules/looks { Look }
 import ../rules/record { Record }
 import ../rules/sorting
 import ./bucket { Bucket }
+import ./carrying { Grip }
 import ./feeding { Crumb }
 import ./fright
 import ./geometry { Shore, random_heading, random_place_near }
@@ -33,6 +34,7 @@ pub type Pond {
   pub crumbs: List<Crumb> = [],
   pub seconds_to_windfall: F32 = 3,
   pub followed: Int? = none,
+  pub grip: Grip = :open,
   pub time: F64 = 0,
 }
 
@@ -70,6 +72,7 @@ pub fn Pond.reshape(edit self, shore: Shore) {
 
   stretch = shore.size / @shore.size
   @shore = shore
+  if @grip is :pressing(began) { @grip = :pressing(began * stretch) }
   for edit ring in @splashes { ring.at *= stretch }
   for edit crumb in @crumbs { crumb.at = shore.keep_inside(crumb.at * stretch, 0) }
   for fish in 0..@fishes.size() {
@@ -109,6 +112,11 @@ pub fn Pond.drop_crumb(edit self, near: Vec2) {
 pub fn Pond.follow_nearest(edit self, at: Vec2) {
   nearest = @fishes.within(7, at).min_by(fish => (@fishes.swimmers[fish].at - at).length())
   @followed = nearest.map(fish => @fishes.roster.members[fish].number)
+}
+
+// The fish that the viewer is carrying. Once that has been eaten, there's none.
+pub fn Pond.carried(self) -> Int? {
+  if @grip is :carrying { @fishes.find(try @followed) } else { none }
 }
 
 pub fn Pond.add_shoal(edit self, newcomers: [Look], center: Vec2, heading: Vec2) {
@@ -159,14 +167,14 @@ pub fn Pond.step(edit self, seconds: F32) {
     @hatch(seconds)
   }
 
-  nearby = @fishes.neighbors()
+  (nearby, carried) = (@fishes.neighbors(), @carried())
   feeding.nibble(edit @fishes, nearby, edit @crumbs, edit @splashes)
-  meetings.compare_shoals(edit @fishes, nearby, edit @rng, seconds)
+  meetings.compare_shoals(edit @fishes, nearby, edit @rng, seconds, carried: carried)
   splits.fork_large_shoals(edit @fishes, edit @rng, seconds)
 
   around = Surroundings { nearby, shore: @shore, hunter: @hunt.pike, crumbs: @crumbs }
   swimming.steer_shoals(edit @fishes, around, seconds)
-  swimming.move_fish(edit @fishes, around, seconds)
+  swimming.move_fish(edit @fishes, around, seconds, carried: carried)
 
   // No fish has left so far, so only the hunt can lose one.
   prove keeps_every_fish(old @fishes.roster, @fishes.roster)

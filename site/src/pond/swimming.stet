@@ -51,7 +51,12 @@ fn swerve_of(fishes: Population, shoal: Int, nearby: Neighbors) -> Vec2 {
   shorten_to(away * 0.15, 1.8)
 }
 
-pub fn move_fish(edit fishes: Population, around: Surroundings, seconds: F32) {
+pub fn move_fish(
+  edit fishes: Population,
+  around: Surroundings,
+  seconds: F32,
+  carried: Int? = none,
+) {
   for fish in 0..fishes.size() {
     (member, at) = (fishes.roster.members[fish], fishes.swimmers[fish].at)
     jostle = jostle_on(fishes, fish, around.nearby)
@@ -65,6 +70,9 @@ pub fn move_fish(edit fishes: Population, around: Surroundings, seconds: F32) {
 
     // Most of a jostle slides the fish sideways, since turning for each one would make it twitch.
     body.at = around.shore.keep_inside(body.at + jostle * (7 * seconds), 0)
+
+    // A carried fish wriggles, but gets nowhere.
+    if carried == fish { body.at = at }
   }
 }
 

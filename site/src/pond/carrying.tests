@@ -1,0 +1,181 @@
+import shading { vec2 }
+import ../rules/looks { Look }
+import ../rules/record { Record }
+import ../rules/samples { medium_pearl, small_coral, small_gold }
+import ./geometry { Shore }
+import ./hand { Touch }
+import ./trials {
+  hunt_for, keep_pike_resting, landscape, pike_among, run_for, shoal_sizes, step_seconds,
+  stop_windfalls,
+}
+
+fn calm_pond(seed: Int = 1) -> Pond {
+  var pond = Pond.empty(landscape, seed)
+  keep_pike_resting(edit pond)
+  stop_windfalls(edit pond)
+  pond
+}
+
+// A shoal in a row that runs right from `start`, so that its first fish is the nearest from the
+// left.
+fn add_row(edit pond: Pond, look: Look, count: Size, start: Vec2) {
+  first = pond.fishes.size()
+  pond.add_shoal(List.filled(count, look), start + vec2(8, 0), vec2(1, 0))
+  for k in 0..count { pond.fishes.body(first + k).at = start + vec2(F32(k) / 2, 0) }
+}
+
+fn put_down(edit pond: Pond, at: Vec2) {
+  hand.apply(edit pond, Touch { tool: :follow, at, is_new: true }, step_seconds)
+}
+
+fn move_to(edit pond: Pond, at: Vec2) {
+  hand.apply(edit pond, Touch { tool: :follow, at, is_new: false }, step_seconds)
+}
+
+fn lift(edit pond: Pond) { hand.apply(edit pond, none, step_seconds) }
+
+// Presses on a fish and drags it to a place, without lifting.
+fn carry(edit pond: Pond, fish: Int, to: Vec2) {
+  put_down(edit pond, copy pond.fishes.swimmers[fish].at)
+  move_to(edit pond, to)
+}
+
+fn place_of(pond: Pond, fish: Int) -> Vec2 { pond.fishes.swimmers[fish].at }
+
+test "a fish is carried once the touch is 3 units from where it began, even if it goes back" {
+  var pond = calm_pond()
+  pond.pour(small_gold, vec2(0, 0))
+  (began, way) = (vec2(5, 0), each(vec2(1, 0), vec2(-1, 0), vec2(0, 1)))
+  put_down(edit pond, began)
+
+  // It's the distance from the start that counts, and not the length of the path.
+  for distance in [F32(2.9), -2.9, 2.9] { move_to(edit pond, began + way * distance) }
+  expect pond.followed == 1 and pond.carried() is none and place_of(pond, 0) == vec2(0, 0)
+
+  for distance in [F32(3), 0] {
+    move_to(edit pond, began + way * distance)
+    expect pond.carried() == 0 and place_of(pond, 0) == began + way * distance
+  }
+}
+
+test "a touch that moves 2 units follows a fish, and leaves the pond as it would have been" {
+  var pond = Pond.stocked(landscape, 1), untouched = Pond.stocked(landscape, 1)
+  began = place_of(pond, 7)
+  put_down(edit pond, began)
+  for _ in 0..30 {
+    move_to(edit pond, began + vec2(2, 0))
+    pond.step(step_seconds)
+  }
+
+  lift(edit pond)
+  run_for(edit pond, 1)
+  run_for(edit untouched, 2)
+  expect pond.followed == 8 and pond.fishes == untouched.fishes
+}
+
+test "a touch that found no fish carries nothing, though it goes through a shoal" {
+  var pond = calm_pond()
+  add_row(edit pond, small_gold, 20, vec2(0, 0))
+  before = copy pond.fishes
+  pond.followed = 5
+  put_down(edit pond, vec2(-8, 0))
+  for x in -7..20 {
+    move_to(edit pond, vec2(F32(x), 0))
+    expect pond.followed is none and pond.carried() is none
+  }
+
+  lift(edit pond)
+  expect pond.fishes == before
+}
+
+test "a fish that's carried along in a shoal stays under the touch, and stays alone" {
+  var pond = calm_pond(each(1, 2, 3))
+  pond.pour(small_gold, vec2(-60, 0))
+  pond.add_shoal(List.filled(30, small_gold), vec2(0, 0), vec2(1, 0))
+  carry(edit pond, 0, vec2(0, 0))
+  for _ in 0..5 * 30 {
+    middle = pond.fishes.summaries()[pond.fishes.shoal_of(1)].center
+    move_to(edit pond, middle)
+    pond.step(step_seconds)
+    expect place_of(pond, 0) == middle and shoal_sizes(pond) == [1, 30]
+    expect pond.fishes.swimmers[0].choice is none
+  }
+}
+
+test "a fish that's let go in open water keeps its shoal, and swims back to it" {
+  var pond = calm_pond(each(1, 2, 3))
+  pond.add_shoal(List.filled(20, small_gold), vec2(0, 0), vec2(1, 0))
+  away = place_of(pond, 0) + each(vec2(40, 0), vec2(-40, 0), vec2(24, 32))
+  carry(edit pond, 0, away)
+  lift(edit pond)
+  expect shoal_sizes(pond) == [20] and pond.followed == 1 and pond.fishes.within(13, away) == [0]
+  while pond.fishes.within(13, place_of(pond, 0)) == [0] {
+    expect pond.time < 20.0
+    pond.step(step_seconds)
+  }
+}
+
+test "a lone fish swims on from where it's let go, and not back to where it was" {
+  var pond = calm_pond(each(1, 2, 3))
+  pond.pour(small_gold, vec2(-40, 0))
+  run_for(edit pond, 1)
+  pond.fishes.body(0).heading = vec2(1, 0)
+  carry(edit pond, 0, vec2(20, 0))
+  lift(edit pond)
+  run_for(edit pond, 3)
+  expect place_of(pond, 0).x > 25
+}
+
+test "a fish that's dragged to a corner, or past it, stays in the water" {
+  var pond = calm_pond()
+  pond.add_shoal(List.filled(20, small_gold), vec2(0, 0), vec2(1, 0))
+  corner = landscape.size / 2 * each(vec2(1, 1), vec2(-1, 1), vec2(1, -1), vec2(-1, -1))
+  carry(edit pond, 0, corner * each(F32(1), 1.5, 1e9))
+  expect place_of(pond, 0) == corner
+  run_for(edit pond, 1)
+  expect place_of(pond, 0) == corner
+}
+
+test "a change in the window's shape isn't a drag" {
+  var pond = calm_pond()
+  pond.pour(small_gold, landscape.place_at(vec2(0.75, 0.75)))
+  put_down(edit pond, place_of(pond, 0))
+  pond.reshape(Shore(0.45))
+  move_to(edit pond, pond.shore.place_at(vec2(0.75, 0.75)))
+  expect pond.followed == 1 and pond.carried() is none
+}
+
+test "carrying its mark out of reach makes the pike drop its stalk, with nothing counted" {
+  var pond = pike_among([[medium_pearl]])
+  for _ in 0..31 { pond.step(step_seconds) }
+  expect pond.hunt.jaws is :stalking(0, left) and (left - 0.5).abs() < 0.01
+
+  carry(edit pond, 0, place_of(pond, 0) + vec2(40, 0))
+  pond.step(step_seconds)
+  expect pond.hunt.jaws is :ready and pond.hunt.record == Record {}
+}
+
+test "the pike can eat a carried fish, and the touch then carries no other" {
+  var pond = pike_among([[medium_pearl], List.filled(9, small_coral)])
+  carry(edit pond, 0, pond.hunt.pike.reach_center() + vec2(4, 0))
+  expect pond.carried() == 0
+  hunt_for(edit pond, 150)
+  expect pond.fishes.find(1) is none and pond.hunt.record.stood_out.eaten == 1
+
+  before = copy pond.fishes
+  move_to(edit pond, vec2(0, 0))
+  expect pond.carried() is none
+  lift(edit pond)
+  expect pond.fishes == before
+}
+
+test "the touch keeps to its fish when another is eaten" {
+  var pond = calm_pond()
+  add_row(edit pond, small_coral, 3, vec2(0, 0))
+  pond.pour(small_gold, vec2(-40, 0))
+  carry(edit pond, 3, vec2(-30, 0))
+  pond.fishes.remove_eaten(1)
+  move_to(edit pond, vec2(-20, 0))
+  pond.step(step_seconds)
+  expect pond.fishes.roster.members[1].look == small_gold and place_of(pond, 1) == vec2(-20, 0)
+}
