@@ -1,4 +1,5 @@
 import shading { vec2 }
+import ../pond/carrying
 import ../pond/trials {
   finish_stalk, gold_among_azures, hunt_for, hunt_until, landscape, meet, pike_among, place,
   run_for,
@@ -85,4 +86,18 @@ test "a later choice to stay neither cuts short the ring of a change nor prolong
 
   for _ in 0..15 { pond.step(1.0 / 60.0) }
   expect switch_rings(pond).is_empty()
+}
+
+test "a carried fish is ringed as it's let go into another shoal, and its dots move to that shoal" {
+  var pond = gold_among_azures()
+  pond.fishes.body(0).fear = 1
+  pond.fishes.body(0).at = vec2(0, 0)
+  beside_golds = pond.fishes.swimmers[20].at + vec2(0.5, 0)
+  carrying.press(edit pond, vec2(0, 0))
+  carrying.drag_to(edit pond, beside_golds)
+  expect switch_rings(pond).is_empty() and followed_rings(pond).size == 20
+
+  carrying.let_go(edit pond)
+  expect switch_rings(pond).map(ring => ring.at) == [beside_golds]
+  expect followed_rings(pond).size == 10
 }

@@ -1,12 +1,14 @@
 import shading { vec2 }
 import ../rules/looks { Look }
 import ../rules/record { Record }
-import ../rules/samples { medium_pearl, small_coral, small_gold }
+import ../rules/risk { Risk, Verdict }
+import ../rules/samples { large_azure, medium_pearl, small_coral, small_gold }
 import ./geometry { Shore }
-import ./hand { Touch }
+import ./hand { Tool, Touch }
+import ./swimmer { Choice }
 import ./trials {
-  hunt_for, keep_pike_resting, landscape, pike_among, run_for, shoal_sizes, step_seconds,
-  stop_windfalls,
+  frighten_all, hunt_for, keep_pike_resting, landscape, pike_among, run_for, shoal_sizes,
+  step_seconds, stop_windfalls,
 }
 
 fn calm_pond(seed: Int = 1) -> Pond {
@@ -88,7 +90,7 @@ test "a touch that found no fish carries nothing, though it goes through a shoal
   expect pond.fishes == before
 }
 
-test "a fish that's carried along in a shoal stays under the touch, and stays alone" {
+test "a fish that's carried along in a shoal is alone under the touch, until Feed is chosen" {
   var pond = calm_pond(each(1, 2, 3))
   pond.pour(small_gold, vec2(-60, 0))
   pond.add_shoal(List.filled(30, small_gold), vec2(0, 0), vec2(1, 0))
@@ -100,6 +102,9 @@ test "a fish that's carried along in a shoal stays under the touch, and stays al
     expect place_of(pond, 0) == middle and shoal_sizes(pond) == [1, 30]
     expect pond.fishes.swimmers[0].choice is none
   }
+
+  hand.apply(edit pond, Touch { tool: :feed, at: place_of(pond, 0), is_new: false }, step_seconds)
+  expect shoal_sizes(pond) == [31]
 }
 
 test "a fish that's let go in open water keeps its shoal, and swims back to it" {
@@ -178,4 +183,97 @@ test "the touch keeps to its fish when another is eaten" {
   move_to(edit pond, vec2(-20, 0))
   pond.step(step_seconds)
   expect pond.fishes.roster.members[1].look == small_gold and place_of(pond, 1) == vec2(-20, 0)
+}
+
+test "a lone fish that's let go beside a shoal joins it at once, as a change of sides" {
+  var pond = calm_pond()
+  pond.pour(small_gold, vec2(-60, 0))
+  add_row(edit pond, small_gold, 20, vec2(0, 0))
+  carry(edit pond, 0, vec2(-2, 0))
+  expect shoal_sizes(pond) == [1, 20]
+
+  // Another tool lets go too, and so does a new press.
+  match each("lift", "another tool", "press") {
+    "lift" => lift(edit pond)
+    "press" => put_down(edit pond, vec2(-2, 0))
+    else => {
+      touch = Touch { tool: each(Tool.pour, :lead, :feed), at: vec2(50, 30), is_new: false }
+      hand.apply(edit pond, touch, 0)
+    }
+  }
+
+  expect shoal_sizes(pond) == [21] and pond.followed == 1 and pond.carried() is none
+  body = pond.fishes.swimmers[0]
+  expect body.at == vec2(-2, 0) and body.change == body.choice
+  expect body.choice == Choice {
+    verdict: Verdict {
+      stay: Risk { too_few: 4000, standing_out: 0 },
+      go: Risk { too_few: 190, standing_out: 0 },
+    },
+  }
+}
+
+test "a frightened azure that's carried from the corals to its own kind stops standing out" {
+  var pond = calm_pond()
+  pond.add_shoal([large_azure] + List.filled(9, small_coral), vec2(-50, 0), vec2(1, 0))
+  add_row(edit pond, large_azure, 12, vec2(30, 0))
+  frighten_all(edit pond, 1)
+  expect pond.fishes.roster.oddness_of(0) == 1000
+  carry(edit pond, 0, vec2(28, 0))
+  lift(edit pond)
+  expect shoal_sizes(pond) == [9, 13] and pond.fishes.roster.oddness_of(0) == 0
+}
+
+test "it goes to the shoal of the nearest fish within 7 units, and not to the largest" {
+  (to_ten, to_thirty, sizes) =
+    each((F32(3), F32(5), [11, 30]), (F32(5), F32(3), [10, 31]), (F32(7), F32(8), [11, 30]))
+  var pond = calm_pond()
+  pond.pour(small_gold, vec2(-60, 0))
+  add_row(edit pond, small_gold, 10, vec2(to_ten, 0))
+  add_row(edit pond, small_gold, 30, vec2(0, to_thirty))
+  carry(edit pond, 0, vec2(0, 0))
+  lift(edit pond)
+  expect shoal_sizes(pond) == sizes
+}
+
+test "with no fish within 7 units, or one of its own the nearest, it keeps its shoal and its card" {
+  var pond = calm_pond()
+  add_row(edit pond, small_gold, each(1, 2), vec2(-60, 0))
+  to_strangers = if pond.fishes.size() == 1 { each(F32(7.1), 8) } else { 3 }
+  if pond.fishes.size() == 2 { pond.fishes.body(1).at = vec2(-2, 0) }
+  add_row(edit pond, small_gold, 10, vec2(to_strangers, 0))
+  earlier = Choice {
+    verdict: Verdict {
+      stay: Risk { too_few: 900, standing_out: 0 },
+      go: Risk { too_few: 500, standing_out: 0 },
+    },
+    age: 4,
+  }
+
+  edit body = pond.fishes.body(0)
+  (body.choice, body.change) = (earlier, earlier)
+  before = copy pond.fishes.roster
+  carry(edit pond, 0, vec2(0, 0))
+  lift(edit pond)
+  expect pond.fishes.roster == before and pond.followed == 1
+  expect pond.fishes.swimmers[0].choice == earlier and pond.fishes.swimmers[0].change == earlier
+}
+
+test "a fish that's let go beside a shoal that's no safer stays in its own, and remembers why" {
+  // These are a smaller shoal, one that's just as safe, and a larger one where it would stand out.
+  (look, count, fear, risk) = each(
+    (small_gold, Size(9), F32(0), 400),
+    (small_gold, Size(19), F32(0), 200),
+    (large_azure, Size(39), F32(1), 4100),
+  )
+  var pond = calm_pond()
+  add_row(edit pond, small_gold, 20, vec2(-60, 0))
+  add_row(edit pond, look, count, vec2(2, 0))
+  frighten_all(edit pond, fear)
+  before = copy pond.fishes.roster
+  carry(edit pond, 0, vec2(0, 0))
+  lift(edit pond)
+  expect pond.fishes.roster == before and pond.fishes.swimmers[0].change is none
+  expect pond.fishes.swimmers[0].choice is some(made)
+    and (made.verdict.stay.total(), made.verdict.go.total()) == (200, risk)
 }
