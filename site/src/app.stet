@@ -92,8 +92,7 @@ task play {
 }
 
 fn advance(edit pond: Pond) {
-  touch = controls.take_touch(pond.shore)
-  hand.apply(edit pond, touch, F32(step_seconds))
+  for touch in controls.take_touches(pond.shore) { hand.apply(edit pond, touch, F32(step_seconds)) }
   if not controls.is_paused { pond.step(F32(step_seconds)) }
 }
 

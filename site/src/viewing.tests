@@ -61,9 +61,14 @@ pub fn first_pond() -> Pond {
   pond
 }
 
-pub fn color_at(tab: BrowserTab, at: Vec2) -> TestColor {
+pub fn pixel_of(at: Vec2) -> (F64, F64) {
   pixel = (at + landscape.size / 2).to_f64() * pixels_per_unit
-  tab.color_at(css("canvas"), pixel.x, pixel.y)
+  (pixel.x, pixel.y)
+}
+
+pub fn color_at(tab: BrowserTab, at: Vec2) -> TestColor {
+  (x, y) = pixel_of(at)
+  tab.color_at(css("canvas"), x, y)
 }
 
 // The coat that has this color, if any does.
@@ -93,10 +98,14 @@ pub fn skip(tab: BrowserTab, time: Duration) {
 
 pub fn brightness(color: TestColor) -> Int { color.r + color.g + color.b }
 
+pub fn point_at(tab: BrowserTab, at: Vec2) {
+  (x, y) = pixel_of(at)
+  tab.point_at(css("canvas"), x, y)
+}
+
 // Presses on the water, and holds it until `tab.pointer_up()`.
 pub fn press_at(tab: BrowserTab, at: Vec2) {
-  pixel = (at + landscape.size / 2).to_f64() * pixels_per_unit
-  tab.point_at(css("canvas"), pixel.x, pixel.y)
+  point_at(tab, at)
   tab.pointer_down()
 }
 

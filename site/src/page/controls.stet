@@ -12,6 +12,10 @@ pub type Toucher = pointer(id: Int) | space_bar
 // The controls as they were at one moment of a touch.
 data Press { tool: Tool, bucket: Bucket, pointer: Vec2 }
 
+// What the pond has to be told of a touch. Only Follow needs each move, and the very place where
+// the touch ended.
+type Gesture = pressed(Press) | dragged(Press) | ended
+
 pub var tool = Tool.pour
 pub var chosen_bucket = Bucket {}
 pub var is_paused = false
@@ -23,29 +27,50 @@ pub var used_tools = Set<Tool>()
 pub var pointer: Vec2 = vec2(0.5, 0.5)
 var held_by: Toucher? = none
 
-// These wait until the pond takes them, so a tap that falls between two frames isn't lost.
-var new_press: Press? = none
+// These wait until the pond takes them, so a tap or a drag between two frames isn't lost.
+var gestures = List<Gesture>()
 var restart: Restart? = none
 
-pub fn choose_tool(chosen: Tool) { @tool = chosen }
+pub fn choose_tool(chosen: Tool) {
+  if chosen != @tool and @held_by is not none { @gestures.push(:ended) }
+  @tool = chosen
+}
+
 pub fn choose_bucket(chosen: Bucket) { @chosen_bucket = chosen }
 pub fn toggle_pause() { @is_paused = not @is_paused }
 pub fn toggle_pike_eyes() { @has_pike_eyes = not @has_pike_eyes }
 pub fn show_help(is_open: Bool) { @is_help_open = is_open }
-pub fn ask_to_restart(kind: Restart) { @restart = kind }
 pub fn take_restart() -> Restart? { @restart.take() }
+
+// A press that was meant for a fish of this pond mustn't pick out one of the next.
+pub fn ask_to_restart(kind: Restart) {
+  @restart = kind
+  @gestures.retain(gesture => gesture is not :pressed(Press { tool: :follow, .. }))
+}
 
 pub fn point(event: PointerEvent) {
   if @held_by is some(:pointer(id)) and id != event.id { return }
-  @pointer = vec2(F32(event.x / max(event.width, 1.0)), F32(event.y / max(event.height, 1.0)))
+  move_pointer(vec2(F32(event.x / max(event.width, 1.0)), F32(event.y / max(event.height, 1.0))))
 }
 
-pub fn nudge_pointer(way: Vec2) { @pointer = (@pointer + way * 0.025).map(saturate) }
+pub fn nudge_pointer(way: Vec2) { move_pointer((@pointer + way * 0.025).map(saturate)) }
 
-// A fish can be picked out of a paused pond. The other tools need it moving, so they set it going.
+fn move_pointer(to: Vec2) {
+  @pointer = to
+  if is_held_with_follow() { @gestures.push(:dragged(current_press())) }
+}
+
+fn is_held_with_follow() -> Bool { @held_by is not none and @tool == :follow }
+
+// A fish can be picked out and carried in a paused pond. The other tools need it moving, so they
+// set it going.
 pub fn press(toucher: Toucher) {
   if @held_by is not none { return }
-  (@held_by, @new_press) = (toucher, current_press())
+  @held_by = toucher
+
+  // Taps of the other tools don't pile up while the pond waits for its GPU.
+  @gestures.retain(gesture => gesture is not :pressed(Press { tool: :pour | :lead | :feed, .. }))
+  @gestures.push(:pressed(current_press()))
   if @tool != :follow { @is_paused = false }
 }
 
@@ -53,19 +78,33 @@ pub fn release(toucher: Toucher) {
   if @held_by == toucher { release_all() }
 }
 
-pub fn release_all() { @held_by = none }
+pub fn release_all() {
+  if is_held_with_follow() { @gestures.push(:ended) }
+  @held_by = none
+}
 
-pub fn take_touch(shore: Shore) -> Touch? {
-  if @new_press.take() is some(waiting) {
-    note_use(waiting.tool)
-    return waiting.touch_on(shore, is_new: true)
+// What the touch has done since the last step, in order, with none where it was off the water.
+pub fn take_touches(shore: Shore) -> List<Touch?> {
+  if not @gestures.is_empty() {
+    return replace(edit @gestures, []).map(gesture => take_gesture(gesture, shore))
   }
 
-  if @is_paused or @held_by is none { return none }
+  // A key can change the tool in mid-touch, but Follow only acts on a press or a move.
+  if is_held_with_follow() { return [] }
+  if @is_paused or @held_by is none { return [none] }
+  note_use(@tool)
+  [current_press().touch_on(shore)]
+}
 
-  // A key can change the tool in mid-touch, but only a new press picks out a fish.
-  if @tool != :follow { note_use(@tool) }
-  current_press().touch_on(shore)
+fn take_gesture(gesture: Gesture, shore: Shore) -> Touch? {
+  match gesture {
+    :pressed(made) => {
+      note_use(made.tool)
+      made.touch_on(shore, is_new: true)
+    }
+    :dragged(moved) => moved.touch_on(shore)
+    :ended => none
+  }
 }
 
 fn note_use(used: Tool) {

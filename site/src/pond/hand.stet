@@ -12,7 +12,8 @@ pub type Tool = pour | lead | feed | follow
 // `is_new` is true only for the first step of a press.
 pub data Touch { tool: Tool, at: Vec2, is_new: Bool, bucket: Bucket = Bucket {} }
 
-// Call this before each step, with none if the viewer isn't touching the water.
+// Call this before each step, with none if the viewer isn't touching the water. A touch with Follow
+// needs a call for each of its moves instead.
 pub fn apply(edit pond: Pond, touching: Touch?, seconds: F32) {
   // No touch removes a fish, changes the pike's mark or its record, or overfills the pond.
   claim keeps_every_fish(old pond.fishes.roster, pond.fishes.roster)
@@ -20,6 +21,8 @@ pub fn apply(edit pond: Pond, touching: Touch?, seconds: F32) {
   claim if old pond.fishes.size() <= 900 { pond.fishes.size() <= 900 }
 
   pond.hunt.pike.lead_to(none)
+
+  // Anything but more of the same touch with Follow lets go of a fish.
   if touching is not some(Touch { tool: :follow, is_new: false, .. }) { carrying.let_go(edit pond) }
   touch = touching else return
   match touch.tool {
