@@ -25,6 +25,10 @@ pub view Help(on.close) {
         "out, and changes sides if that's safer. Only a frightened fish minds standing out, so "
         "fear sorts the pond, and a quiet meal blends it again."
       </p>
+      <p>
+        "With Follow, drag a fish to carry it, and let go beside another shoal, which it joins at "
+        "once if that's safer than its own."
+      </p>
       <h3>"The record"</h3>
       <p>
         "The panel counts each finished stalk as eaten, got away or lost track, and a bar shows "

@@ -10,7 +10,7 @@ table hint_for(tool: Tool) -> Str {
   :pour   => "Hold on the water to pour in fish."
   :lead   => "Hold and drag, and the pike will circle your hand."
   :feed   => "Scatter food. The pike will go home, and the shoals will mingle."
-  :follow => "Touch a fish to see how it chooses its shoal."
+  :follow => "Touch a fish to see how it chooses, or drag it to another shoal."
 }
 
 pub view Toolbar(is_full: Bool) {

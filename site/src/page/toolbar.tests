@@ -76,3 +76,13 @@ test "a full pond says so when Pour is chosen, after its hint has gone and with 
   tab.click("Feed")
   expect tab.count(css(".hint")) == 0
 }
+
+test "Follow's hint and the help both tell of carrying" {
+  set_time_limit(12m)
+  tab = open_undrawn_pond()
+  tab.click("Follow")
+  expect tab.texts(css(".hint"))
+    == ["Touch a fish to see how it chooses, or drag it to another shoal."]
+  tab.click("How it works")
+  expect tab.has_text(css(".help"), "drag a fish to carry it")
+}
