@@ -2,7 +2,7 @@
 import shading { Vec2, direction, mix, noise, smoothstep }
 import ./geometry { Shore, shorten_to }
 import ./neighbors { Neighbors }
-import ./population { Population }
+import ./population { Population, moves_no_fish }
 import ./splash { Splash }
 
 pub const max_crumbs = 240
@@ -40,6 +40,8 @@ pub fn nibble(
   edit crumbs: List<Crumb>,
   edit splashes: List<Splash>,
 ) {
+  claim moves_no_fish(old fishes, fishes) and fishes.size() == old fishes.size()
+
   for fish in 0..fishes.size() { fishes.body(fish).to_crumb = none }
   for edit crumb in crumbs {
     for fish in nearby.within(8, crumb.at) {

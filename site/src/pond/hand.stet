@@ -4,7 +4,7 @@ import shading { Vec2 }
 import ./bucket { Bucket }
 import ./carrying
 import ./geometry { random_place_near }
-import ./pond { Pond }
+import ./pond { Pond, is_carried }
 import ./population { keeps_every_fish }
 
 pub type Tool = pour | lead | feed | follow
@@ -19,6 +19,30 @@ pub fn apply(edit pond: Pond, touching: Touch?, seconds: F32) {
   claim keeps_every_fish(old pond.fishes.roster, pond.fishes.roster)
   claim identical(pond.hunt.jaws, old pond.hunt.jaws) and pond.hunt.record == old pond.hunt.record
   claim if old pond.fishes.size() <= 900 { pond.fishes.size() <= 900 }
+
+  // Only pouring adds one.
+  claim if touching is not some(Touch { tool: :pour, .. }) {
+    pond.fishes.size() == old pond.fishes.size()
+  }
+
+  // No touch changes the shoal of any fish but one that was being carried.
+  claim every fish in 0..old pond.fishes.size() {
+    is_carried(old pond, fish) or pond.fishes.shoal_of(fish) == (old pond.fishes).shoal_of(fish)
+  }
+
+  // Carrying only starts as a touch with Follow gets 3 units from where it began, and ends with it.
+  claim (pond.grip is :carrying)
+    == (touching is some(Touch { tool: :follow, is_new: false, at, .. })
+      and (old pond.grip is :carrying
+        or (old pond.grip is :pressing(began) and (at - began).length() >= 3)))
+
+  claim if old pond.grip is :carrying and pond.grip is not :carrying { carrying.let_go called }
+
+  // No touch moves any fish but one that it carries, which stays in the water.
+  claim every fish, body in old pond.fishes.swimmers {
+    at = pond.fishes.swimmers[fish].at
+    if is_carried(pond, fish) { not pond.shore.is_land(at) } else { identical(at, body.at) }
+  }
 
   pond.hunt.pike.lead_to(none)
 

@@ -152,6 +152,13 @@ pub fn Hunt.step(
     loses_track(old @jaws, @jaws) or @record == old @record
   }
 
+  // It moves no fish, though the last may take the position of one that's eaten.
+  claim every fish, body in fishes.swimmers {
+    is_freed =
+      fishes.size() < old fishes.size() and old @jaws is :striking(prey, _, _) and prey == fish
+    identical(body.at, (old fishes).swimmers[if is_freed { fishes.size() } else { fish }].at)
+  }
+
   // No move takes the pike out of the water.
   claim not shore.is_land(@pike.spine[0])
 

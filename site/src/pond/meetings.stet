@@ -2,7 +2,7 @@
 import random { Rng }
 import shading { mix, smoothstep }
 import ./neighbors { Neighbors }
-import ./population { Population, keeps_every_fish }
+import ./population { Population, keeps_every_fish, moves_no_fish }
 
 // A fish can judge another shoal when one of that shoal's fish is this near.
 const sight: F32 = 13
@@ -24,7 +24,8 @@ pub fn compare_shoals(
     }
   }
 
-  claim keeps_every_fish(old fishes.roster, fishes.roster)
+  claim before Population.consider(_, fish, _) { carried != fish }
+  claim keeps_every_fish(old fishes.roster, fishes.roster) and moves_no_fish(old fishes, fishes)
 
   for fish in 0..fishes.size() {
     if carried == fish { continue }

@@ -13,7 +13,7 @@ import ./geometry { Shore, random_heading, random_place_near }
 import ./hunt { Hunt, has_quarry, is_oddest_in_reach }
 import ./meetings
 import ./nursery { Nursery }
-import ./population { Population, keeps_every_fish }
+import ./population { Population, keeps_every_fish, moves_no_fish }
 import ./splash { Splash }
 import ./splits
 import ./swimming { Surroundings }
@@ -116,7 +116,15 @@ pub fn Pond.follow_nearest(edit self, at: Vec2) {
 
 // The fish that the viewer is carrying. Once that has been eaten, there's none.
 pub fn Pond.carried(self) -> Int? {
+  claim every fish: Int { (result == fish) == is_carried(self, fish) }
+
   if @grip is :carrying { @fishes.find(try @followed) } else { none }
+}
+
+pub spec fn is_carried(pond: Pond, fish: Int) -> Bool {
+  pond.grip is :carrying
+    and 0 <= fish < pond.fishes.size()
+    and pond.followed == pond.fishes.roster.members[fish].number
 }
 
 pub fn Pond.add_shoal(edit self, newcomers: [Look], center: Vec2, heading: Vec2) {
@@ -158,6 +166,13 @@ pub fn Pond.step(edit self, seconds: F32) {
   claim if old @fishes.size() <= 900 { @fishes.size() <= 900 }
   claim if old @records_all_eaten() { @records_all_eaten() }
 
+  // A carried fish stays where it's held, and weighs up no shoal.
+  claim identical(@grip, old @grip) and @followed == old @followed
+  claim before Population.consider(_, fish, _) { not is_carried(old self, fish) }
+  claim if @carried() is some(fish) and (old self).carried() is some(was_at) {
+    identical(@fishes.swimmers[fish].at, (old @fishes).swimmers[was_at].at)
+  }
+
   // Whatever the pike is doing, it stays in the water.
   claim not @shore.is_land(@hunt.pike.spine[0])
 
@@ -178,6 +193,9 @@ pub fn Pond.step(edit self, seconds: F32) {
 
   // No fish has left so far, so only the hunt can lose one.
   prove keeps_every_fish(old @fishes.roster, @fishes.roster)
+  prove if (old self).carried() is some(fish) {
+    carried == fish and identical(@fishes.swimmers[fish].at, (old @fishes).swimmers[fish].at)
+  }
 
   // This comes last, since eating a fish leaves `nearby` out of date.
   if @hunt.step(edit @fishes, @shore, edit @rng, seconds) is some(ring) {
@@ -194,6 +212,8 @@ pub fn Pond.step(edit self, seconds: F32) {
 }
 
 fn Pond.pass_time(edit self, seconds: F32) {
+  claim moves_no_fish(old @fishes, @fishes)
+
   @time += seconds
   splash.spread(edit @splashes, seconds)
   feeding.drift(edit @crumbs, @shore, seconds)
@@ -218,6 +238,8 @@ fn Pond.drop_windfall(edit self, seconds: F32) {
 
 // A young fish comes out of the weeds, which grow along the shore.
 fn Pond.hatch(edit self, seconds: F32) {
+  claim keeps_every_fish(old @fishes.roster, @fishes.roster) and moves_no_fish(old @fishes, @fishes)
+
   look = @fry.hatch(seconds) else return
   beyond_shore = random_heading(edit @rng) * @shore.size
   @pour(look, beyond_shore)

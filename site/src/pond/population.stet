@@ -49,6 +49,12 @@ pub spec fn gives_no_new_companions(before: Roster, after: Roster) -> Bool {
   }
 }
 
+// Each fish that was there before is in the same place.
+pub spec fn moves_no_fish(before: Population, after: Population) -> Bool {
+  after.size() >= before.size()
+    and every fish, body in before.swimmers { identical(after.swimmers[fish].at, body.at) }
+}
+
 pub fn Population.new() -> Population { Population { roster: Roster() } }
 
 pub fn Population.size(self) -> Int { @swimmers.size }
@@ -66,7 +72,12 @@ pub fn Population.find(self, number: Int) -> Int? {
 
 pub fn Population.mean_fear(self) -> F32 { @swimmers.sum(body => body.fear) / F32(max(@size(), 1)) }
 
-pub fn Population.neighbors(self) -> Neighbors { Neighbors(@swimmers.map(body => body.at)) }
+pub fn Population.neighbors(self) -> Neighbors {
+  claim result.places.size == @size()
+  claim every fish, body in @swimmers { identical(result.places[fish], body.at) }
+
+  Neighbors(@swimmers.map(body => body.at))
+}
 
 // This measures to every fish. For many places, `neighbors` is quicker.
 pub fn Population.within(self, radius: F32, center: Vec2) -> List<Int> {
@@ -159,7 +170,7 @@ pub fn Population.consider(edit self, fish: Int, other: Int) {
 // Makes some of a shoal's fish a shoal of their own, on this course.
 pub fn Population.split_off(edit self, parted: [Int], take laid: Course) {
   proved require @are_together(parted)
-  claim has_split_off(old self, self, parted)
+  claim has_split_off(old self, self, parted) and moves_no_fish(old self, self)
   claim every fish in 0..@size() {
     identical(@course_of(fish), if parted.has(fish) { laid } else { (old self).course_of(fish) })
   }

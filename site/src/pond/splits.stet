@@ -2,11 +2,12 @@
 import random { Rng }
 import shading { Vec2, mix, smoothstep }
 import ./course { new_seed }
-import ./population { Population, has_split_off, keeps_every_fish }
+import ./population { Population, has_split_off, keeps_every_fish, moves_no_fish }
 
 // A shoal that's too large to hold together soon forks. Fear holds a larger one together.
 pub fn fork_large_shoals(edit fishes: Population, edit rng: Rng, seconds: F32) {
   claim keeps_every_fish(old fishes.roster, fishes.roster) and fishes.size() == old fishes.size()
+  claim moves_no_fish(old fishes, fishes)
 
   for shoal, summary in fishes.summaries() {
     largest = mix(75, 150, smoothstep(0.05, 0.4, summary.fear))
@@ -18,7 +19,7 @@ pub fn fork_large_shoals(edit fishes: Population, edit rng: Rng, seconds: F32) {
 
 // Cuts a shoal along a line, and the two parts veer away from it. A line that misses does nothing.
 pub fn cut(edit fishes: Population, shoal: Int, through: Vec2, along: Vec2, edit rng: Rng) {
-  claim is_cut(old fishes, fishes, shoal, through, along)
+  claim is_cut(old fishes, fishes, shoal, through, along) and moves_no_fish(old fishes, fishes)
 
   rightward = along.perpendicular()
   var left = List<Int>(), right = List<Int>()
@@ -66,7 +67,7 @@ spec fn is_right_of(at: Vec2, through: Vec2, along: Vec2) -> Bool {
 // The foremost of these fish leads the others away.
 fn branch_off(edit fishes: Population, parted: [Int], veer: Vec2, edit rng: Rng) {
   proved require fishes.are_together(parted)
-  claim has_split_off(old fishes, fishes, parted)
+  claim has_split_off(old fishes, fishes, parted) and moves_no_fish(old fishes, fishes)
 
   leader = parted.min_by(fish => fishes.swimmers[fish].behind) else return
   branch = fishes.courses[fishes.shoal_of(leader)].branch(

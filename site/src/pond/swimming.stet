@@ -11,6 +11,8 @@ import ./swimmer
 pub data Surroundings { nearby: Neighbors, shore: Shore, hunter: Pike, crumbs: [Crumb] }
 
 pub fn steer_shoals(edit fishes: Population, around: Surroundings, seconds: F32) {
+  claim identical(fishes.swimmers, old fishes.swimmers)
+
   summaries = fishes.summaries()
   for shoal, summary in summaries {
     if summary.size == 0 { continue }
@@ -57,6 +59,10 @@ pub fn move_fish(
   seconds: F32,
   carried: Int? = none,
 ) {
+  claim every fish, body in old fishes.swimmers {
+    if carried == fish { identical(fishes.swimmers[fish].at, body.at) }
+  }
+
   for fish in 0..fishes.size() {
     (member, at) = (fishes.roster.members[fish], fishes.swimmers[fish].at)
     jostle = jostle_on(fishes, fish, around.nearby)
