@@ -1,7 +1,7 @@
 import shading { vec2 }
 import ../rules/looks { Look }
 import ../rules/record { Record }
-import ../rules/risk { Risk, Verdict }
+import ../rules/risk { Fear, Risk, Verdict }
 import ../rules/samples { large_azure, medium_pearl, small_coral, small_gold }
 import ./geometry { Shore }
 import ./hand { Tool, Touch }
@@ -276,4 +276,59 @@ test "a fish that's let go beside a shoal that's no safer stays in its own, and 
   expect pond.fishes.roster == before and pond.fishes.swimmers[0].change is none
   expect pond.fishes.swimmers[0].choice is some(made)
     and (made.verdict.stay.total(), made.verdict.go.total()) == (200, risk)
+}
+
+test "a lone fish goes over to any company, however odd or afraid it is" (
+  look: Look,
+  company: Look,
+  others: u8,
+  fear: Fear,
+) {
+  var pond = calm_pond()
+  pond.pour(look, vec2(-60, 0))
+  add_row(edit pond, company, 1 + others % 4, vec2(2, 0))
+  frighten_all(edit pond, F32(fear) / 100)
+  carry(edit pond, 0, vec2(0, 0))
+  lift(edit pond)
+  expect shoal_sizes(pond).size == 1
+}
+
+// The viewer drags a fish to somewhere in or around the window, and holds it there for a while.
+data Errand { fish: u8, x: i8, y: i8, steps: u8 }
+
+test "in a hunt, a carried fish stays under the touch, and letting go only ever makes it safer" (
+  errands: [Errand; 4],
+) {
+  set_time_limit(3m)
+  var pond = Pond.empty(landscape, 1)
+  for k, look in [small_gold, large_azure, small_coral] {
+    pond.add_shoal(
+      List.filled(8 + k * 6, look) + [medium_pearl],
+      vec2(F32(k - 1) * 30, 0),
+      vec2(0, 1),
+    )
+  }
+
+  pond.hunt.pike.mood_seconds_left = 0
+  for errand in errands {
+    to = vec2(F32(errand.x), F32(errand.y))
+    carry(edit pond, errand.fish % pond.fishes.size(), to)
+    for _ in 0..errand.steps {
+      pond.step(step_seconds)
+      if pond.carried() is some(fish) {
+        expect place_of(pond, fish) == landscape.keep_inside(to, 0)
+      }
+    }
+
+    before = copy pond.fishes.roster
+    lift(edit pond)
+    after = pond.fishes.roster
+    expect after.members.size == before.members.size and after.poured == 45
+    for fish, member in after.members {
+      if member == before.members[fish] { continue }
+      fear = pond.fishes.swimmers[fish].whole_fear()
+      expect pond.followed == member.number
+        and after.risk_of(fish, fear).total() < before.risk_of(fish, fear).total()
+    }
+  }
 }
