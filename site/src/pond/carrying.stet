@@ -110,7 +110,7 @@ spec fn gap(fishes: Population, fish: Int, other: Int) -> F32 {
 }
 
 // That fish has the same shoal, the same body and the same memories.
-pub spec fn is_unchanged(before: Population, after: Population, fish: Int) -> Bool {
+spec fn is_unchanged(before: Population, after: Population, fish: Int) -> Bool {
   0 <= fish < before.size() <= after.size()
     and after.roster.members[fish] == before.roster.members[fish]
     and identical(after.swimmers[fish], before.swimmers[fish])

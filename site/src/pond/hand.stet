@@ -30,6 +30,12 @@ pub fn apply(edit pond: Pond, touching: Touch?, seconds: F32) {
     is_carried(old pond, fish) or pond.fishes.shoal_of(fish) == (old pond.fishes).shoal_of(fish)
   }
 
+  // A grip that isn't carrying yet has the place where its own touch began.
+  claim if pond.grip is :pressing(began) {
+    touching is some(Touch { tool: :follow, is_new, at, .. })
+      and if is_new { identical(began, at) } else { identical(pond.grip, old pond.grip) }
+  }
+
   // Carrying only starts as a touch with Follow gets 3 units from where it began, and ends with it.
   claim (pond.grip is :carrying)
     == (touching is some(Touch { tool: :follow, is_new: false, at, .. })
@@ -38,10 +44,14 @@ pub fn apply(edit pond: Pond, touching: Touch?, seconds: F32) {
 
   claim if old pond.grip is :carrying and pond.grip is not :carrying { carrying.let_go called }
 
-  // No touch moves any fish but one that it carries, which stays in the water.
+  // No touch moves any fish but one that it carries, which is under it or at the shore.
   claim every fish, body in old pond.fishes.swimmers {
     at = pond.fishes.swimmers[fish].at
-    if is_carried(pond, fish) { not pond.shore.is_land(at) } else { identical(at, body.at) }
+    if is_carried(pond, fish) and touching is some(touch) {
+      identical(at, pond.shore.keep_inside(touch.at, 0)) and not pond.shore.is_land(at)
+    } else {
+      identical(at, body.at)
+    }
   }
 
   pond.hunt.pike.lead_to(none)
