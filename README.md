@@ -89,6 +89,15 @@ it.
 - **Only such a choice brings strangers together.** No split, pouring or catch gives a fish that's
   in the pond a companion that it didn't have. A cut parts the fish of one shoal by their side of a
   line, and leaves every other shoal whole. When and where a large shoal forks is only tested.
+- **Carrying starts just when a touch with Follow is 3 units from where it began,** and lasts until
+  there's no touch, a new press or another tool. Each move puts the followed fish under the touch,
+  as far as the shore, and no touch moves any other fish. That a press picks the nearest fish, and
+  that the page passes on each move, lift, cancel and change of tool, are only tested.
+- **A carried fish never leaves the water.** No step moves it, or has it consider a shoal.
+- **Carrying never adds or loses a fish, and letting go changes the shoal of no fish but the carried
+  one.** That fish is still followed. It considers the shoal of the nearest other fish within 7
+  units, so it goes over exactly when that's safer. If that's its own shoal, or there's no such
+  fish, it keeps its shoal and its choices.
 - **A pike that's hunting and ready starts a stalk as soon as a fish is in reach.** Its reach is a
   circle of 9 units, around a point 8 ahead of its snout. After each step of the stalk, its mark is
   one of the oddest there, and the mark hasn't moved if it's still one of them. The stalk is dropped
@@ -138,6 +147,11 @@ hunt in place of the old, as it does to start again, and that code is only teste
 - The fish stay in the water, each with a body of its own size, through random touches and resizes.
 - A touch belongs to the finger, mouse or key that began it, a tap lands where it was made, and a
   held shortcut acts once.
+- Carrying works by mouse, finger and keys, in a pause too, and a drag between two frames isn't
+  lost. A touch that moves less than 3 units leaves the pond just as it would have been. A new pond
+  ends the carrying.
+- A lone fish that's let go joins any company. In open water, a fish swims back to its shoal, or on
+  from there if it has none.
 - What a fish remembers is only for the viewer, and changes nothing that the fish or the pike do.
 - A later choice to stay doesn't cut short the ring that marks a change of sides.
 - Each part of a risk bar has the color of its cause. The longest card, the panel and the tools are
@@ -177,6 +191,9 @@ With three of a coat, less those that are eaten, numbers are often the safer cho
 - The pike's mark becomes its prey as a strike starts, and it keeps to it for the moment that the
   strike lasts. It does so even if the prey changes shoals in that moment, and is no longer the
   oddest. The chance of a catch then goes by its new oddness, and the record by its old.
+- A carried fish is still one of its shoal to the others. They may see it and join that shoal, and a
+  cut or a fork parts it by its side of the line, like any fish.
+- A touch also ends, and lets go of its fish, when the water loses the focus.
 - The coat and size pickers fold together, to one line that names both. A part stays folded when it
   goes and comes back, as the card does for another fish.
 - Follow counts as used even if the touch found no fish. The note on the pike's view isn't a tool's
