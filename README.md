@@ -65,72 +65,76 @@ All of this works in a paused pond, which stays paused.
 
 ### Proved
 
-These are claims about the roster in site/src/rules, and about the code in site/src/pond that calls
-it.
+Three limits apply to all of these rules.
 
-- **Every fish belongs to exactly one shoal,** and no two have the same number. A poured fish is a
-  shoal of one, though those of the stocked pond arrive in shoals.
-- **Each fish has one body, and each shoal one course.** A fish keeps its body when another is
-  poured or eaten.
-- **Counts survive every split and merger.** Each shoal's count of its fish, its coats and its
-  sizes always equals a fresh count. The shoals add up to all the fish, and every fish that was
-  poured is either swimming or eaten. No step or touch takes the pond past 900, and `Pond.pour`
-  refuses no fish before then.
-- **A fish that considers another shoal goes over exactly when it judges that one safer,** and no
-  other fish moves. It goes by the formula above, with its own look, and its own fear to the nearest
-  hundredth. Its risk is then strictly lower, and it has more companions or less oddness.
-- **It only considers a shoal that has a fish within 13 units.** A medium fish is about 3 long. That
-  it notices the shoals in sight, and how often it looks, are only tested.
-- **A fish that considers a shoal remembers that as its latest choice,** with the risks that it
-  weighed. If it goes over, that's also its latest change of sides, and if it stays, it keeps the
-  change that it had. The followed fish's card is given that fish's latest choice, and its latest
-  change just when it has stayed since. That a fish keeps these between meetings, how long ago they
-  were, and how the card puts them, are only tested.
-- **Only such a choice brings strangers together.** No split, pouring or catch gives a fish that's
-  in the pond a companion that it didn't have. A cut parts the fish of one shoal by their side of a
-  line, and leaves every other shoal whole. When and where a large shoal forks is only tested.
-- **Carrying starts just when a touch with Follow is 3 units from where it began,** and lasts until
-  there's no touch, a new press or another tool. Each move puts the followed fish under the touch,
-  as far as the shore, and no touch moves any other fish. That a press picks the nearest fish, and
-  that the page passes on each move, lift, cancel and change of tool, are only tested.
-- **A carried fish never leaves the water.** No step moves it, or has it consider a shoal.
+- They're about the simulation and its figures. The page around it is only tested: how it passes on
+  your touches, starts a new pond, keeps the panel and the card up to date, and draws everything.
+  Short of replacing the pond or its fish, though, the page has no way of its own to make a fish
+  switch, split a shoal, have a fish eaten or overfill the pond. The compiler checks that.
+- They say what happens when a fish weighs up a shoal, or a shoal is cut. That fish notice the
+  shoals in sight, how often they look, and when and where a large shoal forks, are only tested.
+- It isn't proved that the program never panics or hangs.
+
+#### Shoals
+
+- **Every fish belongs to exactly one shoal.** A fish that you pour starts as a shoal of one.
+- **Each fish has its own number and body,** and keeps them when another is poured or eaten. Each
+  shoal has one course to follow.
+- **Counts survive every split and merger.** Each shoal's counts of its fish, coats and sizes are
+  right, the shoals add up to all the fish, and every fish that was poured is swimming or eaten.
+- **The pond never holds more than 900,** and turns no fish away before then. That Pour puts in the
+  fish that you chose is only tested.
+- **A fish that weighs up another shoal goes over exactly when that one is safer,** and takes no
+  other fish with it. It goes by the oddness and the risk that are defined above, with its fear to
+  the nearest hundredth. Oddness and both parts of the risk are rounded down, and in a tie it stays.
+- **It only weighs up a shoal that has a fish within 13 units.** A medium fish is about 3 long.
+- **It remembers its latest choice,** with both risks, and staying doesn't make it forget its latest
+  change of sides. The card takes both from the fish that you follow. That a fish keeps them between
+  meetings, and the card's other figures, are only tested.
+- **Only such a choice brings strangers together.** No split, pouring or catch does. A cut parts one
+  shoal's fish by their side of a line, and leaves every other shoal whole.
+
+#### Carrying
+
+- **A touch that moves less than 3 units moves no fish.** Once a press with Follow has hold of a
+  fish, carrying starts at 3 units. No touch moves any other fish.
+- **A carried fish stays under the touch as far as the shore, and never leaves the water.** It
+  weighs up no shoal on the way. Lifting, pressing again or choosing another tool ends the carrying.
 - **Carrying never adds or loses a fish, and letting go changes the shoal of no fish but the carried
-  one.** That fish is still followed. It considers the shoal of the nearest other fish within 7
-  units, so it goes over exactly when that's safer. If that's its own shoal, or there's no such
-  fish, it keeps its shoal and its choices.
-- **A pike that's hunting and ready starts a stalk as soon as a fish is in reach.** Its reach is a
-  circle of 9 units, around a point 8 ahead of its snout. After each step of the stalk, its mark is
-  one of the oddest there, and the mark hasn't moved if it's still one of them. The stalk is dropped
-  just when a step finds the reach empty or the pike not hunting, with nothing cut or counted. That
-  the pike keeps up with its mark is only tested.
-- **The pike only strikes at the end of a full stalk, and at one of the oddest fish then in reach.**
-  It loses track instead just when two or more other fish in reach have that one's coat and size.
-  That cuts the mark's shoal along the pike's path, and takes no fish. How long the pike takes to
-  recover is only tested.
-- **A strike keeps to one fish,** through every step and touch, and no other fish leaves the pond.
-  The prey can only be eaten within 2.2 units of the snout. That the pike gets to it or gives up,
-  and its chance of a catch, are only tested.
-- **A strike that ends cuts its prey's shoal** along the pike's path, after a catch or a miss.
-- **A stalk that runs its time is counted once,** as the pike loses track or its strike ends, and
-  the record changes at no other step. It has the mark's number, look and oddness from when the time
-  was up, goes in the row for that oddness, and counts as eaten just if a fish was.
-- **The rows' "eaten" and "got away" add up to the pond's own counts.** They start at zero, and no
-  step, touch or change of shape puts them out. The panel is given those same figures. How it draws
-  them, its bars and its line are only tested.
-- **The count of misses goes up by one for each strike that ends with no fish eaten,** and at no
-  other step of the hunt. That the panel gives it as "got away" is only tested.
-- **No step leaves the pike's snout beyond the shore.** Nor does a change in the window's shape,
-  which leaves no fish or food there either, and keeps every fish in its shoal.
-- **The chart's lines have each figure that they're given, at its own second, and no other point.**
-  A line stops just where the figures do. Taking the readings and drawing the lines are only tested.
-- The oddness that the roster works out from its counts is the mean contrast that's defined above,
-  both in a fish's own shoal and in one that it considers.
+  one.**
+- **A fish that's let go weighs up the shoal of the nearest other fish within 7 units,** and is
+  still followed. If that shoal is its own, or no fish is so near, it keeps its shoal and its last
+  meeting.
 
-The proofs cover calls that return, and it isn't proved that none panics. They go up to `Pond.step`,
-`Pond.reshape` and `hand.apply`. Above those, the compiler checks that the page has no other way to
-make a fish switch, split a shoal or have a fish eaten, and that once the pond is stocked it only
-adds fish by `Pond.pour`. But the page can move a fish or the pike, or put a new pond, population or
-hunt in place of the old, as it does to start again, and that code is only tested.
+That a press takes hold of the nearest fish is only tested. The last rule is proved of letting go,
+but it's only tested that the end of a touch lets go in just that way.
+
+#### The pike
+
+- **A pike that's hunting and ready starts a stalk as soon as a fish is in reach.** Its reach is a
+  circle of radius 9, around a point 8 units ahead of its snout.
+- **Its mark is one of the oddest fish in reach, after each step of the stalk.** It keeps the same
+  mark for as long as that's true. The stalk is dropped exactly when the reach is empty or the pike
+  stops hunting, with nothing cut or counted.
+- **It only strikes at the end of a full stalk, and at one of the oddest fish then in reach.** It
+  loses track instead exactly when two or more other fish in reach have that one's coat and size.
+- **A strike keeps to one fish,** even if that's carried away or changes shoals. No other fish
+  leaves the pond, and that one can only be eaten within 2.2 units of the snout.
+- **Losing track, a catch and a miss each cut the mark's shoal** along the line of the pike's path.
+- **The pike's snout stays in the water.** Changing the window's shape leaves it, the fish and the
+  food in the water too, and every fish in its shoal.
+
+That the pike keeps up with its mark, that a strike ends, the chance of a catch, and how long the
+pike takes to recover, are only tested.
+
+#### The record and the chart
+
+- **A stalk that runs its time is counted once,** as the pike loses track or its strike ends, and
+  nothing else is counted. Its row goes by the mark's oddness when the time was up. It counts as
+  "eaten" exactly when a fish was, and any other strike as "got away".
+- **The rows' "eaten" and "got away" add up to the totals in the panel.**
+- **The chart's lines have every reading that they're given, in its place, and no other point.** A
+  line only breaks where a reading is missing.
 
 ### Only tested
 
