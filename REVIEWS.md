@@ -65,3 +65,55 @@ README.md gives the rule behind each of the first four.
 6. **Do smaller windows matter?** README.md promises three sizes. With a touch screen and nothing
    folded, the cards overlap buttons at 320 by 568 and at 740 by 300. At 375 by 553, the note on the
    pike's view covers the card's last line.
+
+## 2027-01-08, a second look, at 1cfd5c2
+
+Two more small bugs, both in the page. I found none in the pond's rules. The code hasn't changed
+since the review above, so its bugs are still open. I looked elsewhere than at carrying.
+
+**Tried in Chromium,** with its software GPU, mostly on the built site in real time: zooming on an
+emulated phone; changing the view and the window's size in a pause; high contrast; shortcuts with
+Caps Lock, Shift and the number pad; two mouse buttons at once; quick taps at 5 to 20 frames a second;
+the longest card at 16 window sizes; and pouring to 900, then watching the memory and the chart for
+nearly three minutes.
+
+**Tried on the pond,** at the page's step: two hours left alone, in each of three window shapes (in
+the widest, where I read the figures, all 48 hunts sorted it to 96% or more, and every eaten fish was
+replaced); 180 ponds of 1 to 20 fish; and holding Feed for two minutes and Pike for ten, in the
+middle, at an edge and in a corner. In twelve more ponds, 186 strikes and 158 losses of track agreed
+with a fish-by-fish count, and each of some 40,000 changes of sides was to a lower risk.
+
+### Bugs
+
+Both are at `/?seed=1`. Places are in pixels.
+
+**1. On a phone, zooming in on the help can leave the viewer with no tools and no way to zoom out.**
+
+- Input: on a touch screen of 390 by 844, tap Pause and "How it works". Spread two fingers from
+  (170, 120) and (330, 120) to (20, 120) and (384, 120), which zooms to 1.9 times. Tap "Back to the
+  pond". Then pinch to zoom out, swipe, or double-tap.
+- Right answer: the viewer can get back to the whole pond and its tools. The page let them zoom in,
+  and the same pinch does zoom out while the help is open.
+- What it did: the page stayed zoomed in, with no button in view, so the help couldn't be opened
+  again either. None of the three gestures moved the view. The pinch and the swipe ended the pause
+  and poured in fish instead, from 495 to about 650. Zooming on the middle of the help and closing it
+  with Escape did the same. This was Chromium's emulation, and not a real phone.
+
+**2. In a pause, the pike's view keeps the ribbons of the ordinary view.**
+
+- Input: in a window of 960 by 600, leave the pond alone for 61.5 seconds, when it's 98% sorted. Click
+  Pause, and then "See as the pike does".
+- Right answer: the sorted shoals go dark, and only the few odd fish are bright, as they are after
+  three seconds of play. The note says "the brightest fish are those least like their shoal", and the
+  help says that the pond goes dark as it sorts itself.
+- What it did: the fish went dark, but their wakes stayed gold, coral, azure, violet and white while
+  the pond was paused. The well-hidden pearls showed as a pale ribbon, with red, green and blue of
+  (114, 122, 125) at (230, 368). It goes the other way too: pause in the pike's view and leave it,
+  and the sorted shoals have no ribbons of color.
+
+### For the owner to decide
+
+1. **Should the page work in high contrast?** With Chromium's forced colors, dark or light, the coat
+   buttons are blank and all alike until one is chosen. The record's bar and the risk bars lose their
+   parts. In the light theme, "Any coat" and "Any size" couldn't be read once another was chosen.
+   Nothing promises this, though the coats have patterns so that nobody needs their colors.
