@@ -30,6 +30,14 @@ pub fn open_undrawn_pond(seed: Int = 1, has_touch_screen: Bool = false) -> Brows
   tab
 }
 
+pub fn open_paused_phone() -> BrowserTab {
+  tab = open_undrawn_pond(has_touch_screen: true)
+  tab.resize(390, 844)
+  wait(300ms)
+  tab.tap("Pause")
+  tab
+}
+
 // Pauses the pond of `open_undrawn_pond` after its first seconds, and returns one just like it.
 pub fn pause_after(tab: BrowserTab, seconds: Int, seed: Int = 1) -> Pond {
   wait(1s * seconds)
