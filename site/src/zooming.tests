@@ -68,3 +68,33 @@ test "one finger scrolls the help to its end, and pours on the water" {
   tab.finger_down(css("canvas"), 195.0, 420.0)
   expect fish_counted(tab) > 495
 }
+
+// Tries a spread on each of `parts` that isn't close to one already tried, and at the window's top
+// and bottom. This returns the places where the page zoomed.
+fn places_that_zoom(tab: BrowserTab, target: Str, parts: Str) -> List<(F64, F64)> {
+  middles =
+    tab.bounding_boxes(parts).map(box => (box.x + box.width / 2.0, box.y + box.height / 2.0))
+  var places: List<(F64, F64)> = [(195.0, 2.0), (195.0, 842.0)]
+  for (x, y) in middles {
+    is_new = places.all(((near_x, near_y)) => (x - near_x).abs() + (y - near_y).abs() > 70.0)
+    if is_new and 10.0 < x < 380.0 and 0.0 < y < 844.0 { places.push((x, y)) }
+  }
+
+  places.filter(((x, y)) => spread_zooms(tab, target, y, (x - 4.0, x + 4.0), (1.0, 389.0)))
+}
+
+test "no part of any screen can be zoomed" {
+  set_time_limit(12m)
+  tab = open_paused_phone()
+  screen = each("help", "waiting", "pond")
+  if screen == "help" { tab.tap("How it works") }
+  if screen == "waiting" { tab.lose_gpu(missing_for: 1h) }
+  wait(500ms)
+  (target, parts) = if screen == "help" {
+    (css(".help"), css(".help *"))
+  } else {
+    (css("body"), css("body *"))
+  }
+
+  expect places_that_zoom(tab, target, parts) == []
+}
