@@ -34,6 +34,8 @@ the fish stays in its own shoal, and its card shows why. A fish that's alone alw
 Left alone, the pike hunts and rests by turns. While it rests, food blows in, and a fish comes out
 of the weeds for each one that was eaten, if there's room.
 
+No touch gesture zooms the page, anywhere. One finger still scrolls the help.
+
 ## The rules
 
 A fish's *oddness* is its mean contrast with the rest of its shoal: 750 for a different coat, plus
@@ -161,6 +163,8 @@ pike takes to recover, are only tested.
 - Each part of a risk bar has the color of its cause. The longest card, the panel and the tools are
   clear of each other in a window of 360 by 640, 640 by 360 or 844 by 390, with a mouse or a touch
   screen.
+- Spreading two fingers doesn't zoom the page, on the help, the tools or the water. That has been
+  tried in Chromium's emulation of a phone, and not on a real one.
 - Folding works by touch and by key, and changes nothing in the pond. At 360 by 640, with everything
   folded, two thirds of the window's height is clear water.
 - A tool's hint goes once the tool is used, and a full pond still says that it's full.

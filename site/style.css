@@ -9,6 +9,9 @@
   --faint-ink: #a9c9cc;
 }
 
+/* A finger may scroll, but not zoom: the water takes every touch, so no pinch could zoom out again. */
+*, ::backdrop { touch-action: pan-x pan-y; }
+
 html, body { height: 100%; overflow: hidden; background: #05222e; }
 main { color: var(--ink); user-select: none; }
 canvas { position: fixed; inset: 0; width: 100%; height: 100%; touch-action: none; cursor: crosshair; }
