@@ -111,6 +111,18 @@ pub fn point_at(tab: BrowserTab, at: Vec2) {
   tab.point_at(css("canvas"), x, y)
 }
 
+// The pixel that a touch is at, or would be at. The ring that shows it is often hidden, so this
+// reads its style.
+pub fn aim_of(tab: BrowserTab) -> (Int, Int) {
+  style = tab.attribute(css(".aim"), "style") else panic("the aim has a place")
+  [left, top] = style.split(';').list().filter_map(percent_in) else panic("it has two percentages")
+  ((left * 9.6).round().to_int_clamped(), (top * 6.0).round().to_int_clamped())
+}
+
+fn percent_in(declaration: Str) -> F64? {
+  (try (try declaration.cut(':').1).trim().strip_suffix("%")).to_float()
+}
+
 // Presses on the water, and holds it until `tab.pointer_up()`.
 pub fn press_at(tab: BrowserTab, at: Vec2) {
   point_at(tab, at)

@@ -3,8 +3,8 @@ import ../pond/hand
 import ../pond/pond { Pond }
 import ../pond/trials { landscape, shoal_sizes }
 import ../viewing {
-  brightness, colors_around, open_empty_pond, open_undrawn_pond, pause_after, pixel_of, point_at,
-  press_at, skip, tap_at,
+  aim_of, brightness, coat_of, colors_around, open_empty_pond, open_undrawn_pond, pause_after,
+  pixel_of, point_at, press_at, skip, tap_at,
 }
 
 with test_tabs
@@ -190,4 +190,83 @@ test "taps with Pour don't pile up while the GPU is away" {
   for _ in 0..3 { tap_at(tab, vec2(0, 20)) }
   wait(3s)
   expect shoals_shown(tab)[0] == "4 fish"
+}
+
+// A pond that's paused at 1 second, with Follow chosen. No. 21 is at (604, 290).
+fn open_pond_to_follow() -> BrowserTab {
+  tab = open_undrawn_pond()
+  _ = pause_after(tab, 1)
+  tab.click("Follow")
+  tab
+}
+
+fn press_arrows(tab: BrowserTab, across: Str, along: Str) {
+  for _ in 0..4 { tab.press(across) }
+  for _ in 0..6 { tab.press(along) }
+}
+
+fn expect_21_undisturbed(tab: BrowserTab) {
+  skip(tab, 300ms)
+  expect tab.has_text(css(".portrait h2"), "No. 21,")
+  expect tab.texts(css(".portrait .figures span"))[0] == "One of 50"
+  expect tab.is_visible("It hasn't weighed up another shoal yet.")
+
+  var pond = Pond.stocked(landscape, 1)
+  run_frames(edit pond, 20)
+  expect colors_around(tab, pond.fishes.swimmers[20].at, 3, 8).all(color => brightness(color) > 600)
+}
+
+test "neither the mouse nor a finger carries off a fish that Space is pressing" {
+  set_time_limit(12m)
+  tab = open_pond_to_follow()
+  tab.point_at(css("canvas"), 700.0, 200.0)
+  tab.focus(css("canvas"))
+  press_arrows(tab, "left", "down")
+  tab.key_down("space")
+  if each("mouse", "finger") == "mouse" {
+    tab.point_at(css("canvas"), 701.0, 200.0)
+  } else {
+    tab.finger_down(css("canvas"), 700.0, 200.0)
+    tab.finger_up()
+  }
+
+  tab.key_up("space")
+  expect_21_undisturbed(tab)
+
+  // A click is then the mouse's own.
+  tab.point_at(css("canvas"), 700.0, 200.0)
+  tab.pointer_down()
+  tab.pointer_up()
+  wait(300ms)
+  expect aim_of(tab) == (700, 200) and not tab.has_text(css(".portrait h2"), "No. 21,")
+}
+
+test "the arrows don't carry off a fish that the mouse is pressing" {
+  set_time_limit(12m)
+  tab = open_pond_to_follow()
+  tab.point_at(css("canvas"), 604.0, 290.0)
+  tab.pointer_down()
+  press_arrows(tab, "right", "up")
+  tab.pointer_up()
+  expect_21_undisturbed(tab)
+}
+
+test "the arrows move a stream that Space is pouring, and the mouse doesn't" {
+  set_time_limit(12m)
+  tab = open_empty_pond()
+  for button in ["Coral", "Large"] { tab.click(button) }
+  point_at(tab, vec2(0, 0))
+  tab.focus(css("canvas"))
+  tab.key_down("space")
+  point_at(tab, vec2(50, -10))
+  skip(tab, 600ms)
+  expect has_corals(tab, vec2(0, 0)) and not has_corals(tab, vec2(50, -10))
+
+  for _ in 0..10 { tab.press("left") }
+  skip(tab, 600ms)
+  expect has_corals(tab, vec2(-40, 0)) and not has_corals(tab, vec2(50, -10))
+}
+
+fn has_corals(tab: BrowserTab, at: Vec2) -> Bool {
+  colors_around(tab, at, 4, 32).any(color => coat_of(color) == :coral)
 }
