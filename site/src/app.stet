@@ -157,7 +157,7 @@ view PondCanvas() {
   ></canvas>
   <div
     class="aim"
-    style.left="{controls.pointer.x * 100}%"
-    style.top="{controls.pointer.y * 100}%"
+    style.left="{controls.pointer.at.x * 100}%"
+    style.top="{controls.pointer.at.y * 100}%"
   ></div>
 }

@@ -7,9 +7,9 @@ import ./pond/pond { Pond }
 import ./pond/trials { landscape }
 import ./rules/looks { Coat, Look }
 import ./viewing {
-  brightness, coat_of, color_at, colors_around, first_pond, is_clear, is_glint, places_around,
-  fish_counted, is_lime, is_olive, open_empty_pond, open_pond, open_undrawn_pond, pause_after,
-  press_at, skip, tap_at,
+  aim_of, brightness, coat_of, color_at, colors_around, first_pond, is_clear, is_glint,
+  places_around, fish_counted, is_lime, is_olive, open_empty_pond, open_pond, open_undrawn_pond,
+  pause_after, press_at, skip, tap_at,
 }
 
 with test_tabs
@@ -332,6 +332,15 @@ fn put_down(tab: BrowserTab, means: Means, x: F64) {
   }
 }
 
+// Moves 48 pixels to the right of `x`.
+fn slide(tab: BrowserTab, means: Means, x: F64) {
+  match means {
+    :finger(finger) => tab.finger_move(css("canvas"), x + 48.0, 300.0, finger: finger)
+    :mouse => tab.point_at(css("canvas"), x + 48.0, 300.0)
+    :space_bar => for _ in 0..2 { tab.press("right") }
+  }
+}
+
 fn lift(tab: BrowserTab, means: Means) {
   match means {
     :finger(finger) => tab.finger_up(finger: finger)
@@ -350,15 +359,36 @@ test "a touch lasts until whatever began it lets go, and no other pointer takes 
       aim = tab.attribute(css(".aim"), "style")
       put_down(tab, other, 800.0)
       lift(tab, other)
-
-      // Space has no place of its own, so a pointer may aim it.
-      expect (tab.attribute(css(".aim"), "style") == aim) or holder == :space_bar
+      expect tab.attribute(css(".aim"), "style") == aim
       while_held = fish_counted(tab)
       expect fish_counted(tab) > while_held
 
       lift(tab, holder)
       once_lifted = fish_counted(tab)
       expect fish_counted(tab) == once_lifted
+    }
+  }
+}
+
+test "with every tool, a touch is moved by what began it and by nothing else" {
+  set_time_limit(12m)
+  tab = open_empty_pond()
+  for tool in ["Pour", "Pike", "Feed", "Follow"] {
+    tab.click(tool)
+    tab.focus(css("canvas"))
+    for holder in [Means.finger(1), :mouse, :space_bar] {
+      tab.point_at(css("canvas"), 400.0, 300.0)
+      put_down(tab, holder, 400.0)
+      for other in [Means.finger(2), :mouse, :space_bar].filter(means => means != holder) {
+        put_down(tab, other, 800.0)
+        slide(tab, other, 800.0)
+        lift(tab, other)
+        expect aim_of(tab) == (400, 300)
+      }
+
+      slide(tab, holder, 400.0)
+      expect aim_of(tab) == (448, 300)
+      lift(tab, holder)
     }
   }
 }

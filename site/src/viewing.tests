@@ -115,12 +115,12 @@ pub fn point_at(tab: BrowserTab, at: Vec2) {
 // reads its style.
 pub fn aim_of(tab: BrowserTab) -> (Int, Int) {
   style = tab.attribute(css(".aim"), "style") else panic("the aim has a place")
-  [left, top] = style.split(';').list().filter_map(percent_in) else panic("it has two percentages")
-  ((left * 9.6).round().to_int_clamped(), (top * 6.0).round().to_int_clamped())
+  (pixels_along(style, "left: ", 960.0), pixels_along(style, "top: ", 600.0))
 }
 
-fn percent_in(declaration: Str) -> F64? {
-  (try (try declaration.cut(':').1).trim().strip_suffix("%")).to_float()
+fn pixels_along(style: Str, property: Str, whole: F64) -> Int {
+  percent = style.cut_text(property).1?.cut('%').0.to_float() else panic("{style} has no {property}")
+  (percent / 100.0 * whole).round().to_int_clamped()
 }
 
 // Presses on the water, and holds it until `tab.pointer_up()`.

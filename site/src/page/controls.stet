@@ -3,11 +3,9 @@ import shading { Vec2, saturate, vec2 }
 import ../pond/bucket { Bucket }
 import ../pond/geometry { Shore }
 import ../pond/hand { Tool, Touch }
+import ./aim { Aim, Toucher }
 
 pub type Restart = empty | stocked
-
-// What's touching the water. Several may be at once, and then only the first counts.
-pub type Toucher = pointer(id: Int) | space_bar
 
 // The controls as they were at one moment of a touch.
 data Press { tool: Tool, bucket: Bucket, pointer: Vec2 }
@@ -22,17 +20,14 @@ pub var is_paused = false
 pub var has_pike_eyes = false
 pub var is_help_open = false
 pub var used_tools = Set<Tool>()
-
-// This runs from (0, 0) to (1, 1) across the window.
-pub var pointer: Vec2 = vec2(0.5, 0.5)
-var held_by: Toucher? = none
+pub var pointer = Aim()
 
 // These wait until the pond takes them, so a tap or a drag between two frames isn't lost.
 var gestures = List<Gesture>()
 var restart: Restart? = none
 
 pub fn choose_tool(chosen: Tool) {
-  if chosen != @tool and @held_by is not none { @gestures.push(:ended) }
+  if chosen != @tool and @pointer.held_by is not none { @gestures.push(:ended) }
   @tool = chosen
 }
 
@@ -49,24 +44,25 @@ pub fn ask_to_restart(kind: Restart) {
 }
 
 pub fn point(event: PointerEvent) {
-  if @held_by is some(:pointer(id)) and id != event.id { return }
-  move_pointer(vec2(F32(event.x / max(event.width, 1.0)), F32(event.y / max(event.height, 1.0))))
+  to = vec2(F32(event.x / max(event.width, 1.0)), F32(event.y / max(event.height, 1.0)))
+  move_pointer(:pointer(event.id), to)
 }
 
-pub fn nudge_pointer(way: Vec2) { move_pointer((@pointer + way * 0.025).map(saturate)) }
+pub fn nudge_pointer(way: Vec2) {
+  move_pointer(:space_bar, (@pointer.at + way * 0.025).map(saturate))
+}
 
-fn move_pointer(to: Vec2) {
-  @pointer = to
+fn move_pointer(toucher: Toucher, to: Vec2) {
+  if not @pointer.move(toucher, to) { return }
   if is_held_with_follow() { @gestures.push(:dragged(current_press())) }
 }
 
-fn is_held_with_follow() -> Bool { @held_by is not none and @tool == :follow }
+fn is_held_with_follow() -> Bool { @pointer.held_by is not none and @tool == :follow }
 
 // A fish can be picked out and carried in a paused pond. The other tools need it moving, so they
 // set it going.
 pub fn press(toucher: Toucher) {
-  if @held_by is not none { return }
-  @held_by = toucher
+  if not @pointer.press(toucher) { return }
 
   // Taps of the other tools don't pile up while the pond waits for its GPU.
   @gestures.retain(gesture => gesture is not :pressed(Press { tool: :pour | :lead | :feed, .. }))
@@ -75,12 +71,12 @@ pub fn press(toucher: Toucher) {
 }
 
 pub fn release(toucher: Toucher) {
-  if @held_by == toucher { release_all() }
+  if @pointer.lift(toucher) and @tool == :follow { @gestures.push(:ended) }
 }
 
+// Water that has lost the focus may never hear a touch lift, so the touch is cancelled.
 pub fn release_all() {
-  if is_held_with_follow() { @gestures.push(:ended) }
-  @held_by = none
+  if @pointer.held_by is some(holder) { release(holder) }
 }
 
 // What the touch has done since the last step, in order, with none where it was off the water.
@@ -91,7 +87,7 @@ pub fn take_touches(shore: Shore) -> List<Touch?> {
 
   // A key can change the tool in mid-touch, but Follow only acts on a press or a move.
   if is_held_with_follow() { return [] }
-  if @is_paused or @held_by is none { return [none] }
+  if @is_paused or @pointer.held_by is none { return [none] }
   note_use(@tool)
   [current_press().touch_on(shore)]
 }
@@ -112,7 +108,7 @@ fn note_use(used: Tool) {
 }
 
 fn current_press() -> Press {
-  Press { tool: @tool, bucket: @chosen_bucket, pointer: @pointer }
+  Press { tool: @tool, bucket: @chosen_bucket, pointer: @pointer.at }
 }
 
 fn Press.touch_on(self, shore: Shore, is_new: Bool = false) -> Touch {
