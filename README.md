@@ -56,6 +56,10 @@ The panel's *record* counts each stalk that ran its time as eaten, got away or l
 that's known. It goes under "Stood out" if the mark's oddness was 200 or more when the time was up,
 and otherwise under "Blended in". A line gives the latest, and a new pond starts a new record.
 
+With every tool, a touch is moved and lifted only by what began it: that one mouse or finger, or the
+arrows and Space. Anything else on the water is ignored until then. A touch is cancelled if the
+water loses the focus, since it might never hear of the lift.
+
 A press with Follow picks out the nearest fish within 7 units. Once that touch is 3 units or more
 from where it began, the fish is *carried:* it stays under the touch, as far as the shore. On the
 way it keeps its shoal and weighs up no other, and the pike treats it like any fish. When it's let
@@ -95,6 +99,11 @@ Three limits apply to all of these rules.
   meetings, and the card's other figures, are only tested.
 - **Only such a choice brings strangers together.** No split, pouring or catch does. A cut parts one
   shoal's fish by their side of a line, and leaves every other shoal whole.
+
+#### Touches
+
+- **Only what began a touch can move it or lift it,** and nothing else can take it over. That the
+  page tells the mouse, each finger and the keys apart, and when it cancels a touch, are only tested.
 
 #### Carrying
 
@@ -151,8 +160,8 @@ pike takes to recover, are only tested.
 - Eaten fish are replaced by their likes, and a bite of food calms a fish.
 - Food stays in the water, and a calm shoal gets to it wherever it's dropped.
 - The fish stay in the water, each with a body of its own size, through random touches and resizes.
-- A touch belongs to the finger, mouse or key that began it, a tap lands where it was made, and a
-  held shortcut acts once.
+- With every tool, a touch belongs to the finger, mouse or key that began it. A tap lands where it
+  was made, and a held shortcut acts once.
 - Carrying works by mouse, finger and keys, in a pause too, and a drag between two frames isn't
   lost. A touch that moves less than 3 units leaves the pond just as it would have been. A new pond
   ends the carrying.
@@ -201,7 +210,6 @@ With three of a coat, less those that are eaten, numbers are often the safer cho
   oddest. The chance of a catch then goes by its new oddness, and the record by its old.
 - A carried fish is still one of its shoal to the others. They may see it and join that shoal, and a
   cut or a fork parts it by its side of the line, like any fish.
-- A touch also ends, and lets go of its fish, when the water loses the focus.
 - The coat and size pickers fold together, to one line that names both. A part stays folded when it
   goes and comes back, as the card does for another fish.
 - Follow counts as used even if the touch found no fish. The note on the pike's view isn't a tool's

@@ -393,6 +393,21 @@ test "with every tool, a touch is moved by what began it and by nothing else" {
   }
 }
 
+test "a touch is cancelled when the water loses the focus, whatever began it" {
+  set_time_limit(12m)
+  tab = open_empty_pond()
+  for holder in [Means.finger(1), :mouse, :space_bar] {
+    before = fish_counted(tab)
+    tab.focus(css("canvas"))
+    put_down(tab, holder, 400.0)
+    tab.focus("Feed")
+    once_cancelled = fish_counted(tab)
+    expect fish_counted(tab) == once_cancelled == before + 4
+    tab.focus(css("canvas"))
+    lift(tab, holder)
+  }
+}
+
 test "a tap picks the fish that it was on, though the pointer moves on before the next frame" {
   set_time_limit(12m)
   tab = open_empty_pond()

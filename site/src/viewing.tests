@@ -119,7 +119,8 @@ pub fn aim_of(tab: BrowserTab) -> (Int, Int) {
 }
 
 fn pixels_along(style: Str, property: Str, whole: F64) -> Int {
-  percent = style.cut_text(property).1?.cut('%').0.to_float() else panic("{style} has no {property}")
+  percent =
+    style.cut_text(property).1?.cut('%').0.to_float() else panic("{style} has no {property}")
   (percent / 100.0 * whole).round().to_int_clamped()
 }
 

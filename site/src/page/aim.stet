@@ -26,7 +26,7 @@ pub fn Aim.move(edit self, toucher: Toucher, to: Vec2) -> Bool {
   claim result == (old @held_by is none or old @held_by == toucher)
   claim identical(self, if result { Aim { ..old self, at: to } } else { old self })
 
-  if @held_by is some(:pointer(id)) and toucher is :pointer(other) and id != other { return false }
+  if @held_by is some(holder) and holder != toucher { return false }
   @at = to
   true
 }
