@@ -28,3 +28,34 @@ test "a view that's chosen in a pause has its own ribbons" {
   expect (water.r - 32).abs() <= 10 and (water.g - 62).abs() <= 10 and (water.b - 83).abs() <= 10
   expect ribbon_in(plain) == dark and ribbon_in(as_pike) == colored
 }
+
+// These are across the whole of a window of 320 by 200.
+fn colors_in(tab: BrowserTab) -> List<TestColor> {
+  List.filled_by(60, k => tab.color_at(css("canvas"), F64(k * 61 % 320), F64(k * 37 % 200)))
+}
+
+test "whenever the view is changed, the picture is that of a pond that always had that view" {
+  set_time_limit(12m)
+  (plain, as_pike, changing) = (open_undrawn_pond(), open_undrawn_pond(), open_undrawn_pond())
+  tabs = [plain, as_pike, changing]
+  for tab in tabs { tab.resize(320, 200) }
+  as_pike.press("e")
+  wait(20s)
+  for tab in tabs { tab.set_gpu_drawing(true) }
+  wait(300ms)
+
+  // The view changes each way in a moving pond, a paused one and a new one.
+  var has_pike_eyes = false
+  for step in ["wait", "wait", "Pause", "wait", "Play", "Pause", "Start again", "Play"] {
+    if step != "wait" {
+      for tab in tabs { tab.fire_event(step, "click") }
+    }
+
+    wait(200ms)
+    changing.press("e")
+    has_pike_eyes = not has_pike_eyes
+    wait(50ms)
+    (colored, dark) = (colors_in(plain), colors_in(as_pike))
+    expect colored != dark and colors_in(changing) == (if has_pike_eyes { dark } else { colored })
+  }
+}
