@@ -26,7 +26,8 @@ the fish stays in its own shoal, and its card shows why. A fish that's alone alw
   stayed since it last changed sides, its card shows that change too, and how long ago it was, in
   whole seconds of the pond's time, rounded down.
 - **Carry** that fish to another shoal, by dragging it, or by holding Space and using the arrows.
-- **See as the pike does,** with each fish as bright as it is odd.
+- **See as the pike does,** with each fish as bright as it is odd. Changing the view, even in a
+  pause, at once gives the picture that you'd have had in that view all along.
 - **Fold** the panel, the fish's card or the pickers to one line, to see more of the water. A tool's
   hint goes once you've used that tool, until the page is reloaded.
 - Pause, or empty the pond for an experiment of your own. `?` lists the keys.
@@ -177,6 +178,7 @@ pike takes to recover, are only tested.
 - Folding works by touch and by key, and changes nothing in the pond. At 360 by 640, with everything
   folded, two thirds of the window's height is clear water.
 - A tool's hint goes once the tool is used, and a full pond still says that it's full.
+- Changing the view leaves nothing of the other view in the picture, in play or in a pause.
 - The chart has this pond's own fear and sorting, and starts afresh with each new pond.
 - The page says that it's waiting for as long as its GPU is away, and the same pond then carries on.
 - The picture has the fish, the pike, wakes, shadows, ripples, food and rings where they should be,

@@ -13,6 +13,8 @@ import ./marks
 import ./ripples
 import ./water { Water, shadow_offset }
 
+type View = plain | pike_eyes
+
 // What one frame shows. `seconds` is how much of the pond's time has passed since the last.
 type Scene {
   pond: read Pond,
@@ -26,15 +28,16 @@ pub fn draw(pond: Pond, canvas: HTMLCanvasElement, seconds: F32, has_pike_eyes: 
   var frame = Frame.new(canvas)
   gloom: F32 = if has_pike_eyes { 1.2 } else { smoothstep(0, 0.7, pond.fishes.mean_fear()) }
   water = Water(pond, frame.height, gloom)
-  seen = if has_pike_eyes {
-    fish.figures_seen_by_pike(pond.fishes)
-  } else {
-    fish.figures_of(pond.fishes)
-  }
-
+  shown = if has_pike_eyes { View.pike_eyes } else { View.plain }
+  hidden = if has_pike_eyes { View.plain } else { View.pike_eyes }
+  seen = figures_in(shown, pond)
   figures = gpu.Buffer.of(seen)
   scene = Scene { pond, seconds, water, figures, lilies: gpu.Buffer.of(lilies_in(water)) }
-  underwater = scene.render_underwater(edit frame)
+
+  // Wakes take seconds to build up, so the other view's are kept ready.
+  _ = scene.render_wakes(edit frame, hidden, gpu.Buffer.of(figures_in(hidden, pond)))
+  wakes = scene.render_wakes(edit frame, shown, scene.figures)
+  underwater = scene.render_underwater(edit frame, wakes)
   slopes = ripples.render_slopes(edit frame, water, pond.splashes)
 
   frame.render_to_screen(black, (edit pass) => {
@@ -51,9 +54,15 @@ pub fn draw(pond: Pond, canvas: HTMLCanvasElement, seconds: F32, has_pike_eyes: 
   })
 }
 
-fn Scene.render_underwater(self, edit frame: Frame) -> Texture {
+fn figures_in(view: View, pond: Pond) -> List<Figure> {
+  match view {
+    :plain => fish.figures_of(pond.fishes)
+    :pike_eyes => fish.figures_seen_by_pike(pond.fishes)
+  }
+}
+
+fn Scene.render_underwater(self, edit frame: Frame, wakes: Texture) -> Texture {
   shadows = @render_shadows(edit frame)
-  wakes = @render_wakes(edit frame)
   frame.render_to_texture(frame.width, frame.height, transparent, (edit pass) => {
     pass.camera = @water.camera()
     draw_lit_bed(edit pass, @water, shadows, wakes)
@@ -107,19 +116,19 @@ fn Scene.render_shadows(self, edit frame: Frame) -> Texture {
 }
 
 // A frightened fish leaves a fading streak of its color. Where a shoal is all one coat, the streaks
-// run together into a ribbon.
-fn Scene.render_wakes(self, edit frame: Frame) -> Texture {
+// run together into a ribbon. Each view has its own layer of them.
+fn Scene.render_wakes(self, edit frame: Frame, view: View, figures: gpu.Buffer<Figure>) -> Texture {
   (width, height) = @water.extent_at(6)
   is_new_pond = @pond.time < 0.1
   kept: F32 = if is_new_pond { 0 } else { (@seconds * -1.1).exp() }
 
   // The eye sees faint light too well for a steady fade alone, so a little is also taken off.
   (lost, opacity) = (@seconds * 0.012, min(@seconds * 16, 1))
-  frame.render_to_persistent_texture(0, width, height, (edit pass, before) => {
+  frame.render_to_persistent_texture(Int(view), width, height, (edit pass, before) => {
     pass.camera = @water.camera()
     pass.fill(pixel => (pixel.sample(before, pixel.uv).rgb() * kept - lost).max(black))
     pass.draw_quads(
-      @figures,
+      figures,
       :alpha,
       figure => figure.wake_quad(),
       (pixel, figure) => figure.wake_at(pixel.uv, opacity),

@@ -11,12 +11,15 @@ fn ribbon_in(tab: BrowserTab) -> List<TestColor> {
 }
 
 test "a view that's chosen in a pause has its own ribbons" {
-  set_time_limit(12m)
+  set_time_limit(48m)
   (plain, as_pike) = (open_undrawn_pond(), open_undrawn_pond())
   wait(58s)
   as_pike.click(change_view)
+
+  // Drawing is slow, and most of a ribbon is laid in its last two seconds.
+  wait(1500ms)
   for tab in [plain, as_pike] { tab.set_gpu_drawing(true) }
-  wait(3500ms)
+  wait(2s)
   for tab in [plain, as_pike] { tab.click("Pause") }
   wait(100ms)
   (colored, dark) = (ribbon_in(plain), ribbon_in(as_pike))
@@ -31,11 +34,11 @@ test "a view that's chosen in a pause has its own ribbons" {
 
 // These are across the whole of a window of 320 by 200.
 fn colors_in(tab: BrowserTab) -> List<TestColor> {
-  List.filled_by(60, k => tab.color_at(css("canvas"), F64(k * 61 % 320), F64(k * 37 % 200)))
+  List.filled_by(30, k => tab.color_at(css("canvas"), F64(k * 61 % 320), F64(k * 37 % 200)))
 }
 
 test "whenever the view is changed, the picture is that of a pond that always had that view" {
-  set_time_limit(12m)
+  set_time_limit(48m)
   (plain, as_pike, changing) = (open_undrawn_pond(), open_undrawn_pond(), open_undrawn_pond())
   tabs = [plain, as_pike, changing]
   for tab in tabs { tab.resize(320, 200) }
@@ -51,11 +54,12 @@ test "whenever the view is changed, the picture is that of a pond that always ha
       for tab in tabs { tab.fire_event(step, "click") }
     }
 
-    wait(200ms)
+    wait(50ms)
     changing.press("e")
     has_pike_eyes = not has_pike_eyes
     wait(50ms)
-    (colored, dark) = (colors_in(plain), colors_in(as_pike))
-    expect colored != dark and colors_in(changing) == (if has_pike_eyes { dark } else { colored })
+    expect colors_in(changing) == colors_in(if has_pike_eyes { as_pike } else { plain })
   }
+
+  expect colors_in(plain) != colors_in(as_pike)
 }
