@@ -56,3 +56,30 @@ test "a strike that catches counts as eaten, and only one that misses got away" 
   wait(4s)
   expect tab.texts(css(".counts span")) is ["493 fish", _, "2 eaten", "1 got away"]
 }
+
+const calm = "All is calm, so a fish only wants company."
+
+test "after a hunt, the panel waits for the last fish to calm down" with test_tabs {
+  set_time_limit(12m)
+  tab = open_undrawn_pond()
+  wait(1s)
+  at_first = tab.texts(css(".story"))
+  wait(104s)
+  expect tab.texts(css(".story")) == ["The pike has gone home, and the fear is wearing off."]
+  wait(7s)
+  expect at_first == [calm] and tab.texts(css(".story")) == [calm]
+}
+
+test "the panel stops saying that all is calm in the very frame that the pike comes out"
+    with test_tabs {
+  set_time_limit(12m)
+  tab = open_undrawn_pond()
+  tab.click("Pike")
+
+  // The panel's figures are brought up to date in one frame of five.
+  wait(500ms + 50ms * each(0, 2))
+  expect tab.has_text(css(".story"), "All is calm")
+  tap_at(tab, vec2(0, 0))
+  wait(50ms)
+  expect tab.texts(css(".story")) == ["The pike is out, and it goes for whoever looks different."]
+}

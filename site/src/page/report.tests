@@ -29,6 +29,17 @@ test "the story follows the pike and the fear" {
   expect Report { ..report_on(pond), now: Reading { sorted: 90 } }.story().starts_with("Among")
 }
 
+test "all isn't calm while one fish in a hundred has a fear of 1%" {
+  var pond = Pond.empty(landscape, 1)
+  pond.add_shoal(List.filled(100, small_coral), vec2(0, 0), vec2(1, 0))
+  pond.fishes.body(57).fear = 0.01
+  expect report_on(pond).story() == "The pike has gone home, and the fear is wearing off."
+
+  // Its card would round this to 0%.
+  pond.fishes.body(57).fear = 0.004
+  expect report_on(pond).story() == "All is calm, so a fish only wants company."
+}
+
 test "the history has one reading a second, for the last three minutes" {
   var pond = Pond.empty(landscape, 1), report = Report {}
   for _ in 0..800 {
