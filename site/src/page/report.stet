@@ -7,6 +7,9 @@ import ./portrait { Followed, followed_in }
 
 pub const history_seconds = 180
 
+const calm_story = "All is calm, so a fish will join any larger shoal."
+const fading_story = "The pike has gone home, and the fear is wearing off."
+
 // `sorted` and `fear` are percentages.
 pub data Reading { second: Int = 0, sorted: Int? = none, fear: Int = 0 }
 
@@ -29,6 +32,12 @@ pub fn Report.update(edit self, pond: Pond) {
   claim @record == pond.hunt.record
   claim @record.stood_out.got_away + @record.blended_in.got_away == @misses
   claim if pond.records_all_eaten() { @record.stood_out.eaten + @record.blended_in.eaten == @eaten }
+
+  // All is calm just when the pike rests, and there are fish, and none has any fear on its card.
+  spec is_resting = not pond.hunt.pike.is_hunting
+  spec is_any_afraid = any body in pond.fishes.swimmers { body.whole_fear() > 0 }
+  claim (@story() == calm_story) == (is_resting and pond.fishes.size() > 0 and not is_any_afraid)
+  claim (@story() == fading_story) == (is_resting and is_any_afraid)
 
   roster = pond.fishes.roster
   (@fish, @eaten, @misses) = (roster.members.size, roster.eaten, pond.hunt.misses)
@@ -58,11 +67,7 @@ pub fn Report.story(self) -> Text {
     return "The pike is out, and it goes for whoever looks different."
   }
 
-  if @now.fear >= 10 {
-    return "The pike has gone home, and the fear is wearing off."
-  }
-
-  "All is calm, so a fish will join any larger shoal."
+  if @now.fear >= 10 { fading_story } else { calm_story }
 }
 
 // One coat's part of one shoal, in a chart that's 1 by 1. Each shoal is a column, and each fish has
