@@ -57,6 +57,9 @@ The panel's *record* counts each stalk that ran its time as eaten, got away or l
 that's known. It goes under "Stood out" if the mark's oddness was 200 or more when the time was up,
 and otherwise under "Blended in". A line gives the latest, and a new pond starts a new record.
 
+The panel says that *all is calm* only while the pike rests and every fish's card would say "Fear
+0%". With the pike resting and any fish afraid, it says that the fear is wearing off.
+
 With every tool, a touch is moved and lifted only by what began it: that one mouse or finger, or the
 arrows and Space. Anything else on the water is ignored until then. A touch is cancelled if the
 water loses the focus, since it might never hear of the lift.
@@ -139,8 +142,11 @@ but it's only tested that the end of a touch lets go in just that way.
 That the pike keeps up with its mark, that a strike ends, the chance of a catch, and how long the
 pike takes to recover, are only tested.
 
-#### The record and the chart
+#### The panel, the record and the chart
 
+- **The panel says that all is calm exactly when the pike rests and no fish is afraid,** which is when
+  every card would say "Fear 0%". If the pike rests and one is, it says that the fear is wearing off.
+  An empty pond has a sentence of its own.
 - **A stalk that runs its time is counted once,** as the pike loses track or its strike ends, and
   nothing else is counted. Its row goes by the mark's oddness when the time was up. It counts as
   "eaten" exactly when a fish was, and any other strike as "got away".
@@ -179,6 +185,7 @@ pike takes to recover, are only tested.
   folded, two thirds of the window's height is clear water.
 - A tool's hint goes once the tool is used, and a full pond still says that it's full.
 - Changing the view leaves nothing of the other view in the picture, in play or in a pause.
+- The panel stops saying that all is calm in the frame that the pike comes out.
 - The chart has this pond's own fear and sorting, and starts afresh with each new pond.
 - The page says that it's waiting for as long as its GPU is away, and the same pond then carries on.
 - The picture has the fish, the pike, wakes, shadows, ripples, food and rings where they should be,
@@ -217,7 +224,7 @@ With three of a coat, less those that are eaten, numbers are often the safer cho
 - Follow counts as used even if the touch found no fish. The note on the pike's view isn't a tool's
   hint, and shows for as long as that view does.
 - A fish that's due to come out of the weeds while the pond is full never comes.
-- The panel and the card are brought up to date four times a second.
+- The panel and the card are brought up to date four times a second, and at once when a calm ends.
 - Each pair of bars on the card has its own scale, on which the greater risk fills its bar.
 - If the browser takes its GPU away, the pond stands still, and the page says that it's waiting for
   the graphics, until it has them again. It asks every two seconds. It only says that it needs

@@ -84,7 +84,9 @@ task play {
     }
 
     scene.draw(pond, canvas, F32(pond.time - time_before), controls.has_pike_eyes)
-    if now >= next_report {
+
+    // The figures can lag a little, but the panel mustn't go on saying that all is calm.
+    if now >= next_report or (@latest.is_calm and not pond.is_calm()) {
       @latest.update(pond)
       next_report = now + ms_between_reports
     }

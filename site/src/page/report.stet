@@ -7,7 +7,7 @@ import ./portrait { Followed, followed_in }
 
 pub const history_seconds = 180
 
-const calm_story = "All is calm, so a fish will join any larger shoal."
+const calm_story = "All is calm, so a fish only wants company."
 const fading_story = "The pike has gone home, and the fear is wearing off."
 
 // `sorted` and `fear` are percentages.
@@ -24,6 +24,7 @@ pub data Report {
   history: List<Reading> = [],
   followed: Followed = :nobody,
   is_hunting: Bool = false,
+  is_calm: Bool = false,
   is_full: Bool = false,
 }
 
@@ -42,7 +43,7 @@ pub fn Report.update(edit self, pond: Pond) {
   roster = pond.fishes.roster
   (@fish, @eaten, @misses) = (roster.members.size, roster.eaten, pond.hunt.misses)
   @record = pond.hunt.record
-  (@is_hunting, @is_full) = (pond.hunt.pike.is_hunting, pond.is_full())
+  (@is_hunting, @is_calm, @is_full) = (pond.hunt.pike.is_hunting, pond.is_calm(), pond.is_full())
   @shoals = roster.shoals.filter(shoal => shoal.size > 0).sorted_by(shoal => -shoal.size)
   @followed = followed_in(pond)
   @now = Reading {
@@ -67,7 +68,7 @@ pub fn Report.story(self) -> Text {
     return "The pike is out, and it goes for whoever looks different."
   }
 
-  if @now.fear >= 10 { fading_story } else { calm_story }
+  if @is_calm { calm_story } else { fading_story }
 }
 
 // One coat's part of one shoal, in a chart that's 1 by 1. Each shoal is a column, and each fish has

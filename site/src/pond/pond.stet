@@ -90,6 +90,10 @@ pub spec fn Pond.records_all_eaten(self) -> Bool {
 
 pub fn Pond.is_full(self) -> Bool { @fishes.size() >= capacity }
 
+pub fn Pond.is_calm(self) -> Bool {
+  not @hunt.pike.is_hunting and @fishes.swimmers.all(body => body.whole_fear() == 0)
+}
+
 // Drops in one fish, if there's room.
 pub fn Pond.pour(edit self, look: Look, near: Vec2) {
   claim @fishes.size() == old @fishes.size() + (if old @fishes.size() < 900 { 1 } else { 0 })
