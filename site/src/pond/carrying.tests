@@ -5,6 +5,7 @@ import ../rules/risk { Fear, Risk, Verdict }
 import ../rules/samples { large_azure, medium_pearl, small_coral, small_gold }
 import ./geometry { Shore }
 import ./hand { Tool, Touch }
+import ./meetings
 import ./swimmer { Choice }
 import ./trials {
   frighten_all, hunt_for, keep_pike_resting, landscape, pike_among, run_for, shoal_sizes,
@@ -105,6 +106,55 @@ test "a fish that's carried along in a shoal is alone under the touch, until Fee
 
   hand.apply(edit pond, Touch { tool: :feed, at: place_of(pond, 0), is_new: false }, step_seconds)
   expect shoal_sizes(pond) == [31]
+}
+
+// The first 30 fish are golds, and the other six are corals at (55, 0). The first gold is carried.
+fn gold_among_corals(golds_at: Vec2, seed: Int) -> Pond {
+  var pond = calm_pond(seed)
+  pond.add_shoal(List.filled(30, small_gold), golds_at, vec2(0, 1))
+  pond.add_shoal(List.filled(6, small_coral), vec2(55, 0), vec2(0, 1))
+  put_down(edit pond, place_of(pond, 0))
+  move_to(edit pond, vec2(0, 40))
+  pond
+}
+
+fn hold_beside_corals(edit pond: Pond) {
+  move_to(edit pond, place_of(pond, 30) + vec2(2, 0))
+  expect pond.carried() == 0
+  pond.step(step_seconds)
+}
+
+fn risks_of(body: Swimmer) -> (Int, Int)? {
+  body.choice.map(made => (made.verdict.stay.total(), made.verdict.go.total()))
+}
+
+test "a shoal doesn't join the far-off shoal of a fish that's held beside it" {
+  var pond = gold_among_corals(vec2(-55, 0), each(1, 2, 3))
+  for _ in 0..3 * 30 {
+    hold_beside_corals(edit pond)
+    for coral in 30..36 {
+      expect pond.fishes.within(13, place_of(pond, coral)).all(fish => fish == 0 or fish >= 30)
+    }
+  }
+
+  expect shoal_sizes(pond) == [6, 30] and pond.fishes.swimmers.all(body => body.choice is none)
+  lift(edit pond)
+  expect shoal_sizes(pond) == [6, 30] and risks_of(pond.fishes.swimmers[0]) == (133, 571)
+
+  // Once it has been let go, the corals see it again.
+  nearby = pond.fishes.neighbors()
+  meetings.compare_shoals(edit pond.fishes, nearby, edit pond.rng, 10)
+  expect pond.fishes.swimmers[30..].any(body => risks_of(body) == (666, 129))
+}
+
+test "a shoal that's in sight is still weighed up, and its carried fish counts in it" {
+  var pond = gold_among_corals(vec2(50, 0), each(1, 2, 3))
+  while pond.fishes.swimmers[30..].all(body => body.choice is none) {
+    expect pond.time < 3.0
+    hold_beside_corals(edit pond)
+  }
+
+  expect pond.fishes.swimmers[30..].filter_map(risks_of)[0] == (666, 129)
 }
 
 test "a fish that's let go in open water keeps its shoal, and swims back to it" {
