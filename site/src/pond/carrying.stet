@@ -71,6 +71,15 @@ pub fn let_go(edit pond: Pond) {
     }
   }
 
+  // It never weighs up a shoal by way of a carried fish.
+  claim before Population.consider(now, fish, shoal) {
+    any stranger in 0..now.size() {
+      now.shoal_of(stranger) == shoal
+        and not is_carried(old pond, stranger)
+        and gap(now, fish, stranger) <= 7
+    }
+  }
+
   carried = pond.carried()
   pond.grip = :open
   fish = carried else return

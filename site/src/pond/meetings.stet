@@ -16,10 +16,11 @@ pub fn compare_shoals(
 ) {
   proved require is_up_to_date(nearby, fishes)
 
-  // A fish only weighs up a shoal that it can see.
+  // A fish only weighs up a shoal that it can see, and not by way of a fish that's being carried.
   claim before Population.consider(now, fish, shoal) {
     any stranger in 0..now.size() {
       now.shoal_of(stranger) == shoal
+        and carried != stranger
         and (now.swimmers[stranger].at - now.swimmers[fish].at).length_squared() <= 13 * 13
     }
   }

@@ -177,6 +177,15 @@ pub fn Pond.step(edit self, seconds: F32) {
     identical(@fishes.swimmers[fish].at, (old @fishes).swimmers[was_at].at)
   }
 
+  // Nor does any fish weigh up a shoal by way of it.
+  claim before Population.consider(now, fish, shoal) {
+    any stranger in 0..now.size() {
+      now.shoal_of(stranger) == shoal
+        and not is_carried(old self, stranger)
+        and (now.swimmers[stranger].at - now.swimmers[fish].at).length_squared() <= 13 * 13
+    }
+  }
+
   // Whatever the pike is doing, it stays in the water.
   claim not @shore.is_land(@hunt.pike.spine[0])
 
