@@ -66,12 +66,13 @@ water loses the focus, since it might never hear of the lift.
 
 A press with Follow picks out the nearest fish within 7 units. Once that touch is 3 units or more
 from where it began, the fish is *carried:* it stays under the touch, as far as the shore. On the
-way it keeps its shoal and weighs up no other, and the pike treats it like any fish. When it's let
-go, it at once weighs up the shoal of the nearest other fish within 7 units, and joins that shoal if
-it's safer. If that fish is of its own shoal, or there's none so near, it keeps its shoal and its
-last meeting. It's still the followed fish afterward. Choosing another tool, or a touch that's
-cancelled, counts as letting go. If the fish is eaten, or a new pond starts, the carrying just ends.
-All of this works in a paused pond, which stays paused.
+way it keeps its shoal and weighs up no other, and the pike treats it like any fish. It counts in
+its shoal's size and oddness, but no fish weighs up that shoal by way of it. When it's let go, it at
+once weighs up the shoal of the nearest other fish within 7 units, and joins that shoal if it's
+safer. If that fish is of its own shoal, or there's none so near, it keeps its shoal and its last
+meeting. It's still the followed fish afterward. Choosing another tool, or a touch that's cancelled,
+counts as letting go. If the fish is eaten, or a new pond starts, the carrying just ends. All of
+this works in a paused pond, which stays paused.
 
 ### Proved
 
@@ -97,7 +98,8 @@ Three limits apply to all of these rules.
 - **A fish that weighs up another shoal goes over exactly when that one is safer,** and takes no
   other fish with it. It goes by the oddness and the risk that are defined above, with its fear to
   the nearest hundredth. Oddness and both parts of the risk are rounded down, and in a tie it stays.
-- **It only weighs up a shoal that has a fish within 13 units.** A medium fish is about 3 long.
+- **It only weighs up a shoal that has a fish within 13 units which isn't being carried.** A medium
+  fish is about 3 long.
 - **It remembers its latest choice,** with both risks, and staying doesn't make it forget its latest
   change of sides. The card takes both from the fish that you follow. That a fish keeps them between
   meetings, and the card's other figures, are only tested.
@@ -172,6 +174,7 @@ pike takes to recover, are only tested.
 - Carrying works by mouse, finger and keys, in a pause too, and a drag between two frames isn't
   lost. A touch that moves less than 3 units leaves the pond just as it would have been. A new pond
   ends the carrying.
+- A carried fish still counts when its shoal is weighed up, and is seen again once it's let go.
 - A lone fish that's let go joins any company. In open water, a fish swims back to its shoal, or on
   from there if it has none.
 - What a fish remembers is only for the viewer, and changes nothing that the fish or the pike do.
@@ -217,8 +220,8 @@ With three of a coat, less those that are eaten, numbers are often the safer cho
 - The pike's mark becomes its prey as a strike starts, and it keeps to it for the moment that the
   strike lasts. It does so even if the prey changes shoals in that moment, and is no longer the
   oddest. The chance of a catch then goes by its new oddness, and the record by its old.
-- A carried fish is still one of its shoal to the others. They may see it and join that shoal, and a
-  cut or a fork parts it by its side of the line, like any fish.
+- A cut or a fork parts a carried fish by its side of the line, like any fish, however far off it's
+  held. A strike on prey that has been carried away still ends in a cut.
 - The coat and size pickers fold together, to one line that names both. A part stays folded when it
   goes and comes back, as the card does for another fish.
 - Follow counts as used even if the touch found no fish. The note on the pike's view isn't a tool's

@@ -32,7 +32,7 @@ pub fn compare_shoals(
     if carried == fish { continue }
     if not rng.chance(glances_per_second(fishes, fish) * seconds) { continue }
     strangers = nearby.within(sight, fishes.swimmers[fish].at)
-      .filter(other => fishes.shoal_of(other) != fishes.shoal_of(fish))
+      .filter(other => carried != other and fishes.shoal_of(other) != fishes.shoal_of(fish))
     if rng.choice(strangers) is some(stranger) { fishes.consider(fish, fishes.shoal_of(stranger)) }
   }
 }
