@@ -9,13 +9,6 @@ sides. Fear sorts the pond into ribbons of color, and quiet feeding blends them 
     stet prove   # proves the claims
     stet test    # runs the tests. Those that look at the picture need Chromium.
 
-## An open question
-
-**Should a carried fish join a shoal that it judges no safer?** The ticket on carrying says that it
-joins the nearest fish's shoal. SPEC.md says that a fish switches only when it judges the other
-shoal safer, and the ticket doesn't lift that rule. So where the two clash, SPEC.md's rule is kept:
-the fish stays in its own shoal, and its card shows why. A fish that's alone always goes over.
-
 ## What you can do
 
 - **Pour** in fish, assorted or of one coat or size. The pond holds 900.
@@ -36,6 +29,14 @@ Left alone, the pike hunts and rests by turns. While it rests, food blows in, an
 of the weeds for each one that was eaten, if there's room.
 
 No touch gesture zooms the page, anywhere. One finger still scrolls the help.
+
+### Limits
+
+- A second finger may not be able to choose a tool while the first is on the water.
+- In a window that's smaller than 360 by 640, or 640 by 360 on its side, the cards may cover the
+  buttons.
+- The page isn't made for forced colors, as in a high contrast theme. The coat buttons are blank
+  there, and the bars lose their parts.
 
 ## The rules
 
@@ -108,8 +109,9 @@ Three limits apply to all of these rules.
 
 #### Touches
 
-- **Only what began a touch can move it or lift it,** and nothing else can take it over. That the
-  page tells the mouse, each finger and the keys apart, and when it cancels a touch, are only tested.
+- **Only what began a touch can move it or lift it,** and nothing else can take it over. It's only
+  tested that the page tells the mouse, each finger and the keys apart, and that it cancels a touch
+  when the water loses the focus.
 
 #### Carrying
 
@@ -146,9 +148,9 @@ pike takes to recover, are only tested.
 
 #### The panel, the record and the chart
 
-- **The panel says that all is calm exactly when the pike rests and no fish is afraid,** which is when
-  every card would say "Fear 0%". If the pike rests and one is, it says that the fear is wearing off.
-  An empty pond has a sentence of its own.
+- **The panel says that all is calm exactly when the pike rests and no fish is afraid,** with each
+  fear rounded to a whole percent. If the pike rests and one is afraid, it says that the fear is
+  wearing off. An empty pond has a sentence of its own.
 - **A stalk that runs its time is counted once,** as the pike loses track or its strike ends, and
   nothing else is counted. Its row goes by the mark's oddness when the time was up. It counts as
   "eaten" exactly when a fish was, and any other strike as "got away".
