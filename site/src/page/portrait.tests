@@ -1,6 +1,6 @@
 import shading { vec2 }
 import test_tabs { BrowserTab, css, wait }
-import ../pond/trials { frighten_all, gold_among_azures, landscape, meet }
+import ../pond/trials { frighten_all, gold_among_azures, landscape, meet, page_step, run_as_page }
 import ../rules/samples { small_azure, small_coral }
 import ../viewing { open_undrawn_pond, pause_after, tap_at }
 
@@ -34,7 +34,7 @@ test "a fish that changes sides, and stays half a second later, is shown to have
   meet(edit pond, :gold)
   expect portrait_in(pond).verdict == Verdict { stay: with_azures, go: with_golds }
 
-  for _ in 0..30 { pond.step(1.0 / 60.0) }
+  run_as_page(edit pond, 500ms)
   meet(edit pond, :azure)
   expect portrait_in(pond).verdict == Verdict { stay: with_golds, go: with_azures }
 }
@@ -44,9 +44,9 @@ test "a change of sides is kept beside a later choice to stay, until the fish ch
   meet(edit pond, :gold)
   expect portrait_in(pond).earlier_change is none
 
-  for _ in 0..30 { pond.step(1.0 / 60.0) }
+  run_as_page(edit pond, 500ms)
   meet(edit pond, :azure)
-  for _ in 0..6 * 60 { pond.step(1.0 / 60.0) }
+  run_as_page(edit pond, 6s)
   expect portrait_in(pond).verdict == Verdict { stay: with_golds, go: with_azures }
   expect portrait_in(pond).earlier_change is some(change)
     and change.verdict == Verdict { stay: with_azures, go: with_golds }
@@ -73,7 +73,7 @@ test "the age of a change keeps to the pond's time for an hour, rounded down" {
   meet(edit pond, :gold)
   edit body = pond.fishes.body(0)
   for steps in 1..=60 * 60 * 60 {
-    body.pass_time(1.0 / 60.0)
+    body.pass_time(page_step)
     expect body.change?.whole_age() == steps / 60
   }
 }

@@ -2,7 +2,7 @@ import shading { vec2 }
 import ../pond/carrying
 import ../pond/trials {
   finish_stalk, gold_among_azures, hunt_for, hunt_until, landscape, meet, pike_among, place,
-  run_for,
+  run_as_page, run_for,
 }
 import ../rules/samples { large_azure, medium_gold, small_azure, small_coral }
 
@@ -79,12 +79,12 @@ test "a fish that changes sides is ringed for a moment, and one that stays isn't
 test "a later choice to stay neither cuts short the ring of a change nor prolongs it" {
   var pond = gold_among_azures()
   meet(edit pond, :gold)
-  for _ in 0..30 { pond.step(1.0 / 60.0) }
+  run_as_page(edit pond, 500ms)
   rings = switch_rings(pond)
   meet(edit pond, :azure)
   expect switch_rings(pond) == rings and rings.size == 1
 
-  for _ in 0..15 { pond.step(1.0 / 60.0) }
+  run_as_page(edit pond, 250ms)
   expect switch_rings(pond).is_empty()
 }
 

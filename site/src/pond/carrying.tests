@@ -8,15 +8,7 @@ import ./hand { Tool, Touch }
 import ./meetings
 import ./swimmer { Choice }
 import ./trials {
-  frighten_all, hunt_for, keep_pike_resting, landscape, pike_among, run_for, shoal_sizes,
-  step_seconds, stop_windfalls,
-}
-
-fn calm_pond(seed: Int = 1) -> Pond {
-  var pond = Pond.empty(landscape, seed)
-  keep_pike_resting(edit pond)
-  stop_windfalls(edit pond)
-  pond
+  calm_pond, frighten_all, hunt_for, landscape, long_step, pike_among, run_for, shoal_sizes,
 }
 
 // A shoal in a row that runs right from `start`, so that its first fish is the nearest from the
@@ -28,14 +20,14 @@ fn add_row(edit pond: Pond, look: Look, count: Size, start: Vec2) {
 }
 
 fn put_down(edit pond: Pond, at: Vec2) {
-  hand.apply(edit pond, Touch { tool: :follow, at, is_new: true }, step_seconds)
+  hand.apply(edit pond, Touch { tool: :follow, at, is_new: true }, long_step)
 }
 
 fn move_to(edit pond: Pond, at: Vec2) {
-  hand.apply(edit pond, Touch { tool: :follow, at, is_new: false }, step_seconds)
+  hand.apply(edit pond, Touch { tool: :follow, at, is_new: false }, long_step)
 }
 
-fn lift(edit pond: Pond) { hand.apply(edit pond, none, step_seconds) }
+fn lift(edit pond: Pond) { hand.apply(edit pond, none, long_step) }
 
 // Presses on a fish and drags it to a place, without lifting.
 fn carry(edit pond: Pond, fish: Int, to: Vec2) {
@@ -67,7 +59,7 @@ test "a touch that moves 2 units follows a fish, and leaves the pond as it would
   put_down(edit pond, began)
   for _ in 0..30 {
     move_to(edit pond, began + vec2(2, 0))
-    pond.step(step_seconds)
+    pond.step(long_step)
   }
 
   lift(edit pond)
@@ -92,25 +84,25 @@ test "a touch that found no fish carries nothing, though it goes through a shoal
 }
 
 test "a fish that's carried along in a shoal is alone under the touch, until Feed is chosen" {
-  var pond = calm_pond(each(1, 2, 3))
+  var pond = calm_pond(seed: each(1, 2, 3))
   pond.pour(small_gold, vec2(-60, 0))
   pond.add_shoal(List.filled(30, small_gold), vec2(0, 0), vec2(1, 0))
   carry(edit pond, 0, vec2(0, 0))
   for _ in 0..5 * 30 {
     middle = pond.fishes.summaries()[pond.fishes.shoal_of(1)].center
     move_to(edit pond, middle)
-    pond.step(step_seconds)
+    pond.step(long_step)
     expect place_of(pond, 0) == middle and shoal_sizes(pond) == [1, 30]
     expect pond.fishes.swimmers[0].choice is none
   }
 
-  hand.apply(edit pond, Touch { tool: :feed, at: place_of(pond, 0), is_new: false }, step_seconds)
+  hand.apply(edit pond, Touch { tool: :feed, at: place_of(pond, 0), is_new: false }, long_step)
   expect shoal_sizes(pond) == [31]
 }
 
 // The first 30 fish are golds, and the other six are corals at (55, 0). The first gold is carried.
 fn gold_among_corals(golds_at: Vec2, seed: Int) -> Pond {
-  var pond = calm_pond(seed)
+  var pond = calm_pond(seed: seed)
   pond.add_shoal(List.filled(30, small_gold), golds_at, vec2(0, 1))
   pond.add_shoal(List.filled(6, small_coral), vec2(55, 0), vec2(0, 1))
   put_down(edit pond, place_of(pond, 0))
@@ -121,7 +113,7 @@ fn gold_among_corals(golds_at: Vec2, seed: Int) -> Pond {
 fn hold_beside_corals(edit pond: Pond) {
   move_to(edit pond, place_of(pond, 30) + vec2(2, 0))
   expect pond.carried() == 0
-  pond.step(step_seconds)
+  pond.step(long_step)
 }
 
 fn risks_of(body: Swimmer) -> (Int, Int)? {
@@ -158,7 +150,7 @@ test "a shoal that's in sight is still weighed up, and its carried fish counts i
 }
 
 test "a fish that's let go in open water keeps its shoal, and swims back to it" {
-  var pond = calm_pond(each(1, 2, 3))
+  var pond = calm_pond(seed: each(1, 2, 3))
   pond.add_shoal(List.filled(20, small_gold), vec2(0, 0), vec2(1, 0))
   away = place_of(pond, 0) + each(vec2(40, 0), vec2(-40, 0), vec2(24, 32))
   carry(edit pond, 0, away)
@@ -166,12 +158,12 @@ test "a fish that's let go in open water keeps its shoal, and swims back to it" 
   expect shoal_sizes(pond) == [20] and pond.followed == 1 and pond.fishes.within(13, away) == [0]
   while pond.fishes.within(13, place_of(pond, 0)) == [0] {
     expect pond.time < 20.0
-    pond.step(step_seconds)
+    pond.step(long_step)
   }
 }
 
 test "a lone fish swims on from where it's let go, and not back to where it was" {
-  var pond = calm_pond(each(1, 2, 3))
+  var pond = calm_pond(seed: each(1, 2, 3))
   pond.pour(small_gold, vec2(-40, 0))
   run_for(edit pond, 1)
   pond.fishes.body(0).heading = vec2(1, 0)
@@ -202,11 +194,11 @@ test "a change in the window's shape isn't a drag" {
 
 test "carrying its mark out of reach makes the pike drop its stalk, with nothing counted" {
   var pond = pike_among([[medium_pearl]])
-  for _ in 0..31 { pond.step(step_seconds) }
+  for _ in 0..31 { pond.step(long_step) }
   expect pond.hunt.jaws is :stalking(0, left) and (left - 0.5).abs() < 0.01
 
   carry(edit pond, 0, place_of(pond, 0) + vec2(40, 0))
-  pond.step(step_seconds)
+  pond.step(long_step)
   expect pond.hunt.jaws is :ready and pond.hunt.record == Record {}
 }
 
@@ -231,7 +223,7 @@ test "the touch keeps to its fish when another is eaten" {
   carry(edit pond, 3, vec2(-30, 0))
   pond.fishes.remove_eaten(1)
   move_to(edit pond, vec2(-20, 0))
-  pond.step(step_seconds)
+  pond.step(long_step)
   expect pond.fishes.roster.members[1].look == small_gold and place_of(pond, 1) == vec2(-20, 0)
 }
 
@@ -364,7 +356,7 @@ test "in a hunt, a carried fish stays under the touch, and letting go only ever 
     to = vec2(F32(errand.x), F32(errand.y))
     carry(edit pond, errand.fish % pond.fishes.size(), to)
     for _ in 0..errand.steps {
-      pond.step(step_seconds)
+      pond.step(long_step)
       if pond.carried() is some(fish) {
         expect place_of(pond, fish) == landscape.keep_inside(to, 0)
       }

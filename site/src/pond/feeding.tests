@@ -3,7 +3,7 @@ import ../rules/looks { Coat, Look }
 import ../rules/samples { small_coral }
 import ./geometry { Shore }
 import ./pond { Pond }
-import ./trials { frighten_all, keep_pike_resting, landscape, run_for, stop_windfalls }
+import ./trials { calm_pond, frighten_all, keep_pike_resting, landscape, run_for }
 
 test "a bite calms an uneasy fish, but a frightened one won't eat" {
   (fear, bites) = each((F32(0.5), 1), (F32(0.6), 0))
@@ -21,9 +21,7 @@ test "a bite calms an uneasy fish, but a frightened one won't eat" {
 }
 
 test "a calm shoal crosses the pond for food, and eats it before it sinks" {
-  var pond = Pond.empty(landscape, 1)
-  keep_pike_resting(edit pond)
-  stop_windfalls(edit pond)
+  var pond = calm_pond()
   pond.add_shoal(List.filled(40, small_coral), vec2(-30, 0), vec2(0, 1))
   for k in 0..5 { pond.drop_crumb(vec2(50, F32(k))) }
   run_for(edit pond, 30)
@@ -32,9 +30,7 @@ test "a calm shoal crosses the pond for food, and eats it before it sinks" {
 
 // A calm shoal in the middle of a pond, with nothing to eat but one crumb.
 fn offered_a_crumb(shore: Shore, at: Vec2) -> Pond {
-  var pond = Pond.empty(shore, 1)
-  keep_pike_resting(edit pond)
-  stop_windfalls(edit pond)
+  var pond = calm_pond(shore: shore)
   pond.add_shoal(List.filled(20, small_coral), vec2(0, 0), vec2(0, 1))
   pond.drop_crumb(at)
   pond

@@ -1,14 +1,14 @@
 import shading { vec2 }
 import ../rules/looks { Build, Coat }
-import ./trials { keep_pike_resting, landscape, run_for, shoal_sizes, step_seconds }
+import ./trials { keep_pike_resting, landscape, long_step, run_for, shoal_sizes }
 
 fn hold(edit pond: Pond, touch: Touch, steps: Int) {
   for k in 0..steps {
-    apply(edit pond, Touch { ..touch, is_new: k == 0 }, step_seconds)
-    pond.step(step_seconds)
+    apply(edit pond, Touch { ..touch, is_new: k == 0 }, long_step)
+    pond.step(long_step)
   }
 
-  apply(edit pond, none, step_seconds)
+  apply(edit pond, none, long_step)
 }
 
 const pouring = Touch { tool: :pour, at: vec2(20, 10), is_new: true }
@@ -17,7 +17,7 @@ test "poured fish come from the bucket, land alone, and then find each other" {
   var pond = Pond.empty(landscape, 1)
   keep_pike_resting(edit pond)
   gold = Touch { ..pouring, bucket: Bucket { coat: :gold } }
-  apply(edit pond, gold, step_seconds)
+  apply(edit pond, gold, long_step)
   expect shoal_sizes(pond) == [1, 1, 1, 1] and pond.fishes.within(3, gold.at).size == 4
 
   hold(edit pond, gold, 45)
@@ -31,13 +31,13 @@ test "poured fish come from the bucket, land alone, and then find each other" {
 test "pouring stops when the pond is full" {
   var pond = Pond.stocked(landscape, 1)
   hold(edit pond, pouring, 30)
-  for _ in 0..200 { apply(edit pond, pouring, step_seconds) }
+  for _ in 0..200 { apply(edit pond, pouring, long_step) }
   expect pond.fishes.size() == 900 and pond.fishes.roster.poured == 900
 }
 
 test "fish that are poured beyond the window land in the water" {
   var pond = Pond.empty(landscape, 1)
-  apply(edit pond, Touch { ..pouring, at: vec2(500, -500) }, step_seconds)
+  apply(edit pond, Touch { ..pouring, at: vec2(500, -500) }, long_step)
   expect pond.fishes.within(6, vec2(80, -50)).size == 4
 }
 
@@ -50,7 +50,7 @@ test "leading wakes the pike, and it hunts on when it's let go" {
 
 test "the pike keeps to its prey, whatever the viewer does during the strike" {
   var pond = Pond.stocked(landscape, 1)
-  while pond.hunt.jaws is not :striking(_, _, _) { pond.step(step_seconds) }
+  while pond.hunt.jaws is not :striking(_, _, _) { pond.step(long_step) }
   number = prey_number(pond)
   touch = Touch {
     tool: each(Tool.pour, :lead, :feed),
@@ -61,8 +61,8 @@ test "the pike keeps to its prey, whatever the viewer does during the strike" {
   var steps = 0
   while pond.hunt.jaws is :striking(_, _, _) {
     expect prey_number(pond) == number
-    apply(edit pond, touch, step_seconds)
-    pond.step(step_seconds)
+    apply(edit pond, touch, long_step)
+    pond.step(long_step)
     steps += 1
   }
 

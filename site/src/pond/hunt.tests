@@ -8,8 +8,8 @@ import ../rules/samples {
 import ./hand { Touch }
 import ./pond { Pond }
 import ./trials {
-  finish_stalk, hunt_for, hunt_until, landscape, pike_among, place, run_for, shoal_sizes,
-  step_seconds,
+  finish_stalk, hunt_for, hunt_until, landscape, long_step, page_step, pike_among, place, run_for,
+  shoal_sizes,
 }
 
 test "the pike passes over a nearer fish for an odder one, but not for one out of reach" {
@@ -51,7 +51,7 @@ test "the odd fish is marked at once, and struck at a second and a half later" {
 // the pike's path, and six are right of it.
 fn ten_golds(in_reach: Int) -> Pond {
   var pond = pike_among([List.filled(10, medium_gold)])
-  _ = hunt_until(edit pond, jaws => jaws is :stalking(_, left) and left <= 1.0 / 60.0)
+  _ = hunt_until(edit pond, jaws => jaws is :stalking(_, left) and left <= page_step)
   for fish in 0..10 {
     place(edit pond, fish, if fish < in_reach { 0 } else { 20 }, if fish < 4 { -4 } else { 4 })
   }
@@ -225,7 +225,7 @@ test "in a whole hunt, each strike ends a stalk of the oddest in reach, and no o
   while pond.time < 85.0 {
     (jaws, members) = (copy pond.hunt.jaws, copy pond.fishes.roster.members)
     poured = pond.fishes.roster.poured
-    pond.step(step_seconds)
+    pond.step(long_step)
     if pond.hunt.jaws is :stalking(mark, _) {
       if jaws is :ready { marked_at = pond.time }
       expect_oddest_in_reach(pond, mark)
@@ -275,11 +275,12 @@ test "the pike seldom catches a fish among its likes, and nearly always one that
 // the odd one of a shoal which lies on both sides of the pike's path.
 fn about_to_snap(distance: F32, seed: Int) -> Pond {
   var pond = Pond.empty(landscape, seed)
-  (snout, heading) = (pond.hunt.pike.snout(), pond.hunt.pike.heading)
-  pond.add_shoal([large_azure] + List.filled(7, small_coral), snout, heading)
-  pond.fishes.body(0).at = snout + vec2(distance, 0.01).rotate(heading)
+  pond.add_shoal([large_azure] + List.filled(7, small_coral), vec2(0, 0), vec2(1, 0))
+
+  // The snout is 8 units behind the middle of the reach.
+  place(edit pond, 0, distance - 8, 0.01)
   for fish in 1..8 {
-    pond.fishes.body(fish).at = snout + vec2(4, if fish < 3 { 5 } else { -5 }).rotate(heading)
+    place(edit pond, fish, -4, if fish < 3 { 5 } else { -5 })
   }
 
   pond.hunt.jaws = :striking(0, Mark { number: 1, look: large_azure, oddness: 1000 }, 0)
@@ -297,28 +298,19 @@ test "a strike only catches prey that it has reached, and cuts the shoal either 
 
 // The pike has just begun a strike at fish 3, the odd one, which is across its path from the rest.
 fn striking(seed: Int) -> Pond {
-  var pond = Pond.empty(landscape, seed)
-  (center, heading) = (pond.hunt.pike.reach_center(), pond.hunt.pike.heading)
-  pond.add_shoal(List.filled(3, small_coral) + [large_azure], center, heading)
+  var pond = pike_among([List.filled(3, small_coral) + [large_azure]], seed: seed)
   for fish in 0..4 {
-    pond.fishes.body(fish).at = center + vec2(3, if fish == 3 { 5 } else { -5 }).rotate(heading)
+    place(edit pond, fish, 3, if fish == 3 { 5 } else { -5 })
   }
 
-  pond.hunt.pike.lead_to(center)
+  pond.hunt.pike.lead_to(pond.hunt.pike.reach_center())
   _ = finish_stalk(edit pond)
   expect pond.hunt.jaws is :striking(3, _, _)
   pond
 }
 
-// Lets the pike move until its jaws are as wanted, while the fish hold still.
 fn seconds_until(edit pond: Pond, is_wanted: fn(Jaws) -> Bool) -> F32 {
-  var seconds: F32 = 0
-  while seconds < 60 and not is_wanted(pond.hunt.jaws) {
-    _ = pond.hunt.step(edit pond.fishes, landscape, edit pond.rng, step_seconds)
-    seconds += step_seconds
-  }
-
-  seconds
+  F32(hunt_until(edit pond, is_wanted, step: long_step)) * long_step
 }
 
 test "the pike darts at the fish that it picked, eats it, and takes a while to recover" {
@@ -360,7 +352,7 @@ test "a pike that's led along the shore stays in the pond, even after a strike" 
   pond.add_shoal(List.filled(count, small_coral), vec2(0, 30), vec2(1, 0))
   for _ in 0..30 * 30 {
     pond.hunt.pike.lead_to(vec2(pond.fishes.swimmers[0].at.x, 50))
-    pond.step(step_seconds)
+    pond.step(long_step)
     expect pond.hunt.pike.snout().x.abs() <= 80 and pond.hunt.pike.snout().y.abs() <= 50
   }
 

@@ -2,7 +2,7 @@ import shading { vec2 }
 import ../rules/samples { large_coral, small_coral, tally_of }
 import ./hand { Tool, Touch }
 import ./swimmer { Choice, length_of }
-import ./trials { landscape, run_for, step_seconds }
+import ./trials { landscape, long_step, page_pond, run_as_page, run_for }
 
 test "left alone, the pond sorts and blends by turns, and makes up its losses" {
   set_time_limit(2m)
@@ -17,23 +17,16 @@ test "left alone, the pond sorts and blends by turns, and makes up its losses" {
   }
 }
 
-// The other tests take steps that are twice as long as the page's.
 test "a hunt sorts the stocked pond at the page's own step, in a wide window or a tall one" {
   set_time_limit(2m)
   var pond = Pond.stocked(Shore(each(0.45, 1.6)), 6)
-  for _ in 0..80 * 60 { pond.step(1.0 / 60.0) }
+  run_as_page(edit pond, 80s)
   expect pond.percent_sorted() is some(85..=100)
 }
 
 test "in ten ponds, a mark that stands out is eaten at least twice as often as one that blends in" {
   set_time_limit(6m)
-  var records = List<Record>()
-  for seed in 1..=10 {
-    var pond = Pond.stocked(landscape, seed)
-    for _ in 0..80 * 60 { pond.step(1.0 / 60.0) }
-    records.push(pond.hunt.record)
-  }
-
+  records = List.filled_by(10, k => page_pond(80s, seed: k + 1).hunt.record)
   (odd, plain) = (records.map(kept => kept.stood_out), records.map(kept => kept.blended_in))
   (odd_stalks, plain_stalks) = (odd.sum(row => row.total()), plain.sum(row => row.total()))
   expect odd_stalks >= 25 and plain_stalks >= 25
@@ -48,8 +41,8 @@ fn after_pouring_and_a_hunt(count: Int, seed: Int) -> Pond {
   var pond = Pond.empty(landscape, seed)
   pond.hunt.pike.send_to_rest()
   while pond.fishes.size() < count {
-    hand.apply(edit pond, Touch { tool: :pour, at: vec2(10, 0), is_new: false }, step_seconds)
-    pond.step(step_seconds)
+    hand.apply(edit pond, Touch { tool: :pour, at: vec2(10, 0), is_new: false }, long_step)
+    pond.step(long_step)
   }
 
   run_for(edit pond, 5)
@@ -121,8 +114,8 @@ fn meddle(edit pond: Pond, meddling: Meddling) {
   match meddling {
     :reshape(width, height) => pond.reshape(Shore((F32(width) + 1) / (F32(height) + 1)))
     :press(tool, x, y, steps) => for k in 0..steps {
-      hand.apply(edit pond, Touch { tool, at: vec2(F32(x), F32(y)), is_new: k == 0 }, step_seconds)
-      pond.step(step_seconds)
+      hand.apply(edit pond, Touch { tool, at: vec2(F32(x), F32(y)), is_new: k == 0 }, long_step)
+      pond.step(long_step)
     }
   }
 }
@@ -134,7 +127,7 @@ test "whatever the viewer does, each fish has its own body, and is in the water"
   var pond = Pond.empty(landscape, 1)
   for meddling in session {
     meddle(edit pond, meddling)
-    pond.step(step_seconds)
+    pond.step(long_step)
     fishes = pond.fishes
     expect fishes.swimmers.map(body => body.length)
       == fishes.roster.members.map(member => length_of(member.look.build))
@@ -153,7 +146,7 @@ test "each fish that changes sides at a meeting has just judged that safer" {
   while pond.time < 40.0 {
     before = copy pond.fishes.roster
     nearby = pond.fishes.neighbors()
-    meetings.compare_shoals(edit pond.fishes, nearby, edit pond.rng, step_seconds)
+    meetings.compare_shoals(edit pond.fishes, nearby, edit pond.rng, long_step)
     for fish, member in pond.fishes.roster.members {
       if member == before.members[fish] { continue }
       switches += 1
@@ -162,14 +155,14 @@ test "each fish that changes sides at a meeting has just judged that safer" {
         and choice.verdict.go.total() < choice.verdict.stay.total()
     }
 
-    pond.step(step_seconds)
+    pond.step(long_step)
   }
 
   expect switches > 200
 }
 
 fn one_step_older(choice: Choice?) -> Choice? {
-  choice.map(made => Choice { ..made, age: made.age + step_seconds })
+  choice.map(made => Choice { ..made, age: made.age + long_step })
 }
 
 test "through splits and catches, a fish keeps its choices until its next meeting" {
@@ -177,7 +170,7 @@ test "through splits and catches, a fish keeps its choices until its next meetin
   var pond = Pond.stocked(landscape, 1)
   while pond.fishes.roster.eaten < 3 {
     before = copy pond.fishes
-    pond.step(step_seconds)
+    pond.step(long_step)
     for fish, body in pond.fishes.swimmers {
       if body.choice?.age == 0.0 { continue }
       was_at =

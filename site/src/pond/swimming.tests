@@ -1,12 +1,10 @@
 import shading { vec2 }
 import ../rules/samples { small_coral }
 import ./pond { Pond }
-import ./trials { frighten_all, keep_pike_resting, landscape, run_for, stop_windfalls }
+import ./trials { calm_pond, frighten_all, keep_pike_resting, landscape, run_for }
 
 test "with nothing to eat or fear, a shoal travels, keeps together and stays off the shore" {
-  var pond = Pond.empty(Shore(each(0.45, 1.6, 3.0)), 1)
-  stop_windfalls(edit pond)
-  keep_pike_resting(edit pond)
+  var pond = calm_pond(shore: Shore(each(0.45, 1.6, 3.0)))
   pond.add_shoal(List.filled(40, small_coral), vec2(0, 0), vec2(1, 0))
   for _ in 0..20 {
     before = pond.fishes.summaries()[pond.fishes.shoal_of(0)].center

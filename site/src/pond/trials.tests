@@ -1,3 +1,4 @@
+// Helpers for tests that make a pond of their own, with no page.
 import shading { vec2 }
 import ../rules/looks { Coat, Look }
 import ../rules/samples { medium_azure, medium_gold }
@@ -8,11 +9,26 @@ import ./pond { Pond }
 // This is 160 units by 100.
 pub const landscape = Shore(1.6)
 
-const steps_per_second = 30
-pub const step_seconds: F32 = 1.0 / F32(steps_per_second)
+// This is the page's step, written out again so that a slip in app.stet can't change the tests too.
+pub const page_step: F32 = 1.0 / 60.0
+
+// Most tests take steps that are twice as long, which makes them twice as quick.
+pub const long_step: F32 = 1.0 / 30.0
 
 pub fn run_for(edit pond: Pond, seconds: Int) {
-  for _ in 0..seconds * steps_per_second { pond.step(step_seconds) }
+  for _ in 0..seconds * 30 { pond.step(long_step) }
+}
+
+// Takes the steps that the page would take in this time.
+pub fn run_as_page(edit pond: Pond, time: Duration) {
+  for _ in 0..time.ms() * 60 / 1000 { pond.step(page_step) }
+}
+
+// The pond that the page has after this time, in a window of 960 by 600 that nobody has touched.
+pub fn page_pond(time: Duration, seed: Int = 1) -> Pond {
+  var pond = Pond.stocked(landscape, seed)
+  run_as_page(edit pond, time)
+  pond
 }
 
 pub fn shoal_sizes(pond: Pond) -> List<Int> {
@@ -25,7 +41,15 @@ pub fn frighten_all(edit pond: Pond, fear: F32) {
 
 pub fn keep_pike_resting(edit pond: Pond) { pond.hunt.pike.mood_seconds_left = 1e6 }
 
-pub fn stop_windfalls(edit pond: Pond) { pond.seconds_to_windfall = 1e6 }
+fn stop_windfalls(edit pond: Pond) { pond.seconds_to_windfall = 1e6 }
+
+// An empty pond, where the pike won't come out and no food will blow in.
+pub fn calm_pond(seed: Int = 1, shore: Shore = landscape) -> Pond {
+  var pond = Pond.empty(shore, seed)
+  keep_pike_resting(edit pond)
+  stop_windfalls(edit pond)
+  pond
+}
 
 // The first fish is gold, and is followed. It belongs with 19 azures, but has strayed to a shoal
 // of nine golds, which is too far off for the two shoals to meet by themselves.
@@ -64,18 +88,18 @@ pub fn pike_among(shoals: [List<Look>], seed: Int = 1) -> Pond {
   pond
 }
 
-// Lets the pike take this many of the page's steps, 60 to a second, while the fish hold still.
-pub fn hunt_for(edit pond: Pond, steps: Int) {
+// Lets the pike take this many steps, while the fish hold still.
+pub fn hunt_for(edit pond: Pond, steps: Int, step: F32 = page_step) {
   for _ in 0..steps {
-    _ = pond.hunt.step(edit pond.fishes, landscape, edit pond.rng, 1.0 / 60.0)
+    _ = pond.hunt.step(edit pond.fishes, landscape, edit pond.rng, step)
   }
 }
 
 // The same, until its jaws are as wanted. This returns the number of steps.
-pub fn hunt_until(edit pond: Pond, is_wanted: fn(Jaws) -> Bool) -> Int {
+pub fn hunt_until(edit pond: Pond, is_wanted: fn(Jaws) -> Bool, step: F32 = page_step) -> Int {
   for steps in 0..3600 {
     if is_wanted(pond.hunt.jaws) { return steps }
-    hunt_for(edit pond, 1)
+    hunt_for(edit pond, 1, step: step)
   }
 
   panic("the pike never did that")
