@@ -1,22 +1,26 @@
 import shading { Vec2, vec2 }
 import test_tabs { BrowserTab, becomes_true, css, open_tab, wait }
+import ./helpers/colors {
+  brightness, coat_of, color_at, colors_around, is_clear, is_glint, is_lime, is_olive,
+  places_around,
+}
+import ./helpers/tabs {
+  counts_shown, fish_counted, open_empty_pond, open_pond, open_undrawn_pond, opening_time,
+  pause_after, skip,
+}
+import ./helpers/touching { aim_of, press_at, tap_at }
 import ./picture/ripples { scales_in }
 import ./pond/bucket { Bucket }
 import ./pond/hand { Touch }
 import ./pond/pond { Pond }
-import ./pond/trials { landscape }
+import ./pond/trials { landscape, page_pond, page_step, run_as_page }
 import ./rules/looks { Coat, Look }
-import ./viewing {
-  aim_of, brightness, coat_of, color_at, colors_around, first_pond, is_clear, is_glint,
-  places_around, fish_counted, is_lime, is_olive, open_empty_pond, open_pond, open_undrawn_pond,
-  pause_after, press_at, skip, tap_at,
-}
 
 with test_tabs
 
 test "fish of every coat are drawn where they swim, in their own colors" {
   set_time_limit(12m)
-  (tab, fishes) = (open_pond(), first_pond().fishes)
+  (tab, fishes) = (open_pond(), page_pond(opening_time).fishes)
   for coat in Coat.all {
     large = fishes.roster.members.filter(member => member.look == Look { coat, build: :large })
     seen = large[..10].count(member => {
@@ -36,7 +40,7 @@ test "fish of every coat are drawn where they swim, in their own colors" {
 
 test "the pike lies at its lair, olive from its head to its tail" {
   set_time_limit(12m)
-  (tab, spine) = (open_pond(), first_pond().hunt.pike.spine)
+  (tab, spine) = (open_pond(), page_pond(opening_time).hunt.pike.spine)
   for joint in [1, 4, 8] { expect is_olive(color_at(tab, spine[joint])) }
   expect not is_olive(color_at(tab, spine[1] + vec2(3, 4)))
 }
@@ -60,7 +64,7 @@ test "lilies have pink flowers and green pads" {
 
 test "the bed has weeds and pebbles, and the pike's shadow falls on it" {
   set_time_limit(12m)
-  (tab, spine) = (open_pond(), first_pond().hunt.pike.spine)
+  (tab, spine) = (open_pond(), page_pond(opening_time).hunt.pike.spine)
   expect colors_around(tab, vec2(75, -10), 2.5, 16).count(color => color.g > color.b + 35) >= 3
   expect brightness(color_at(tab, vec2(46.7, -38.8)))
     > brightness(color_at(tab, vec2(47.2, -36.8))) + 60
@@ -71,10 +75,10 @@ test "the bed has weeds and pebbles, and the pike's shadow falls on it" {
 
 test "a hunt shows the pike's reach, the scales of its catch and the wakes of those that fled" {
   set_time_limit(12m)
-  var pond = first_pond()
+  var pond = page_pond(opening_time)
   opened_at = pond.time
   while not pond.splashes.any(ring => ring.caught is not none and ring.age > 1) {
-    pond.step(1.0 / 60.0)
+    pond.step(page_step)
   }
 
   // A wake builds up over several frames, so the last second is drawn.
@@ -104,7 +108,8 @@ test "a pause holds the mark's ring still, in either view, and the look-alikes f
 
   // This pike starts a stalk at 9 seconds, and loses track of a small pearl at 10.5.
   tab = open_undrawn_pond(seed: 10)
-  var pond = pause_after(tab, 10, seed: 10)
+  pause_after(tab, 10s)
+  var pond = page_pond(10s, seed: 10)
   :stalking(mark, left) = pond.hunt.jaws else panic("the pike is stalking")
   (at, radius) = (pond.fishes.swimmers[mark].at, 4 + 5 * left / 1.5)
   skip(tab, 100ms)
@@ -121,7 +126,7 @@ test "a pause holds the mark's ring still, in either view, and the look-alikes f
 
   tab.click("Play")
   skip(tab, 400ms)
-  for _ in 0..36 { pond.step(1.0 / 60.0) }
+  run_as_page(edit pond, 600ms)
   :confused(look_alikes, _) = pond.hunt.jaws else panic("the pike has lost track")
   expect not colors_around(tab, pond.fishes.swimmers[mark].at, 4, 8).any(is_lime)
   for fish in look_alikes {
@@ -154,7 +159,7 @@ test "the pike leaves its lair to circle the pointer" {
   press_at(tab, place)
   skip(tab, 8s)
   expect colors_around(tab, place, 11, 24).count(is_olive) >= 2
-  expect not is_olive(color_at(tab, first_pond().hunt.pike.spine[1]))
+  expect not is_olive(color_at(tab, page_pond(opening_time).hunt.pike.spine[1]))
 }
 
 test "food floats where it's scattered" {
@@ -171,7 +176,7 @@ test "food floats where it's scattered" {
 test "the panel counts the fish as they're emptied out, poured in and eaten" {
   set_time_limit(12m)
   tab = open_pond()
-  expect tab.texts(css(".counts span")) == ["495 fish", "9 shoals", "0 eaten", "0 got away"]
+  expect counts_shown(tab) == ["495 fish", "9 shoals", "0 eaten", "0 got away"]
   expect tab.texts(css(".moods span")) == ["Fear 0%", "Sorted 0%"]
   expect tab.count(css(".shoals rect")) == 9 * 5
 
@@ -182,18 +187,18 @@ test "the panel counts the fish as they're emptied out, poured in and eaten" {
   press_at(tab, vec2(0, 0))
   tab.pointer_up()
   skip(tab, 6s)
-  expect tab.texts(css(".counts span")) == ["4 fish", "1 shoal", "0 eaten", "0 got away"]
+  expect counts_shown(tab) == ["4 fish", "1 shoal", "0 eaten", "0 got away"]
 
   tab.click("Pike")
   press_at(tab, vec2(0, 0))
   tab.pointer_up()
   tab.set_gpu_drawing(false)
-  expect becomes_true(60s, () => tab.texts(css(".counts span")).has("1 eaten"))
-  expect tab.texts(css(".counts span"))[0] == "3 fish"
+  expect becomes_true(60s, () => counts_shown(tab).has("1 eaten"))
+  expect counts_shown(tab)[0] == "3 fish"
 
   tab.click("Start again")
   skip(tab, 300ms)
-  expect tab.texts(css(".counts span")) == ["495 fish", "9 shoals", "0 eaten", "0 got away"]
+  expect counts_shown(tab) == ["495 fish", "9 shoals", "0 eaten", "0 got away"]
 }
 
 test "a followed fish is ringed, and its card shows why it changed sides" {
@@ -201,7 +206,7 @@ test "a followed fish is ringed, and its card shows why it changed sides" {
   tab = open_pond()
   tab.click("Pause")
   tab.click("Follow")
-  fishes = first_pond().fishes
+  fishes = page_pond(opening_time).fishes
   press_at(tab, fishes.swimmers[0].at)
   tab.pointer_up()
   skip(tab, 300ms)
@@ -227,7 +232,7 @@ test "to the pike, a mixed shoal glows and a uniform one is dark" {
   tab.click("See as the pike does")
   tab.click("Pause")
   skip(tab, 100ms)
-  mixed = first_pond().fishes.swimmers[..10].map(body => color_at(tab, body.at))
+  mixed = page_pond(opening_time).fishes.swimmers[..10].map(body => color_at(tab, body.at))
   expect mixed.all(color => color.r > 170 and color.r > color.b + 60)
 
   tab.click("Empty the pond")
@@ -245,10 +250,10 @@ test "to the pike, a mixed shoal glows and a uniform one is dark" {
   bucket = Bucket { coat: :coral, build: :large }
   for k in 0..72 + 192 {
     if k < 72 {
-      hand.apply(edit pond, Touch { tool: :pour, at: place, is_new: k == 0, bucket }, 1.0 / 60.0)
+      hand.apply(edit pond, Touch { tool: :pour, at: place, is_new: k == 0, bucket }, page_step)
     }
 
-    pond.step(1.0 / 60.0)
+    pond.step(page_step)
   }
 
   uniform = pond.fishes.swimmers[..10]
@@ -281,7 +286,7 @@ test "the keyboard can pour, change tools and open the help" {
   for _ in 0..4 { tab.press_in(css("canvas"), "right") }
   tab.press("space")
   skip(tab, 1s)
-  expect tab.texts(css(".counts span"))[0] == "4 fish"
+  expect counts_shown(tab)[0] == "4 fish"
   expect (tab.bounding_box(css(".aim")).x + 11.0 - 576.0).abs() < 1.0
 
   tab.press("?")
@@ -469,8 +474,8 @@ test "the pond outlives the loss of the GPU" {
   skip(tab, 100ms)
   tab.lose_gpu(missing_for: 1s)
   skip(tab, 3s)
-  expect tab.texts(css(".counts span"))[0] == "0 fish"
-  expect is_olive(color_at(tab, first_pond().hunt.pike.spine[1]))
+  expect counts_shown(tab)[0] == "0 fish"
+  expect is_olive(color_at(tab, page_pond(opening_time).hunt.pike.spine[1]))
 }
 
 const waiting = "Waiting for the graphics to come back."
@@ -481,15 +486,15 @@ test "when the GPU goes in mid-hunt, the page waits for it, and the same pond ca
   // This pike catches at 11.7 and 18 seconds.
   tab = open_undrawn_pond(seed: 3)
   wait(13s)
-  expect tab.texts(css(".counts span")).has("1 eaten")
+  expect counts_shown(tab).has("1 eaten")
 
   tab.lose_gpu(missing_for: 10s)
   wait(5s)
   expect tab.texts(css(".no-gpu")) == [waiting]
   expect becomes_true(8s, () => tab.count(css(".no-gpu")) == 0)
-  expect tab.texts(css(".counts span")).has("1 eaten")
+  expect counts_shown(tab).has("1 eaten")
   wait(6s)
-  expect tab.texts(css(".counts span")).has("2 eaten")
+  expect counts_shown(tab).has("2 eaten")
 }
 
 test "however often and however long the GPU is away, the page says only that it's waiting" {

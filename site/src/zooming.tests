@@ -1,6 +1,6 @@
 // No gesture zooms the page, since on the water there'd be none to zoom out again.
 import test_tabs { BrowserTab, css, role, wait }
-import ./viewing { fish_counted, open_paused_phone }
+import ./helpers/tabs { fish_counted, open_paused_phone }
 
 with test_tabs
 

@@ -1,15 +1,12 @@
 import test_tabs { BrowserTab, css, wait }
+import ../helpers/colors { brightness, coat_of, colors_around }
+import ../helpers/tabs { counts_shown, open_empty_pond, open_undrawn_pond, pause_after, skip }
+import ../helpers/touching { aim_of, pixel_of, point_at, press_at, tap_at }
 import ../pond/hand
 import ../pond/pond { Pond }
-import ../pond/trials { landscape, shoal_sizes }
-import ../viewing {
-  aim_of, brightness, coat_of, colors_around, open_empty_pond, open_undrawn_pond, pause_after,
-  pixel_of, point_at, press_at, skip, tap_at,
-}
+import ../pond/trials { landscape, page_pond, page_step, run_as_page, shoal_sizes }
 
 with test_tabs
-
-const page_step: F32 = 1.0 / 60.0
 
 // A paused pond with Follow chosen. It has a shoal of twenty small golds, and one more that's alone
 // at `lone`. `beside` is 2 units from the shoal's nearest fish.
@@ -22,21 +19,21 @@ fn set_stage() -> Stage {
   for button in ["Gold", "Small"] { tab.click(button) }
   var pond = Pond.empty(landscape, 1)
   pond.hunt.pike.send_to_rest()
-  run_frames(edit pond, 6)
+  run_as_page(edit pond, 300ms)
 
   bucket = Bucket { coat: :gold, build: :small }
   for _ in 0..5 {
     tap_at(tab, vec2(30, 0))
     wait(50ms)
     hand.apply(edit pond, Touch { tool: :pour, at: vec2(30, 0), is_new: true, bucket }, page_step)
-    run_frames(edit pond, 1)
+    run_as_page(edit pond, 50ms)
   }
 
   // A tap would pour four, so the last fish comes from a stream that's stopped after one frame.
   var trial = copy pond, frames = 0
   stream = Touch { tool: :pour, at: vec2(-30, 0), is_new: false, bucket }
   while shoal_sizes(trial) != [1, 20] {
-    run_frames(edit pond, 1)
+    run_as_page(edit pond, 50ms)
     frames += 1
     trial = copy pond
     trial.step(page_step)
@@ -47,31 +44,25 @@ fn set_stage() -> Stage {
   }
 
   wait(50ms * frames)
+
+  // The touch begins with Follow, and only then changes to Pour, so that it has no tap.
   tab.press("4")
   press_at(tab, stream.at)
   tab.press("1")
   wait(50ms)
   tab.pointer_up()
   for button in ["Pause", "Follow"] { tab.click(button) }
-  expect shoals_shown(tab) == ["21 fish", "2 shoals"]
+  wait(300ms)
+  expect counts_shown(tab) is ["21 fish", "2 shoals", ..]
 
   places = trial.fishes.swimmers.map(body => body.at)
   leftmost = places[..20].min_by(at => at.x) else panic("there are twenty")
   Stage { tab, lone: places[20], beside: leftmost - vec2(2, 0) }
 }
 
-fn run_frames(edit pond: Pond, frames: Int) {
-  for _ in 0..frames * 3 { pond.step(page_step) }
-}
-
-// What the panel says, once it has caught up.
-fn shoals_shown(tab: BrowserTab) -> List<Text> {
-  wait(300ms)
-  tab.texts(css(".counts span"))[..2]
-}
-
 fn expect_joined(tab: BrowserTab) {
-  expect shoals_shown(tab) == ["21 fish", "1 shoal"]
+  wait(300ms)
+  expect counts_shown(tab) is ["21 fish", "1 shoal", ..]
   expect tab.texts(css(".portrait h2")) == ["No. 21, a small gold"]
   expect tab.texts(css(".portrait .figures span"))[0] == "One of 21"
   expect tab.is_visible("At its last meeting, it changed sides.")
@@ -79,7 +70,8 @@ fn expect_joined(tab: BrowserTab) {
 }
 
 fn expect_alone(tab: BrowserTab) {
-  expect shoals_shown(tab) == ["21 fish", "2 shoals"]
+  wait(300ms)
+  expect counts_shown(tab) is ["21 fish", "2 shoals", ..]
   expect tab.texts(css(".portrait .figures span"))[0] == "Alone"
   expect tab.is_visible("It hasn't weighed up another shoal yet.")
 }
@@ -162,7 +154,8 @@ test "a whole drag between two frames counts, and lets go where it ended" {
 test "a new pond ends the carrying, and that touch follows and carries no fish of it" {
   set_time_limit(12m)
   tab = open_undrawn_pond()
-  at = pause_after(tab, 1).fishes.swimmers[0].at
+  pause_after(tab, 1s)
+  at = page_pond(1s).fishes.swimmers[0].at
   tab.click("Follow")
   press_at(tab, at)
   point_at(tab, at + vec2(4, 0))
@@ -179,7 +172,8 @@ test "a new pond ends the carrying, and that touch follows and carries no fish o
   point_at(tab, at + vec2(-4, 0))
   wait(300ms)
   tab.pointer_up()
-  expect shoals_shown(tab) == ["495 fish", "9 shoals"] and tab.count(css(".portrait")) == 0
+  wait(300ms)
+  expect counts_shown(tab) is ["495 fish", "9 shoals", ..] and tab.count(css(".portrait")) == 0
 }
 
 test "taps with Pour don't pile up while the GPU is away" {
@@ -188,14 +182,14 @@ test "taps with Pour don't pile up while the GPU is away" {
   tab.lose_gpu(missing_for: 1s)
   wait(100ms)
   for _ in 0..3 { tap_at(tab, vec2(0, 20)) }
-  wait(3s)
-  expect shoals_shown(tab)[0] == "4 fish"
+  wait(3300ms)
+  expect counts_shown(tab)[0] == "4 fish"
 }
 
 // A pond that's paused at 1 second, with Follow chosen. No. 21 is at (604, 290).
 fn open_pond_to_follow() -> BrowserTab {
   tab = open_undrawn_pond()
-  _ = pause_after(tab, 1)
+  pause_after(tab, 1s)
   tab.click("Follow")
   tab
 }
@@ -211,9 +205,8 @@ fn expect_21_undisturbed(tab: BrowserTab) {
   expect tab.texts(css(".portrait .figures span"))[0] == "One of 50"
   expect tab.is_visible("It hasn't weighed up another shoal yet.")
 
-  var pond = Pond.stocked(landscape, 1)
-  run_frames(edit pond, 20)
-  expect colors_around(tab, pond.fishes.swimmers[20].at, 3, 8).all(color => brightness(color) > 600)
+  at = page_pond(1s).fishes.swimmers[20].at
+  expect colors_around(tab, at, 3, 8).all(color => brightness(color) > 600)
 }
 
 test "neither the mouse nor a finger carries off a fish that Space is pressing" {

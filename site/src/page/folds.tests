@@ -1,6 +1,7 @@
 import shading { vec2 }
 import test_tabs { BrowserTab, css, wait }
-import ../viewing { fish_counted, open_undrawn_pond, tap_at }
+import ../helpers/tabs { fish_counted, open_undrawn_pond }
+import ../helpers/touching { tap_at }
 
 with test_tabs
 

@@ -1,9 +1,9 @@
 import test_tabs { BrowserTab, css, wait }
+import ../helpers/tabs { counts_shown, open_undrawn_pond }
 import ../pond/trials { finish_stalk, hunt_until, pike_among }
 import ../rules/looks { Look }
 import ../rules/record { Ending }
 import ../rules/samples { large_azure, large_gold, medium_gold, small_coral, small_gold }
-import ../viewing { open_undrawn_pond }
 
 fn line_for(oddness: Int, ending: Ending) -> Text {
   sentence_for(Outcome { mark: Mark { number: 12, look: large_azure, oddness }, ending })
@@ -72,7 +72,7 @@ test "the panel has the record of this pond's stalks, and a new pond has none" w
   wait(29s)
   expect_row(tab, stood_out, 2, 1, 0)
   expect_row(tab, blended_in, 0, 0, 4)
-  expect tab.texts(css(".counts span")) is [_, _, "2 eaten", "1 got away"]
+  expect counts_shown(tab) is [_, _, "2 eaten", "1 got away"]
   expect tab.texts(css(".latest")) == ["Lost no. 4, a large gold, among 5 just like it."]
 
   tab.click("Start again")

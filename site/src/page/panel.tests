@@ -1,6 +1,8 @@
 import shading { vec2 }
 import test_tabs { BrowserTab, css, wait }
-import ../viewing { open_empty_pond, open_undrawn_pond, pause_after, tap_at }
+import ../helpers/tabs { counts_shown, open_empty_pond, open_undrawn_pond, pause_after }
+import ../helpers/touching { tap_at }
+import ../pond/trials { page_pond }
 
 test "with only gold fish, the chart has a line for fear and none for sorting" with test_tabs {
   set_time_limit(12m)
@@ -28,7 +30,8 @@ test "each line ends at this pond's last reading, and a new pond has new lines" 
   set_time_limit(12m)
   (tab, fear_line, sorted_line) =
     (open_undrawn_pond(), css(".history .fear"), css(".history .sorted"))
-  pond = pause_after(tab, 40)
+  pause_after(tab, 40s)
+  pond = page_pond(40s)
   fear = (pond.fishes.mean_fear() * 100).round().to_int_clamped()
   sorted = pond.percent_sorted() else panic("the stocked pond has five coats")
   expect fear != sorted
@@ -52,9 +55,9 @@ test "a strike that catches counts as eaten, and only one that misses got away" 
   // This pike catches at 11.7 and 18 seconds, and misses at 24.2.
   tab = open_undrawn_pond(seed: 3)
   wait(22s)
-  expect tab.texts(css(".counts span")) is ["493 fish", _, "2 eaten", "0 got away"]
+  expect counts_shown(tab) is ["493 fish", _, "2 eaten", "0 got away"]
   wait(4s)
-  expect tab.texts(css(".counts span")) is ["493 fish", _, "2 eaten", "1 got away"]
+  expect counts_shown(tab) is ["493 fish", _, "2 eaten", "1 got away"]
 }
 
 const calm = "All is calm, so a fish only wants company."

@@ -1,8 +1,11 @@
 import shading { vec2 }
 import test_tabs { BrowserTab, css, wait }
-import ../pond/trials { frighten_all, gold_among_azures, landscape, meet, page_step, run_as_page }
+import ../helpers/tabs { open_undrawn_pond, pause_after }
+import ../helpers/touching { tap_at }
+import ../pond/trials {
+  frighten_all, gold_among_azures, landscape, meet, page_pond, page_step, run_as_page,
+}
 import ../rules/samples { small_azure, small_coral }
-import ../viewing { open_undrawn_pond, pause_after, tap_at }
 
 test "the portrait stays with its fish when another is eaten, and ends when it is" {
   var pond = Pond.empty(landscape, 1)
@@ -109,7 +112,8 @@ fn lines_for(sentence: Str, choice: Choice?) -> List<Text> {
 test "the card gives a fish's last meeting, and any change of sides before it" with test_tabs {
   set_time_limit(12m)
   tab = open_undrawn_pond()
-  pond = pause_after(tab, 18)
+  pause_after(tab, 18s)
+  pond = page_pond(18s)
 
   _ = follow_one(tab, pond, :no_meeting)
   expect choices_shown(tab) == ["It hasn't weighed up another shoal yet."]
@@ -133,7 +137,8 @@ test "the card gives a fish's last meeting, and any change of sides before it" w
 test "each part of a risk bar has the color that the legend gives its cause" with test_tabs {
   set_time_limit(12m)
   tab = open_undrawn_pond()
-  body = follow_one(tab, pause_after(tab, 20), :stayed_since(6))
+  pause_after(tab, 20s)
+  body = follow_one(tab, page_pond(20s), :stayed_since(6))
   expect tab.texts(css(".legend .too-few")) == ["being few"]
   expect tab.texts(css(".legend .standing-out")) == ["standing out"]
 
@@ -161,7 +166,8 @@ test "on a phone, the longest card, the panel and the tools are whole and apart"
 
   // A touch screen has larger buttons.
   tab = open_undrawn_pond(has_touch_screen: each(false, true))
-  _ = follow_one(tab, pause_after(tab, 20), :stayed_since(6))
+  pause_after(tab, 20s)
+  _ = follow_one(tab, page_pond(20s), :stayed_since(6))
 
   // These make the toolbar as tall as it gets.
   tab.click("Pour")

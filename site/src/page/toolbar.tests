@@ -1,6 +1,7 @@
 import shading { vec2 }
 import test_tabs { BrowserTab, css, wait }
-import ../viewing { open_empty_pond, open_undrawn_pond, press_at, tap_at }
+import ../helpers/tabs { open_empty_pond, open_undrawn_pond }
+import ../helpers/touching { press_at, tap_at }
 
 with test_tabs
 

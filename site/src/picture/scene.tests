@@ -1,5 +1,5 @@
 import test_tabs { BrowserTab, TestColor, css, wait }
-import ../viewing { open_undrawn_pond }
+import ../helpers/tabs { open_undrawn_pond }
 
 with test_tabs
 
