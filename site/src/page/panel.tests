@@ -1,8 +1,38 @@
 import shading { vec2 }
-import test_tabs { BrowserTab, css, wait }
-import ../helpers/tabs { counts_shown, open_empty_pond, open_undrawn_pond, pause_after }
-import ../helpers/touching { tap_at }
+import test_tabs { BrowserTab, becomes_true, css, wait }
+import ../helpers/tabs {
+  counts_shown, open_empty_pond, open_pond, open_undrawn_pond, pause_after, skip,
+}
+import ../helpers/touching { press_at, tap_at }
 import ../pond/trials { page_pond }
+
+test "the panel counts the fish as they're emptied out, poured in and eaten" with test_tabs {
+  set_time_limit(12m)
+  tab = open_pond()
+  expect counts_shown(tab) == ["495 fish", "9 shoals", "0 eaten", "0 got away"]
+  expect tab.texts(css(".moods span")) == ["Fear 0%", "Sorted 0%"]
+  expect tab.count(css(".shoals rect")) == 9 * 5
+
+  tab.click("Empty the pond")
+  skip(tab, 300ms)
+  expect tab.is_visible("The pond is empty. Pour in some fish.")
+
+  press_at(tab, vec2(0, 0))
+  tab.pointer_up()
+  skip(tab, 6s)
+  expect counts_shown(tab) == ["4 fish", "1 shoal", "0 eaten", "0 got away"]
+
+  tab.click("Pike")
+  press_at(tab, vec2(0, 0))
+  tab.pointer_up()
+  tab.set_gpu_drawing(false)
+  expect becomes_true(60s, () => counts_shown(tab).has("1 eaten"))
+  expect counts_shown(tab)[0] == "3 fish"
+
+  tab.click("Start again")
+  skip(tab, 300ms)
+  expect counts_shown(tab) == ["495 fish", "9 shoals", "0 eaten", "0 got away"]
+}
 
 test "with only gold fish, the chart has a line for fear and none for sorting" with test_tabs {
   set_time_limit(12m)

@@ -1,7 +1,8 @@
 import shading { vec2 }
-import test_tabs { BrowserTab, css, wait }
-import ../helpers/tabs { open_undrawn_pond, pause_after }
-import ../helpers/touching { tap_at }
+import test_tabs { BrowserTab, becomes_true, css, wait }
+import ../helpers/colors { brightness, colors_around }
+import ../helpers/tabs { open_pond, open_undrawn_pond, opening_time, pause_after, skip }
+import ../helpers/touching { press_at, tap_at }
 import ../pond/trials {
   frighten_all, gold_among_azures, landscape, meet, page_pond, page_step, run_as_page,
 }
@@ -79,6 +80,31 @@ test "the age of a change keeps to the pond's time for an hour, rounded down" {
     body.pass_time(page_step)
     expect body.change?.whole_age() == steps / 60
   }
+}
+
+test "a followed fish is ringed, and its card shows why it changed sides" with test_tabs {
+  set_time_limit(12m)
+  tab = open_pond()
+  tab.click("Pause")
+  tab.click("Follow")
+  fishes = page_pond(opening_time).fishes
+  press_at(tab, fishes.swimmers[0].at)
+  tab.pointer_up()
+  skip(tab, 300ms)
+  look = fishes.roster.members[0].look
+  expect tab.texts(css(".portrait h2")) == ["No. 1, a {look.build.name} {look.coat.name}"]
+  (size, oddness) = (fishes.summaries()[fishes.shoal_of(0)].size, fishes.roster.oddness_of(0) / 10)
+  expect tab.texts(css(".portrait .figures span"))
+    == ["One of {size}", "Oddness {oddness}%", "Fear 0%"]
+  expect colors_around(tab, fishes.swimmers[0].at, 3, 8).all(color => brightness(color) > 600)
+
+  tab.click("Play")
+  tab.set_gpu_drawing(false)
+  expect becomes_true(60s, () => tab.is_visible("At its last meeting, it changed sides."))
+  expect tab.texts(css(".risk b")).filter_map(risk => risk.to_int()) is [stay, go] and go < stay
+  tab.click("Empty the pond")
+  skip(tab, 300ms)
+  expect tab.count(css(".portrait")) == 0
 }
 
 type Past = no_meeting | only_stayed | just_changed | stayed_since(seconds: Int)

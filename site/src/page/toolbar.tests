@@ -1,6 +1,6 @@
 import shading { vec2 }
 import test_tabs { BrowserTab, css, wait }
-import ../helpers/tabs { open_empty_pond, open_undrawn_pond }
+import ../helpers/tabs { open_empty_pond, open_pond, open_undrawn_pond }
 import ../helpers/touching { press_at, tap_at }
 
 with test_tabs
@@ -86,4 +86,14 @@ test "Follow's hint and the help both tell of carrying" {
     == ["Touch a fish to see how it chooses, or drag it to another shoal."]
   tab.click("How it works")
   expect tab.has_text(css(".help"), "drag a fish to carry it")
+}
+
+test "on a phone, every button is in the window and clear of the panel" {
+  set_time_limit(12m)
+  tab = open_pond()
+  tab.resize(360, 640)
+  panel = tab.bounding_box(css(".panel"))
+  for box in tab.bounding_boxes(css(".toolbar button")) {
+    expect box.x >= 0.0 and box.x + box.width <= 360.0 and not box.overlaps(panel)
+  }
 }

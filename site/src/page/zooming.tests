@@ -1,6 +1,6 @@
 // No gesture zooms the page, since on the water there'd be none to zoom out again.
 import test_tabs { BrowserTab, css, role, wait }
-import ./helpers/tabs { fish_counted, open_paused_phone }
+import ../helpers/tabs { fish_counted, open_paused_phone }
 
 with test_tabs
 
@@ -36,7 +36,7 @@ test "spreading two fingers on the help leaves every tool in view, and the pond 
   expect_undisturbed(tab)
 }
 
-test "so does a spread or a double tap on a tray of buttons" {
+test "a spread or a double tap on the buttons leaves every tool in view, and the pond as it was" {
   set_time_limit(12m)
   tab = open_paused_phone()
   tray = tab.bounding_box(role(:group, "Tool"))

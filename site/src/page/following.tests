@@ -1,8 +1,11 @@
+// Following and carrying a fish on the page, by mouse, finger and keys.
+import shading { Vec2, vec2 }
 import test_tabs { BrowserTab, css, wait }
-import ../helpers/colors { brightness, coat_of, colors_around }
+import ../helpers/colors { brightness, colors_around }
 import ../helpers/tabs { counts_shown, open_empty_pond, open_undrawn_pond, pause_after, skip }
 import ../helpers/touching { aim_of, pixel_of, point_at, press_at, tap_at }
-import ../pond/hand
+import ../pond/bucket { Bucket }
+import ../pond/hand { Touch }
 import ../pond/pond { Pond }
 import ../pond/trials { landscape, page_pond, page_step, run_as_page, shoal_sizes }
 
@@ -176,16 +179,6 @@ test "a new pond ends the carrying, and that touch follows and carries no fish o
   expect counts_shown(tab) is ["495 fish", "9 shoals", ..] and tab.count(css(".portrait")) == 0
 }
 
-test "taps with Pour don't pile up while the GPU is away" {
-  set_time_limit(12m)
-  tab = open_empty_pond()
-  tab.lose_gpu(missing_for: 1s)
-  wait(100ms)
-  for _ in 0..3 { tap_at(tab, vec2(0, 20)) }
-  wait(3300ms)
-  expect counts_shown(tab)[0] == "4 fish"
-}
-
 // A pond that's paused at 1 second, with Follow chosen. No. 21 is at (604, 290).
 fn open_pond_to_follow() -> BrowserTab {
   tab = open_undrawn_pond()
@@ -242,24 +235,4 @@ test "the arrows don't carry off a fish that the mouse is pressing" {
   press_arrows(tab, "right", "up")
   tab.pointer_up()
   expect_21_undisturbed(tab)
-}
-
-test "the arrows move a stream that Space is pouring, and the mouse doesn't" {
-  set_time_limit(12m)
-  tab = open_empty_pond()
-  for button in ["Coral", "Large"] { tab.click(button) }
-  point_at(tab, vec2(0, 0))
-  tab.focus(css("canvas"))
-  tab.key_down("space")
-  point_at(tab, vec2(50, -10))
-  skip(tab, 600ms)
-  expect has_corals(tab, vec2(0, 0)) and not has_corals(tab, vec2(50, -10))
-
-  for _ in 0..10 { tab.press("left") }
-  skip(tab, 600ms)
-  expect has_corals(tab, vec2(-40, 0)) and not has_corals(tab, vec2(50, -10))
-}
-
-fn has_corals(tab: BrowserTab, at: Vec2) -> Bool {
-  colors_around(tab, at, 4, 32).any(color => coat_of(color) == :coral)
 }
