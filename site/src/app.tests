@@ -52,12 +52,10 @@ test "however often and however long the GPU is away, the page says only that it
   }
 }
 
-test "a browser without WebGPU is told so" {
-  expect open_tab("/").is_visible("This pond needs a browser that has WebGPU.")
-}
-
-test "a browser that has never given the page a GPU goes on being told so" {
+test "a browser that has never given the page a GPU is told so at once, and goes on being told" {
+  needs_gpu = "This pond needs a browser that has WebGPU."
   tab = open_tab("/")
+  expect tab.is_visible(needs_gpu)
   wait(1m)
-  expect tab.texts(css(".no-gpu")) == ["This pond needs a browser that has WebGPU."]
+  expect tab.texts(css(".no-gpu")) == [needs_gpu]
 }

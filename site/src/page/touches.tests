@@ -7,16 +7,6 @@ import ../helpers/touching { aim_of, point_at, tap_at }
 
 with test_tabs
 
-test "a finger goes on pouring when a second one brushes the water" {
-  set_time_limit(12m)
-  tab = open_empty_pond()
-  tab.finger_down(css("canvas"), 400.0, 300.0)
-  tab.finger_down(css("canvas"), 800.0, 300.0, finger: 2)
-  tab.finger_up(finger: 2)
-  so_far = fish_counted(tab)
-  expect fish_counted(tab) > so_far
-}
-
 type Means = finger(Int) | mouse | space_bar
 
 fn put_down(tab: BrowserTab, means: Means, x: F64) {
@@ -47,23 +37,30 @@ fn lift(tab: BrowserTab, means: Means) {
   }
 }
 
+fn expect_to_pour_until_lifted(tab: BrowserTab, holder: Means, other: Means) {
+  put_down(tab, holder, 400.0)
+  aim = tab.attribute(css(".aim"), "style")
+  put_down(tab, other, 800.0)
+  lift(tab, other)
+  expect tab.attribute(css(".aim"), "style") == aim
+  while_held = fish_counted(tab)
+  expect fish_counted(tab) > while_held
+
+  lift(tab, holder)
+  once_lifted = fish_counted(tab)
+  expect fish_counted(tab) == once_lifted
+}
+
 test "a touch lasts until whatever began it lets go, and no other pointer takes it over" {
   set_time_limit(12m)
   tab = open_empty_pond()
+
+  // A finger doesn't need the water to have the focus.
+  expect_to_pour_until_lifted(tab, :finger(1), :finger(2))
   tab.focus(css("canvas"))
   for holder in [Means.finger(1), :mouse, :space_bar] {
     for other in [Means.finger(2), :mouse, :space_bar].filter(means => means != holder) {
-      put_down(tab, holder, 400.0)
-      aim = tab.attribute(css(".aim"), "style")
-      put_down(tab, other, 800.0)
-      lift(tab, other)
-      expect tab.attribute(css(".aim"), "style") == aim
-      while_held = fish_counted(tab)
-      expect fish_counted(tab) > while_held
-
-      lift(tab, holder)
-      once_lifted = fish_counted(tab)
-      expect fish_counted(tab) == once_lifted
+      expect_to_pour_until_lifted(tab, holder, other)
     }
   }
 }
