@@ -1,12 +1,42 @@
 // How the page starts and runs, and what it does without a GPU.
+import shading { vec2 }
 import test_tabs { becomes_true, css, open_tab, wait }
 import ./helpers/colors { color_at, is_olive }
 import ./helpers/tabs {
-  counts_shown, open_empty_pond, open_pond, open_undrawn_pond, opening_time, skip,
+  counts_shown, open_empty_pond, open_pond, open_undrawn_pond, opening_time, pause_after, skip,
 }
+import ./helpers/touching { tap_at }
 import ./pond/trials { page_pond }
 
 with test_tabs
+
+test "a seed that isn't a number still gives a stocked pond" {
+  set_time_limit(12m)
+  tab = open_undrawn_pond()
+  tab.visit("/?seed=abc")
+  tab.set_gpu_drawing(false)
+  pause_after(tab, 0s)
+  expect counts_shown(tab) is ["495 fish", "9 shoals", ..]
+}
+
+test "the pike rests for 80 seconds in an emptied pond, and for 9 in a stocked one" {
+  set_time_limit(12m)
+  calm = "All is calm, so a fish only wants company."
+  hunting = "The pike is out, and it goes for whoever looks different."
+  tab = open_undrawn_pond()
+  tab.click("Empty the pond")
+  tap_at(tab, vec2(0, 0))
+  wait(79s)
+  expect tab.texts(css(".story")) == [calm]
+  wait(2s)
+  expect tab.texts(css(".story")) == [hunting]
+
+  tab.click("Start again")
+  wait(8s)
+  expect tab.texts(css(".story")) == [calm]
+  wait(2s)
+  expect tab.texts(css(".story")) == [hunting]
+}
 
 test "the pond outlives the loss of the GPU" {
   set_time_limit(12m)

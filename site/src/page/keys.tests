@@ -1,5 +1,6 @@
 import test_tabs { css, wait }
-import ../helpers/tabs { counts_shown, open_empty_pond, open_pond, skip }
+import ../helpers/tabs { counts_shown, open_empty_pond, open_pond, open_undrawn_pond, skip }
+import ../helpers/touching { aim_of }
 
 with test_tabs
 
@@ -20,6 +21,16 @@ test "the keyboard can pour, change tools and open the help" {
   expect tab.is_visible("Things to try")
   tab.click("Back to the pond")
   expect not tab.is_visible("Things to try")
+}
+
+test "the arrows stop the aim at the edge of the window" {
+  set_time_limit(12m)
+  tab = open_undrawn_pond()
+  tab.focus(css("canvas"))
+  for _ in 0..30 { tab.press("left") }
+  expect aim_of(tab) == (0, 300)
+  tab.press("right")
+  expect aim_of(tab) == (24, 300)
 }
 
 test "holding P leaves the pond paused" {

@@ -34,6 +34,21 @@ test "the panel counts the fish as they're emptied out, poured in and eaten" wit
   expect counts_shown(tab) == ["495 fish", "9 shoals", "0 eaten", "0 got away"]
 }
 
+// README.md gives this as its example.
+test "left alone for 61.5 seconds, the pond of seed 1 has sorted itself" with test_tabs {
+  set_time_limit(12m)
+  tab = open_undrawn_pond()
+  pause_after(tab, 61500ms)
+  expect tab.texts(css(".story")) == ["Among their own kind, the fish are hard to single out."]
+  expect counts_shown(tab) == ["490 fish", "10 shoals", "5 eaten", "3 got away"]
+  expect tab.texts(css(".moods span")) == ["Fear 76%", "Sorted 98%"]
+  expect tab.texts(css("[aria-label='Stood out'] span"))
+    == ["5 eaten", "3 got away", "0 lost track"]
+  expect tab.texts(css("[aria-label='Blended in'] span"))
+    == ["0 eaten", "0 got away", "2 lost track"]
+  expect tab.texts(css(".latest")) == ["Missed no. 381, a small coral, at oddness 21%."]
+}
+
 test "with only gold fish, the chart has a line for fear and none for sorting" with test_tabs {
   set_time_limit(12m)
   tab = open_empty_pond()

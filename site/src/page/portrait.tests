@@ -107,6 +107,26 @@ test "a followed fish is ringed, and its card shows why it changed sides" with t
   expect tab.count(css(".portrait")) == 0
 }
 
+test "once its fish is eaten, the card says only that, until a new pond starts" with test_tabs {
+  set_time_limit(12m)
+  tab = open_undrawn_pond(seed: 3)
+  pause_after(tab, 11s)
+  tab.click("Follow")
+  tab.point_at(css("canvas"), 314.0, 315.0)
+  tab.pointer_down()
+  tab.pointer_up()
+  wait(300ms)
+  expect tab.texts(css(".portrait h2")) == ["No. 151, a large coral"]
+  expect tab.texts(css(".portrait .figures span")) == ["One of 31", "Oddness 89%", "Fear 100%"]
+
+  tab.click("Play")
+  wait(2s)
+  expect tab.texts(css(".portrait")) == ["The pike got no. 151."]
+  tab.click("Start again")
+  wait(300ms)
+  expect tab.count(css(".portrait")) == 0
+}
+
 type Past = no_meeting | only_stayed | just_changed | stayed_since(seconds: Int)
 
 fn past_of(body: Swimmer) -> Past {

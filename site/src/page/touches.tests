@@ -2,8 +2,10 @@
 import shading { Vec2, vec2 }
 import test_tabs { BrowserTab, css, wait }
 import ../helpers/colors { coat_of, colors_around }
-import ../helpers/tabs { counts_shown, fish_counted, open_empty_pond, skip }
-import ../helpers/touching { aim_of, point_at, tap_at }
+import ../helpers/tabs {
+  counts_shown, fish_counted, open_empty_pond, open_undrawn_pond, pause_after, skip,
+}
+import ../helpers/touching { aim_of, point_at, press_at, tap_at }
 
 with test_tabs
 
@@ -160,4 +162,25 @@ test "the arrows move a stream that Space is pouring, and the mouse doesn't" {
 
 fn has_corals(tab: BrowserTab, at: Vec2) -> Bool {
   colors_around(tab, at, 4, 32).any(color => coat_of(color) == :coral)
+}
+
+test "a right click isn't a touch" {
+  set_time_limit(12m)
+  tab = open_undrawn_pond()
+  pause_after(tab, 1s)
+  tab.right_click(css("canvas"))
+  expect fish_counted(tab) == 495 and tab.is_visible("Play")
+  expect tab.texts(css(".hint")) == ["Hold on the water to pour in fish."]
+}
+
+test "a pause stops a stream that's held, and it pours again when the pond plays" {
+  set_time_limit(12m)
+  tab = open_empty_pond()
+  press_at(tab, vec2(0, 0))
+  wait(1s)
+  tab.press("p")
+  at_pause = fish_counted(tab)
+  always(() => counts_shown(tab)[0] == "{at_pause} fish", () => wait(2s))
+  tab.press("p")
+  expect fish_counted(tab) > at_pause
 }
