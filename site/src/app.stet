@@ -83,7 +83,7 @@ task play {
       unspent -= step_seconds
     }
 
-    scene.draw(pond, canvas, F32(pond.time - time_before), controls.has_pike_eyes)
+    scene.draw(pond, canvas, F32(pond.time - time_before), controls.chosen_view)
 
     // The figures can lag a little, but the panel mustn't go on saying that all is calm.
     if now >= next_report or (@latest.is_calm and not pond.is_calm()) {

@@ -1,5 +1,6 @@
 // What the viewer has chosen, and what their pointer is doing.
 import shading { Vec2, saturate, vec2 }
+import ../picture/views { View }
 import ../pond/bucket { Bucket }
 import ../pond/geometry { Shore }
 import ../pond/hand { Tool, Touch }
@@ -17,7 +18,7 @@ type Gesture = pressed(Press) | dragged(Press) | ended
 pub var tool = Tool.pour
 pub var chosen_bucket = Bucket {}
 pub var is_paused = false
-pub var has_pike_eyes = false
+pub var chosen_view = View.plain
 pub var is_help_open = false
 pub var used_tools = Set<Tool>()
 pub var pointer = Aim()
@@ -33,7 +34,7 @@ pub fn choose_tool(chosen: Tool) {
 
 pub fn choose_bucket(chosen: Bucket) { @chosen_bucket = chosen }
 pub fn toggle_pause() { @is_paused = not @is_paused }
-pub fn toggle_pike_eyes() { @has_pike_eyes = not @has_pike_eyes }
+pub fn change_view() { @chosen_view = @chosen_view.other() }
 pub fn show_help(is_open: Bool) { @is_help_open = is_open }
 pub fn take_restart() -> Restart? { @restart.take() }
 

@@ -4,14 +4,14 @@ import widgets/shortcuts { Command, Listener }
 import ../pond/hand { Tool }
 import ./controls
 
-pub type Shortcut = choose(Tool) | pike_eyes | pause | help
+pub type Shortcut = choose(Tool) | change_view | pause | help
 
 pub const commands: List<Command<Shortcut>> = [
   Command { id: :choose(:pour), label: "Pour in fish", keys: "1" },
   Command { id: :choose(:lead), label: "Lead the pike", keys: "2" },
   Command { id: :choose(:feed), label: "Scatter food", keys: "3" },
   Command { id: :choose(:follow), label: "Follow a fish", keys: "4" },
-  Command { id: :pike_eyes, label: "See as the pike does", keys: "e" },
+  Command { id: :change_view, label: "See as the pike does", keys: "e" },
   Command { id: :pause, label: "Pause or play", keys: "p" },
   Command { id: :help, label: "Show this help", keys: "?" },
 ]
@@ -23,7 +23,7 @@ pub fn press_anywhere(event: KeyEvent) {
   if event.repeat { return }
   match shortcut {
     :choose(tool) => controls.choose_tool(tool)
-    :pike_eyes => controls.toggle_pike_eyes()
+    :change_view => controls.change_view()
     :pause => controls.toggle_pause()
     :help => controls.show_help(true)
   }

@@ -15,7 +15,7 @@ table hint_for(tool: Tool) -> Str {
 
 pub view Toolbar(is_full: Bool) {
   <footer class="toolbar">
-    if controls.has_pike_eyes {
+    if controls.chosen_view == :pike_eyes {
       <p class="hint">"To the pike, the brightest fish are those least like their shoal."</p>
     }
     if is_full and controls.tool == :pour {
@@ -34,8 +34,8 @@ pub view Toolbar(is_full: Bool) {
       <div class="tray">
         <IconButton
           label="See as the pike does"
-          aria-pressed={controls.has_pike_eyes}
-          on.click={controls.toggle_pike_eyes()}
+          aria-pressed={controls.chosen_view == :pike_eyes}
+          on.click={controls.change_view()}
         >
           <Icon name={icons.eye}/>
         </IconButton>

@@ -5,6 +5,7 @@ import ../pond/population { Population }
 import ../pond/swimmer { Swimmer }
 import ../rules/looks { Coat }
 import ../rules/tally { max_oddness }
+import ./views { View }
 
 // These are the colors of the body and of its markings. style.css has the same ones.
 table colors_of(coat: Coat) -> (u32, u32) {
@@ -22,32 +23,27 @@ pub fn color_of(coat: Coat) -> Rgb { body_colors[Int(coat)] }
 
 pub data Figure { body: Swimmer, coat: Coat, color: Rgb, marking: Rgb }
 
-// The pike sees no colors, only how much each fish stands out.
-pub fn figures_seen_by_pike(fishes: Population) -> List<Figure> {
-  List.filled_by(fishes.size(), fish => {
-    oddness = F32(fishes.roster.oddness_of(fish)) / F32(max_oddness)
-    color = rgb(0.03, 0.09, 0.14)
-      .mix(rgb(0.9, 0.22, 0.02), smoothstep(0.12, 0.65, oddness))
-      .mix(rgb(1.6, 1.2, 0.5), smoothstep(0.6, 0.9, oddness))
-    Figure {
-      body: fishes.swimmers[fish],
-      coat: fishes.roster.members[fish].look.coat,
-      color,
-      marking: color * 0.6,
-    }
-  })
+pub fn figures_of(fishes: Population, view: View) -> List<Figure> {
+  List.filled_by(fishes.size(), fish => figure_of(fishes, fish, view))
 }
 
-pub fn figures_of(fishes: Population) -> List<Figure> {
-  List.filled_by(fishes.size(), fish => {
-    coat = fishes.roster.members[fish].look.coat
-    Figure {
-      body: fishes.swimmers[fish],
-      coat,
-      color: color_of(coat),
-      marking: marking_colors[Int(coat)],
-    }
-  })
+pub fn figure_of(fishes: Population, fish: Int, view: View) -> Figure {
+  coat = fishes.roster.members[fish].look.coat
+  (color, marking) = match view {
+    :plain => (color_of(coat), marking_colors[Int(coat)])
+    :pike_eyes => glow_of(fishes.roster.oddness_of(fish))
+  }
+
+  Figure { body: fishes.swimmers[fish], coat, color, marking }
+}
+
+// The pike sees no colors, only how much a fish stands out. This is for its body and its markings.
+fn glow_of(oddness: Int) -> (Rgb, Rgb) {
+  share = F32(oddness) / F32(max_oddness)
+  color = rgb(0.03, 0.09, 0.14)
+    .mix(rgb(0.9, 0.22, 0.02), smoothstep(0.12, 0.65, share))
+    .mix(rgb(1.6, 1.2, 0.5), smoothstep(0.6, 0.9, share))
+  (color, color * 0.6)
 }
 
 // The quad has room for the tail to swing.

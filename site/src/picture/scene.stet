@@ -11,9 +11,13 @@ import ./hunter
 import ./lilies { Lily, lilies_in }
 import ./marks
 import ./ripples
+import ./views { View }
 import ./water { Water, shadow_offset }
 
-type View = plain | pike_eyes
+// The wakes outlive a pond, and nothing tells the scene of a new one. So it clears them for any
+// pond that's younger than this. A pond is up to four steps old, or 0.067 seconds, when it's first
+// drawn.
+const new_pond_seconds = 0.1
 
 // What one frame shows. `seconds` is how much of the pond's time has passed since the last.
 type Scene {
@@ -24,19 +28,19 @@ type Scene {
   lilies: gpu.Buffer<Lily>,
 }
 
-pub fn draw(pond: Pond, canvas: HTMLCanvasElement, seconds: F32, has_pike_eyes: Bool) {
+pub fn draw(pond: Pond, canvas: HTMLCanvasElement, seconds: F32, view: View) {
   var frame = Frame.new(canvas)
-  gloom: F32 = if has_pike_eyes { 1.2 } else { smoothstep(0, 0.7, pond.fishes.mean_fear()) }
-  water = Water(pond, frame.height, gloom)
-  shown = if has_pike_eyes { View.pike_eyes } else { View.plain }
-  hidden = if has_pike_eyes { View.plain } else { View.pike_eyes }
-  seen = figures_in(shown, pond)
-  figures = gpu.Buffer.of(seen)
-  scene = Scene { pond, seconds, water, figures, lilies: gpu.Buffer.of(lilies_in(water)) }
+  water = Water(pond, frame.height, gloom_in(view, pond))
+  scene = Scene {
+    pond,
+    seconds,
+    water,
+    figures: gpu.Buffer.of(fish.figures_of(pond.fishes, view)),
+    lilies: gpu.Buffer.of(lilies_in(water)),
+  }
 
-  // Wakes take seconds to build up, so the other view's are kept ready.
-  _ = scene.render_wakes(edit frame, hidden, gpu.Buffer.of(figures_in(hidden, pond)))
-  wakes = scene.render_wakes(edit frame, shown, scene.figures)
+  scene.keep_wakes_ready(edit frame, view.other())
+  wakes = scene.render_wakes(edit frame, view, scene.figures)
   underwater = scene.render_underwater(edit frame, wakes)
   slopes = ripples.render_slopes(edit frame, water, pond.splashes)
 
@@ -49,15 +53,16 @@ pub fn draw(pond: Pond, canvas: HTMLCanvasElement, seconds: F32, has_pike_eyes: 
 
     // The mark is drawn again, over the crowd and the shade that it's in.
     if pond.hunt.target() is some(mark) {
-      draw_fish(edit pass, gpu.Buffer.of([seen[mark]]), water.pixel_size * 0.55)
+      figure = fish.figure_of(pond.fishes, mark, view)
+      draw_fish(edit pass, gpu.Buffer.of([figure]), water.pixel_size * 0.55)
     }
   })
 }
 
-fn figures_in(view: View, pond: Pond) -> List<Figure> {
+fn gloom_in(view: View, pond: Pond) -> F32 {
   match view {
-    :plain => fish.figures_of(pond.fishes)
-    :pike_eyes => fish.figures_seen_by_pike(pond.fishes)
+    :plain => smoothstep(0, 0.7, pond.fishes.mean_fear())
+    :pike_eyes => 1.2
   }
 }
 
@@ -119,8 +124,7 @@ fn Scene.render_shadows(self, edit frame: Frame) -> Texture {
 // run together into a ribbon. Each view has its own layer of them.
 fn Scene.render_wakes(self, edit frame: Frame, view: View, figures: gpu.Buffer<Figure>) -> Texture {
   (width, height) = @water.extent_at(6)
-  is_new_pond = @pond.time < 0.1
-  kept: F32 = if is_new_pond { 0 } else { (@seconds * -1.1).exp() }
+  kept: F32 = if @pond.time < new_pond_seconds { 0 } else { (@seconds * -1.1).exp() }
 
   // The eye sees faint light too well for a steady fade alone, so a little is also taken off.
   (lost, opacity) = (@seconds * 0.012, min(@seconds * 16, 1))
@@ -134,4 +138,9 @@ fn Scene.render_wakes(self, edit frame: Frame, view: View, figures: gpu.Buffer<F
       (pixel, figure) => figure.wake_at(pixel.uv, opacity),
     )
   })
+}
+
+// Wakes take seconds to build up, so they're also laid for the view that isn't showing.
+fn Scene.keep_wakes_ready(self, edit frame: Frame, view: View) {
+  _ = @render_wakes(edit frame, view, gpu.Buffer.of(fish.figures_of(@pond.fishes, view)))
 }

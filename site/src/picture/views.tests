@@ -1,4 +1,3 @@
-// The plain view and the pike's, and changing between them.
 import shading { vec2 }
 import test_tabs { BrowserTab, TestColor, css, wait }
 import ../helpers/colors { color_at }
@@ -93,7 +92,7 @@ test "whenever the view is changed, the picture is that of a pond that always ha
   wait(300ms)
 
   // The view changes each way in a moving pond, a paused one and a new one.
-  var has_pike_eyes = false
+  var view = View.plain
   for step in ["wait", "wait", "Pause", "wait", "Play", "Pause", "Start again", "Play"] {
     if step != "wait" {
       for tab in tabs { tab.fire_event(step, "click") }
@@ -101,9 +100,9 @@ test "whenever the view is changed, the picture is that of a pond that always ha
 
     wait(50ms)
     changing.press("e")
-    has_pike_eyes = not has_pike_eyes
+    view = view.other()
     wait(50ms)
-    expect colors_in(changing) == colors_in(if has_pike_eyes { as_pike } else { plain })
+    expect colors_in(changing) == colors_in(if view == :pike_eyes { as_pike } else { plain })
   }
 
   expect colors_in(plain) != colors_in(as_pike)
