@@ -39,6 +39,14 @@ claim never uses Population.pour except [Pond.stocked, Pond.pour]
 const step_seconds = 1.0 / 60.0
 const ms_between_reports = 250.0
 
+// A hidden tab gets no frames, and the pond doesn't catch up on all of that time.
+const most_steps_per_frame = 4.0
+
+// Most screens give a frame about once a step. With no time in hand, a frame that came a hair early
+// would get no step, and the next would get two. So this part of a step is in hand at the start,
+// and again after a gap.
+const spare_steps = 0.25
+
 // A GPU is `absent` if the browser has never given the page one, and `away` if it took one back.
 type GpuState = unknown | absent | ready | away
 
@@ -66,12 +74,15 @@ task play {
   run while @screen is some(canvas)
 
   var pond = Pond.stocked(fit_to_window(canvas), choose_seed())
-  var last_frame = await Window.next_frame(), unspent = step_seconds / 4.0, next_report = 0.0
+  var last_frame = await Window.next_frame()
+  var unspent = spare_steps * step_seconds
+  var next_report = 0.0
   loop {
     now = await Window.next_frame()
 
-    // Steps are all the same length. A hidden tab gets no frames, so the gap is limited.
-    unspent = min(unspent + (now - last_frame) / 1000.0, 4.25 * step_seconds)
+    // Steps are all the same length, so what's left over waits for the next frame.
+    unspent += (now - last_frame) / 1000.0
+    unspent = min(unspent, (most_steps_per_frame + spare_steps) * step_seconds)
     last_frame = now
     if @gpu_state != :ready { continue }
 
