@@ -11,7 +11,7 @@ import ./page/portrait { FollowedCard }
 import ./page/report { Report }
 import ./page/toolbar { Toolbar }
 import ./picture/scene
-import ./pond/carrying
+import ./pond/following
 import ./pond/geometry { Shore }
 import ./pond/hand
 import ./pond/hunt { Hunt }
@@ -21,12 +21,12 @@ import ./pond/population { Population }
 import ./pond/splits
 
 // A fish is only moved to another shoal, or eaten, by way of the functions that claim the rules.
-claim never uses Population.consider except [meetings.compare_shoals, carrying.let_go]
+claim never uses Population.consider except [meetings.compare_shoals, following.let_go]
 claim never uses Population.split_off except [splits.cut]
 claim never uses Population.remove_eaten except [Hunt.step]
 
 // Those are only reached from a step or a touch, and a shoal is only cut by a strike or a fork.
-claim never uses carrying.let_go except [hand.apply]
+claim never uses following.let_go except [hand.apply]
 claim never uses meetings.compare_shoals except [Pond.step]
 claim never uses Hunt.step except [Pond.step]
 claim never uses splits.fork_large_shoals except [Pond.step]

@@ -1,4 +1,5 @@
 // The card for the fish that the viewer is following, which shows how it makes up its mind.
+import ../pond/following { followed_position }
 import ../pond/pond { Pond }
 import ../pond/swimmer { Choice, Swimmer }
 import ../rules/risk { Risk, Verdict }
@@ -22,13 +23,13 @@ pub type Followed = nobody | swimming(Portrait) | eaten(number: Int)
 pub fn followed_in(pond: Pond) -> Followed {
   // A portrait has the choices of the very fish that's followed.
   claim every fish, member in pond.fishes.roster.members {
-    if pond.followed == member.number {
+    if pond.followed_number == member.number {
       result is :swimming(portrait) and has_choices_of(portrait, pond.fishes.swimmers[fish])
     }
   }
 
-  number = pond.followed else return :nobody
-  fish = pond.fishes.find(number) else return :eaten(number)
+  number = pond.followed_number else return :nobody
+  fish = followed_position(pond) else return :eaten(number)
   (roster, body) = (pond.fishes.roster, pond.fishes.swimmers[fish])
   has_stayed = body.choice is some(latest) and not latest.verdict.is_to_go()
   :swimming(Portrait {

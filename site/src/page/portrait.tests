@@ -14,14 +14,14 @@ test "the portrait stays with its fish when another is eaten, and ends when it i
   frighten_all(edit pond, 0.25)
   expect followed_in(pond) == :nobody
 
-  pond.follow_nearest(pond.fishes.swimmers[3].at)
+  following.press(edit pond, copy pond.fishes.swimmers[3].at)
   expect followed_in(pond) is :swimming(Portrait { companions: 3, oddness: 50, fear: 25, .. })
   pond.fishes.remove_eaten(2)
   expect followed_in(pond) is :swimming(Portrait { companions: 2, oddness: 75, .. })
   pond.fishes.remove_eaten(2)
   expect followed_in(pond) == :eaten(4)
 
-  pond.follow_nearest(vec2(60, 40))
+  following.press(edit pond, vec2(60, 40))
   expect followed_in(pond) == :nobody
 }
 

@@ -3,6 +3,7 @@
 import gpu
 import graphics { RenderPass }
 import shading { Quad, Rgb, Rgba, Vec2, abs, black, cos, mix, rgb, smoothstep, sqrt, srgb, white }
+import ../pond/following { followed_position }
 import ../pond/hunt
 import ../pond/pike
 import ../pond/pond { Pond }
@@ -120,8 +121,7 @@ fn flash_rings(pond: Pond) -> List<Ring> {
 
 // The followed fish has a ring, and each of its companions has a dot.
 fn followed_rings(pond: Pond) -> List<Ring> {
-  number = pond.followed else return []
-  followed = pond.fishes.find(number) else return []
+  followed = followed_position(pond) else return []
   var rings = List<Ring>()
   for k, body in pond.fishes.swimmers {
     if k == followed {

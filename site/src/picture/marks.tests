@@ -1,5 +1,4 @@
 import shading { vec2 }
-import ../pond/carrying
 import ../pond/trials {
   finish_stalk, gold_among_azures, hunt_for, hunt_until, landscape, meet, pike_among, place,
   run_as_page, run_for,
@@ -93,11 +92,11 @@ test "a carried fish is ringed as it's let go into another shoal, and its dots m
   pond.fishes.body(0).fear = 1
   pond.fishes.body(0).at = vec2(0, 0)
   beside_golds = pond.fishes.swimmers[20].at + vec2(0.5, 0)
-  carrying.press(edit pond, vec2(0, 0))
-  carrying.drag_to(edit pond, beside_golds)
+  following.press(edit pond, vec2(0, 0))
+  following.drag_to(edit pond, beside_golds)
   expect switch_rings(pond).is_empty() and followed_rings(pond).size == 20
 
-  carrying.let_go(edit pond)
+  following.let_go(edit pond)
   expect switch_rings(pond).map(ring => ring.at) == [beside_golds]
   expect followed_rings(pond).size == 10
 }

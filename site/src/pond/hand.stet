@@ -2,9 +2,9 @@
 import random { Rng }
 import shading { Vec2 }
 import ./bucket { Bucket }
-import ./carrying
+import ./following { is_carried }
 import ./geometry { random_place_near }
-import ./pond { Pond, is_carried }
+import ./pond { Pond }
 import ./population { keeps_every_fish }
 
 pub type Tool = pour | lead | feed | follow
@@ -42,7 +42,7 @@ pub fn apply(edit pond: Pond, touching: Touch?, seconds: F32) {
       and (old pond.grip is :carrying
         or (old pond.grip is :pressing(began) and (at - began).length() >= 3)))
 
-  claim if old pond.grip is :carrying and pond.grip is not :carrying { carrying.let_go called }
+  claim if old pond.grip is :carrying and pond.grip is not :carrying { following.let_go called }
 
   // No touch moves any fish but one that it carries, which is under it or at the shore.
   claim every fish, body in old pond.fishes.swimmers {
@@ -57,12 +57,15 @@ pub fn apply(edit pond: Pond, touching: Touch?, seconds: F32) {
   pond.hunt.pike.lead_to(none)
 
   // Anything but more of the same touch with Follow lets go of a fish.
-  if touching is not some(Touch { tool: :follow, is_new: false, .. }) { carrying.let_go(edit pond) }
+  if touching is not some(Touch { tool: :follow, is_new: false, .. }) {
+    following.let_go(edit pond)
+  }
+
   touch = touching else return
   match touch.tool {
     :lead => pond.hunt.pike.lead_to(touch.at)
-    :follow if touch.is_new => carrying.press(edit pond, touch.at)
-    :follow => carrying.drag_to(edit pond, touch.at)
+    :follow if touch.is_new => following.press(edit pond, touch.at)
+    :follow => following.drag_to(edit pond, touch.at)
     :pour => for _ in 0..handful(touch, edit pond.rng, seconds) {
       at = random_place_near(touch.at, 3, edit pond.rng)
       look = touch.bucket.scoop(edit pond.rng)

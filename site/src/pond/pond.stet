@@ -6,8 +6,8 @@ import ../rules/looks { Look }
 import ../rules/record { Record }
 import ../rules/sorting
 import ./bucket { Bucket }
-import ./carrying { Grip }
 import ./feeding { Crumb }
+import ./following { Grip, carried_position, is_carried }
 import ./fright
 import ./geometry { Shore, random_heading, random_place_near }
 import ./hunt { Hunt, has_quarry, is_oddest_in_reach }
@@ -23,7 +23,7 @@ const landing_speed: F32 = 20
 const first_shoals = 9
 const first_shoal_size = 55
 
-// `followed` is the number of the fish that the viewer has picked out.
+// following.stet has the rules for `followed_number` and `grip`.
 pub type Pond {
   pub readonly shore: Shore,
   pub fishes: Population,
@@ -33,7 +33,7 @@ pub type Pond {
   pub splashes: List<Splash> = [],
   pub crumbs: List<Crumb> = [],
   pub seconds_to_windfall: F32 = 3,
-  pub followed: Int? = none,
+  pub followed_number: Int? = none,
   pub grip: Grip = :open,
   pub time: F64 = 0,
 }
@@ -72,7 +72,7 @@ pub fn Pond.reshape(edit self, shore: Shore) {
 
   stretch = shore.size / @shore.size
   @shore = shore
-  if @grip is :pressing(began) { @grip = :pressing(began * stretch) }
+  @grip.stretch(stretch)
   for edit ring in @splashes { ring.at *= stretch }
   for edit crumb in @crumbs { crumb.at = shore.keep_inside(crumb.at * stretch, 0) }
   for fish in 0..@fishes.size() {
@@ -110,25 +110,6 @@ pub fn Pond.drop_crumb(edit self, near: Vec2) {
   at = @shore.keep_inside(near, 6)
   @crumbs.push(Crumb { at })
   @splashes.push(Splash { at, radius: 3.5 })
-}
-
-// Picks out the fish at a place, or nobody if it's open water.
-pub fn Pond.follow_nearest(edit self, at: Vec2) {
-  nearest = @fishes.within(7, at).min_by(fish => (@fishes.swimmers[fish].at - at).length())
-  @followed = nearest.map(fish => @fishes.roster.members[fish].number)
-}
-
-// The fish that the viewer is carrying. Once that has been eaten, there's none.
-pub fn Pond.carried(self) -> Int? {
-  claim every fish: Int { (result == fish) == is_carried(self, fish) }
-
-  if @grip is :carrying { @fishes.find(try @followed) } else { none }
-}
-
-pub spec fn is_carried(pond: Pond, fish: Int) -> Bool {
-  pond.grip is :carrying
-    and 0 <= fish < pond.fishes.size()
-    and pond.followed == pond.fishes.roster.members[fish].number
 }
 
 pub fn Pond.add_shoal(edit self, newcomers: [Look], center: Vec2, heading: Vec2) {
@@ -171,9 +152,9 @@ pub fn Pond.step(edit self, seconds: F32) {
   claim if old @records_all_eaten() { @records_all_eaten() }
 
   // A carried fish stays where it's held, and weighs up no shoal.
-  claim identical(@grip, old @grip) and @followed == old @followed
+  claim identical(@grip, old @grip) and @followed_number == old @followed_number
   claim before Population.consider(_, fish, _) { not is_carried(old self, fish) }
-  claim if @carried() is some(fish) and (old self).carried() is some(was_at) {
+  claim if carried_position(self) is some(fish) and carried_position(old self) is some(was_at) {
     identical(@fishes.swimmers[fish].at, (old @fishes).swimmers[was_at].at)
   }
 
@@ -195,7 +176,7 @@ pub fn Pond.step(edit self, seconds: F32) {
     @hatch(seconds)
   }
 
-  (nearby, carried) = (@fishes.neighbors(), @carried())
+  (nearby, carried) = (@fishes.neighbors(), carried_position(self))
   feeding.nibble(edit @fishes, nearby, edit @crumbs, edit @splashes)
   meetings.compare_shoals(edit @fishes, nearby, edit @rng, seconds, carried: carried)
   splits.fork_large_shoals(edit @fishes, edit @rng, seconds)
@@ -206,7 +187,7 @@ pub fn Pond.step(edit self, seconds: F32) {
 
   // No fish has left so far, so only the hunt can lose one.
   prove keeps_every_fish(old @fishes.roster, @fishes.roster)
-  prove if (old self).carried() is some(fish) {
+  prove if carried_position(old self) is some(fish) {
     carried == fish and identical(@fishes.swimmers[fish].at, (old @fishes).swimmers[fish].at)
   }
 

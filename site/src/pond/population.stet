@@ -97,6 +97,25 @@ pub fn Population.within(self, radius: F32, center: Vec2) -> List<Int> {
   found
 }
 
+pub fn Population.nearest(self, radius: F32, center: Vec2, other_than: Int? = none) -> Int? {
+  claim every fish in 0..@size() {
+    if other_than != fish and @distance(fish, center) <= radius {
+      result is some(found) and @distance(found, center) <= @distance(fish, center)
+    }
+  }
+
+  claim if result is some(found) {
+    0 <= found < @size() and other_than != found and @distance(found, center) <= radius
+  }
+
+  others = @within(radius, center).filter(fish => other_than != fish)
+  others.min_by(fish => (@swimmers[fish].at - center).length())
+}
+
+pub spec fn Population.distance(self, fish: Int, from: Vec2) -> F32 {
+  (@swimmers[fish].at - from).length()
+}
+
 pub fn Population.pour(edit self, look: Look, at: Vec2, heading: Vec2, edit rng: Rng) {
   // The new fish is alone, and the others keep their bodies and their courses.
   spec newcomer = old @size()

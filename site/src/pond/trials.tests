@@ -59,7 +59,7 @@ pub fn gold_among_azures() -> Pond {
   pond.add_shoal(List.filled(9, medium_gold), vec2(60, 30), vec2(1, 0))
   pond.fishes.body(0).at = vec2(60, 30)
   stop_windfalls(edit pond)
-  pond.followed = 1
+  pond.followed_number = 1
   pond
 }
 

@@ -45,11 +45,13 @@ test "a fish is carried once the touch is 3 units from where it began, even if i
 
   // It's the distance from the start that counts, and not the length of the path.
   for distance in [F32(2.9), -2.9, 2.9] { move_to(edit pond, began + way * distance) }
-  expect pond.followed == 1 and pond.carried() is none and place_of(pond, 0) == vec2(0, 0)
+  expect pond.followed_number == 1
+    and carried_position(pond) is none
+    and place_of(pond, 0) == vec2(0, 0)
 
   for distance in [F32(3), 0] {
     move_to(edit pond, began + way * distance)
-    expect pond.carried() == 0 and place_of(pond, 0) == began + way * distance
+    expect carried_position(pond) == 0 and place_of(pond, 0) == began + way * distance
   }
 }
 
@@ -65,18 +67,18 @@ test "a touch that moves 2 units follows a fish, and leaves the pond as it would
   lift(edit pond)
   run_for(edit pond, 1)
   run_for(edit untouched, 2)
-  expect pond.followed == 8 and pond.fishes == untouched.fishes
+  expect pond.followed_number == 8 and pond.fishes == untouched.fishes
 }
 
 test "a touch that found no fish carries nothing, though it goes through a shoal" {
   var pond = calm_pond()
   add_row(edit pond, small_gold, 20, vec2(0, 0))
   before = copy pond.fishes
-  pond.followed = 5
+  pond.followed_number = 5
   put_down(edit pond, vec2(-8, 0))
   for x in -7..20 {
     move_to(edit pond, vec2(F32(x), 0))
-    expect pond.followed is none and pond.carried() is none
+    expect pond.followed_number is none and carried_position(pond) is none
   }
 
   lift(edit pond)
@@ -112,7 +114,7 @@ fn gold_among_corals(golds_at: Vec2, seed: Int) -> Pond {
 
 fn hold_beside_corals(edit pond: Pond) {
   move_to(edit pond, place_of(pond, 30) + vec2(2, 0))
-  expect pond.carried() == 0
+  expect carried_position(pond) == 0
   pond.step(long_step)
 }
 
@@ -155,7 +157,9 @@ test "a fish that's let go in open water keeps its shoal, and swims back to it" 
   away = place_of(pond, 0) + each(vec2(40, 0), vec2(-40, 0), vec2(24, 32))
   carry(edit pond, 0, away)
   lift(edit pond)
-  expect shoal_sizes(pond) == [20] and pond.followed == 1 and pond.fishes.within(13, away) == [0]
+  expect shoal_sizes(pond) == [20]
+    and pond.followed_number == 1
+    and pond.fishes.within(13, away) == [0]
   while pond.fishes.within(13, place_of(pond, 0)) == [0] {
     expect pond.time < 20.0
     pond.step(long_step)
@@ -189,7 +193,7 @@ test "a change in the window's shape isn't a drag" {
   put_down(edit pond, place_of(pond, 0))
   pond.reshape(Shore(0.45))
   move_to(edit pond, pond.shore.place_at(vec2(0.75, 0.75)))
-  expect pond.followed == 1 and pond.carried() is none
+  expect pond.followed_number == 1 and carried_position(pond) is none
 }
 
 test "carrying its mark out of reach makes the pike drop its stalk, with nothing counted" {
@@ -205,13 +209,13 @@ test "carrying its mark out of reach makes the pike drop its stalk, with nothing
 test "the pike can eat a carried fish, and the touch then carries no other" {
   var pond = pike_among([[medium_pearl], List.filled(9, small_coral)])
   carry(edit pond, 0, pond.hunt.pike.reach_center() + vec2(4, 0))
-  expect pond.carried() == 0
+  expect carried_position(pond) == 0
   hunt_for(edit pond, 150)
   expect pond.fishes.find(1) is none and pond.hunt.record.stood_out.eaten == 1
 
   before = copy pond.fishes
   move_to(edit pond, vec2(0, 0))
-  expect pond.carried() is none
+  expect carried_position(pond) is none
   lift(edit pond)
   expect pond.fishes == before
 }
@@ -244,7 +248,7 @@ test "a lone fish that's let go beside a shoal joins it at once, as a change of 
     }
   }
 
-  expect shoal_sizes(pond) == [21] and pond.followed == 1 and pond.carried() is none
+  expect shoal_sizes(pond) == [21] and pond.followed_number == 1 and carried_position(pond) is none
   body = pond.fishes.swimmers[0]
   expect body.at == vec2(-2, 0) and body.change == body.choice
   expect body.choice == Choice {
@@ -297,7 +301,7 @@ test "with no fish within 7 units, or one of its own the nearest, it keeps its s
   before = copy pond.fishes.roster
   carry(edit pond, 0, vec2(0, 0))
   lift(edit pond)
-  expect pond.fishes.roster == before and pond.followed == 1
+  expect pond.fishes.roster == before and pond.followed_number == 1
   expect pond.fishes.swimmers[0].choice == earlier and pond.fishes.swimmers[0].change == earlier
 }
 
@@ -357,7 +361,7 @@ test "in a hunt, a carried fish stays under the touch, and letting go only ever 
     carry(edit pond, errand.fish % pond.fishes.size(), to)
     for _ in 0..errand.steps {
       pond.step(long_step)
-      if pond.carried() is some(fish) {
+      if carried_position(pond) is some(fish) {
         expect place_of(pond, fish) == landscape.keep_inside(to, 0)
       }
     }
@@ -369,7 +373,7 @@ test "in a hunt, a carried fish stays under the touch, and letting go only ever 
     for fish, member in after.members {
       if member == before.members[fish] { continue }
       fear = pond.fishes.swimmers[fish].whole_fear()
-      expect pond.followed == member.number
+      expect pond.followed_number == member.number
         and after.risk_of(fish, fear).total() < before.risk_of(fish, fear).total()
     }
   }

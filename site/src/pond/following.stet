@@ -1,11 +1,17 @@
-// The viewer drags the followed fish through the water, and lets it go.
+// The viewer picks out a fish to follow, carries it through the water, and lets it go.
+//
+// The pond keeps that fish's number, since its position in the roster can change when another fish
+// is eaten.
 import shading { Vec2 }
 import ../rules/risk
 import ../rules/roster { has_moved }
 import ./course { Course, new_seed }
-import ./pond { Pond, is_carried }
+import ./pond { Pond }
 import ./population { Population, keeps_every_fish }
 import ./swimmer { Swimmer }
+
+// A press looks this far for a fish.
+const picking_range: F32 = 7
 
 // A touch that moves less than this only picks out a fish.
 const least_drag: F32 = 3
@@ -16,12 +22,34 @@ const joining_range: F32 = 7
 // The hold that a touch with Follow has on the followed fish.
 pub type Grip = open | pressing(began: Vec2) | carrying
 
+// Keeps a press at its place in the window, as the pond changes shape.
+pub fn Grip.stretch(edit self, scale: Vec2) {
+  if self is :pressing(began) { self = :pressing(began * scale) }
+}
+
+// Once the fish has been eaten, these two give none.
+pub fn followed_position(pond: Pond) -> Int? { pond.fishes.find(try pond.followed_number) }
+
+pub fn carried_position(pond: Pond) -> Int? {
+  claim every fish: Int { (result == fish) == is_carried(pond, fish) }
+
+  if pond.grip is :carrying { followed_position(pond) } else { none }
+}
+
+pub spec fn is_carried(pond: Pond, fish: Int) -> Bool {
+  pond.grip is :carrying
+    and 0 <= fish < pond.fishes.size()
+    and pond.followed_number == pond.fishes.roster.members[fish].number
+}
+
+// Picks out the fish at a place, or nobody if it's open water.
 pub fn press(edit pond: Pond, at: Vec2) {
   claim identical(pond.fishes, old pond.fishes) and identical(pond.grip, Grip.pressing(at))
-  claim (pond.followed is none)
+  claim (pond.followed_number is none)
     == every body in pond.fishes.swimmers { not ((body.at - at).length() <= 7) }
 
-  pond.follow_nearest(at)
+  nearest = pond.fishes.nearest(picking_range, at)
+  pond.followed_number = nearest.map(fish => pond.fishes.roster.members[fish].number)
   pond.grip = :pressing(at)
 }
 
@@ -35,7 +63,8 @@ pub fn drag_to(edit pond: Pond, at: Vec2) {
 
   // The followed fish is then under the touch, as far as the shore. Nothing else about any fish
   // changes.
-  claim pond.followed == old pond.followed and identical(pond.fishes.roster, old pond.fishes.roster)
+  claim pond.followed_number == old pond.followed_number
+    and identical(pond.fishes.roster, old pond.fishes.roster)
   claim every fish, body in old pond.fishes.swimmers {
     if is_carried(pond, fish) {
       identical(pond.fishes.swimmers[fish], Swimmer { ..body, at: pond.shore.keep_inside(at, 0) })
@@ -46,12 +75,12 @@ pub fn drag_to(edit pond: Pond, at: Vec2) {
   }
 
   if pond.grip is :pressing(began) and (at - began).length() >= least_drag { pond.grip = :carrying }
-  fish = pond.carried() else return
+  fish = carried_position(pond) else return
   pond.fishes.body(fish).at = pond.shore.keep_inside(at, 0)
 }
 
 pub fn let_go(edit pond: Pond) {
-  claim pond.grip is :open and pond.followed == old pond.followed
+  claim pond.grip is :open and pond.followed_number == old pond.followed_number
 
   // No fish comes, goes or is moved, and only the carried one can change its shoal.
   claim keeps_every_fish(old pond.fishes.roster, pond.fishes.roster)
@@ -62,8 +91,8 @@ pub fn let_go(edit pond: Pond) {
   }
 
   // It weighs up the shoal of the nearest fish within 7 units, unless that's its own.
-  claim if (old pond).carried() is some(fish) {
-    if nearest_to(old pond.fishes, fish) is some(neighbor)
+  claim if carried_position(old pond) is some(fish) {
+    if neighbor_of(old pond.fishes, fish) is some(neighbor)
         and (old pond.fishes).shoal_of(neighbor) != (old pond.fishes).shoal_of(fish) {
       has_considered(old pond.fishes, pond.fishes, fish, (old pond.fishes).shoal_of(neighbor))
     } else {
@@ -76,46 +105,30 @@ pub fn let_go(edit pond: Pond) {
     any stranger in 0..now.size() {
       now.shoal_of(stranger) == shoal
         and not is_carried(old pond, stranger)
-        and gap(now, fish, stranger) <= 7
+        and now.distance(stranger, now.swimmers[fish].at) <= 7
     }
   }
 
-  carried = pond.carried()
+  carried = carried_position(pond)
   pond.grip = :open
   fish = carried else return
 
   // The viewer chooses the shoal, but a fish still only goes over to one that it judges safer.
-  if nearest_to(pond.fishes, fish) is some(neighbor) {
+  at = pond.fishes.swimmers[fish].at
+  if pond.fishes.nearest(joining_range, at, other_than: fish) is some(neighbor) {
     shoal = pond.fishes.shoal_of(neighbor)
     if shoal != pond.fishes.shoal_of(fish) { pond.fishes.consider(fish, shoal) }
   }
 
   // A lone fish would otherwise hurry back to its course, with no shoal there to rejoin.
   if pond.fishes.roster.companions_of(fish).size == 0 {
-    body = pond.fishes.swimmers[fish]
-    laid = Course(body.at, body.heading, 1, new_seed(edit pond.rng))
+    laid = Course(at, pond.fishes.swimmers[fish].heading, 1, new_seed(edit pond.rng))
     pond.fishes.course(pond.fishes.shoal_of(fish)) = laid
   }
 }
 
-fn nearest_to(fishes: Population, fish: Int) -> Int? {
-  claim every other in 0..fishes.size() {
-    if other != fish and gap(fishes, fish, other) <= 7 {
-      result is some(nearest) and gap(fishes, fish, nearest) <= gap(fishes, fish, other)
-    }
-  }
-
-  claim if result is some(nearest) {
-    0 <= nearest < fishes.size() and nearest != fish and gap(fishes, fish, nearest) <= 7
-  }
-
-  at = fishes.swimmers[fish].at
-  others = fishes.within(joining_range, at).filter(other => other != fish)
-  others.min_by(other => (fishes.swimmers[other].at - at).length())
-}
-
-spec fn gap(fishes: Population, fish: Int, other: Int) -> F32 {
-  (fishes.swimmers[other].at - fishes.swimmers[fish].at).length()
+spec fn neighbor_of(fishes: Population, fish: Int) -> Int? {
+  fishes.nearest(7, fishes.swimmers[fish].at, other_than: fish)
 }
 
 // That fish has the same shoal, the same body and the same memories.
