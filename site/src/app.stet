@@ -10,6 +10,7 @@ import ./page/panel { Panel }
 import ./page/portrait { FollowedCard }
 import ./page/report { Report }
 import ./page/toolbar { Toolbar }
+import ./page/touches
 import ./picture/scene
 import ./pond/following
 import ./pond/geometry { Shore }
@@ -105,7 +106,10 @@ task play {
 }
 
 fn advance(edit pond: Pond) {
-  for touch in controls.take_touches(pond.shore) { hand.apply(edit pond, touch, F32(step_seconds)) }
+  for (gesture, at) in touches.take_gestures(pond.shore) {
+    hand.apply(edit pond, gesture, at, F32(step_seconds))
+  }
+
   if not controls.is_paused { pond.step(F32(step_seconds)) }
 }
 
@@ -158,19 +162,19 @@ view PondCanvas() {
     tabindex="0"
     on.mount={@screen = element}
     on.pointerdown={
-      controls.point(event)
-      if event.button == 0 { controls.press(:pointer(event.id)) }
+      touches.point(event)
+      if event.button == 0 { touches.press(:pointer(event.id)) }
     }
-    on.pointermove={controls.point(event)}
-    on.pointerup={controls.release(:pointer(event.id))}
-    on.pointercancel={controls.release(:pointer(event.id))}
+    on.pointermove={touches.point(event)}
+    on.pointerup={touches.lift(:pointer(event.id))}
+    on.pointercancel={touches.lift(:pointer(event.id))}
     on.keydown={keys.press_on_water(event)}
-    on.keyup={if event.key == " " { controls.release(:space_bar) }}
-    on.blur={controls.release_all()}
+    on.keyup={if event.key == " " { touches.lift(:space_bar) }}
+    on.blur={touches.cancel()}
   ></canvas>
   <div
     class="aim"
-    style.left="{controls.pointer.at.x * 100}%"
-    style.top="{controls.pointer.at.y * 100}%"
+    style.left="{touches.aim.at.x * 100}%"
+    style.top="{touches.aim.at.y * 100}%"
   ></div>
 }

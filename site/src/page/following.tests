@@ -5,7 +5,7 @@ import ../helpers/colors { brightness, colors_around }
 import ../helpers/tabs { counts_shown, open_empty_pond, open_undrawn_pond, pause_after, skip }
 import ../helpers/touching { aim_of, pixel_of, point_at, press_at, tap_at }
 import ../pond/bucket { Bucket }
-import ../pond/hand { Touch }
+import ../pond/hand { Stream }
 import ../pond/pond { Pond }
 import ../pond/trials { landscape, page_pond, page_step, run_as_page, shoal_sizes }
 
@@ -24,24 +24,23 @@ fn set_stage() -> Stage {
   pond.hunt.pike.send_to_rest()
   run_as_page(edit pond, 300ms)
 
-  bucket = Bucket { coat: :gold, build: :small }
+  golds = Stream.pour(Bucket { coat: :gold, build: :small })
   for _ in 0..5 {
     tap_at(tab, vec2(30, 0))
     wait(50ms)
-    hand.apply(edit pond, Touch { tool: :pour, at: vec2(30, 0), is_new: true, bucket }, page_step)
+    hand.apply(edit pond, :tap(golds), vec2(30, 0), page_step)
     run_as_page(edit pond, 50ms)
   }
 
   // A tap would pour four, so the last fish comes from a stream that's stopped after one frame.
   var trial = copy pond, frames = 0
-  stream = Touch { tool: :pour, at: vec2(-30, 0), is_new: false, bucket }
   while shoal_sizes(trial) != [1, 20] {
     run_as_page(edit pond, 50ms)
     frames += 1
     trial = copy pond
     trial.step(page_step)
     for _ in 0..2 {
-      hand.apply(edit trial, stream, page_step)
+      hand.apply(edit trial, :hold(golds), vec2(-30, 0), page_step)
       trial.step(page_step)
     }
   }
@@ -50,7 +49,7 @@ fn set_stage() -> Stage {
 
   // The touch begins with Follow, and only then changes to Pour, so that it has no tap.
   tab.press("4")
-  press_at(tab, stream.at)
+  press_at(tab, vec2(-30, 0))
   tab.press("1")
   wait(50ms)
   tab.pointer_up()

@@ -1,8 +1,8 @@
 // The keyboard.
 import shading { vec2 }
 import widgets/shortcuts { Command, Listener }
-import ../pond/hand { Tool }
-import ./controls
+import ./controls { Tool }
+import ./touches
 
 pub type Shortcut = choose(Tool) | change_view | pause | help
 
@@ -32,11 +32,11 @@ pub fn press_anywhere(event: KeyEvent) {
 // While the water has the focus, the arrows and Space stand in for a pointer.
 pub fn press_on_water(event: KeyEvent) {
   match event.key {
-    "ArrowLeft" => controls.nudge_pointer(vec2(-1, 0))
-    "ArrowRight" => controls.nudge_pointer(vec2(1, 0))
-    "ArrowUp" => controls.nudge_pointer(vec2(0, -1))
-    "ArrowDown" => controls.nudge_pointer(vec2(0, 1))
-    " " => controls.press(:space_bar)
+    "ArrowLeft" => touches.nudge_aim(vec2(-1, 0))
+    "ArrowRight" => touches.nudge_aim(vec2(1, 0))
+    "ArrowUp" => touches.nudge_aim(vec2(0, -1))
+    "ArrowDown" => touches.nudge_aim(vec2(0, 1))
+    " " => touches.press(:space_bar)
     else => return
   }
 

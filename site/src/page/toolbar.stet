@@ -1,10 +1,10 @@
 // The tools along the bottom of the window.
 import icons { Icon }
 import ../pond/bucket { Bucket }
-import ../pond/hand { Tool }
 import ../rules/looks { Build, Coat }
-import ./controls
+import ./controls { Tool }
 import ./folds { FoldButton }
+import ./touches
 
 table hint_for(tool: Tool) -> Str {
   :pour   => "Hold on the water to pour in fish."
@@ -20,7 +20,7 @@ pub view Toolbar(is_full: Bool) {
     }
     if is_full and controls.tool == :pour {
       <p class="hint">"The pond is full."</p>
-    } else if not controls.used_tools.has(controls.tool) {
+    } else if not touches.used_tools.has(controls.tool) {
       <p class="hint">{hint_for(controls.tool)}</p>
     }
     if controls.tool == :pour { <BucketPicker/> }

@@ -31,7 +31,7 @@ fn slide(tab: BrowserTab, means: Means, x: F64) {
   }
 }
 
-fn lift(tab: BrowserTab, means: Means) {
+fn take_off(tab: BrowserTab, means: Means) {
   match means {
     :finger(finger) => tab.finger_up(finger: finger)
     :mouse => tab.pointer_up()
@@ -41,14 +41,14 @@ fn lift(tab: BrowserTab, means: Means) {
 
 fn expect_to_pour_until_lifted(tab: BrowserTab, holder: Means, other: Means) {
   put_down(tab, holder, 400.0)
-  aim = tab.attribute(css(".aim"), "style")
+  aimed = tab.attribute(css(".aim"), "style")
   put_down(tab, other, 800.0)
-  lift(tab, other)
-  expect tab.attribute(css(".aim"), "style") == aim
+  take_off(tab, other)
+  expect tab.attribute(css(".aim"), "style") == aimed
   while_held = fish_counted(tab)
   expect fish_counted(tab) > while_held
 
-  lift(tab, holder)
+  take_off(tab, holder)
   once_lifted = fish_counted(tab)
   expect fish_counted(tab) == once_lifted
 }
@@ -79,13 +79,13 @@ test "with every tool, a touch is moved by what began it and by nothing else" {
       for other in [Means.finger(2), :mouse, :space_bar].filter(means => means != holder) {
         put_down(tab, other, 800.0)
         slide(tab, other, 800.0)
-        lift(tab, other)
+        take_off(tab, other)
         expect aim_of(tab) == (400, 300)
       }
 
       slide(tab, holder, 400.0)
       expect aim_of(tab) == (448, 300)
-      lift(tab, holder)
+      take_off(tab, holder)
     }
   }
 }
@@ -101,7 +101,7 @@ test "a touch is cancelled when the water loses the focus, whatever began it" {
     once_cancelled = fish_counted(tab)
     expect fish_counted(tab) == once_cancelled == before + 4
     tab.focus(css("canvas"))
-    lift(tab, holder)
+    take_off(tab, holder)
   }
 }
 

@@ -4,9 +4,9 @@ import ../helpers/colors { color_at }
 import ../helpers/tabs { open_pond, open_undrawn_pond, opening_time, skip }
 import ../helpers/touching { press_at }
 import ../pond/bucket { Bucket }
-import ../pond/hand { Touch }
+import ../pond/hand { Stream }
 import ../pond/pond { Pond }
-import ../pond/trials { landscape, page_pond, page_step }
+import ../pond/trials { landscape, page_pond, page_step, run_as_page }
 
 with test_tabs
 
@@ -33,15 +33,13 @@ test "to the pike, a mixed shoal glows and a uniform one is dark" {
 
   // Each skip lasts a fifth of a second more than it's asked to.
   var pond = Pond.empty(landscape, 1)
-  bucket = Bucket { coat: :coral, build: :large }
-  for k in 0..72 + 192 {
-    if k < 72 {
-      hand.apply(edit pond, Touch { tool: :pour, at: place, is_new: k == 0, bucket }, page_step)
-    }
-
+  corals = Stream.pour(Bucket { coat: :coral, build: :large })
+  for k in 0..72 {
+    hand.apply(edit pond, if k == 0 { :tap(corals) } else { :hold(corals) }, place, page_step)
     pond.step(page_step)
   }
 
+  run_as_page(edit pond, 3200ms)
   uniform = pond.fishes.swimmers[..10]
   expect uniform.all(body => color_at(tab, body.at).r < 90)
   tab.click(change_view)

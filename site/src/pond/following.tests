@@ -3,8 +3,9 @@ import ../rules/looks { Look }
 import ../rules/record { Record }
 import ../rules/risk { Fear, Risk, Verdict }
 import ../rules/samples { large_azure, medium_pearl, small_coral, small_gold }
+import ./bucket { Bucket }
 import ./geometry { Shore }
-import ./hand { Tool, Touch }
+import ./hand { Stream }
 import ./meetings
 import ./swimmer { Choice }
 import ./trials {
@@ -19,15 +20,11 @@ fn add_row(edit pond: Pond, look: Look, count: Size, start: Vec2) {
   for k in 0..count { pond.fishes.body(first + k).at = start + vec2(F32(k) / 2, 0) }
 }
 
-fn put_down(edit pond: Pond, at: Vec2) {
-  hand.apply(edit pond, Touch { tool: :follow, at, is_new: true }, long_step)
-}
+fn put_down(edit pond: Pond, at: Vec2) { hand.apply(edit pond, :pick, at, long_step) }
 
-fn move_to(edit pond: Pond, at: Vec2) {
-  hand.apply(edit pond, Touch { tool: :follow, at, is_new: false }, long_step)
-}
+fn move_to(edit pond: Pond, at: Vec2) { hand.apply(edit pond, :drag, at, long_step) }
 
-fn lift(edit pond: Pond) { hand.apply(edit pond, none, long_step) }
+fn lift(edit pond: Pond) { hand.apply(edit pond, :lift, vec2(0, 0), long_step) }
 
 // Presses on a fish and drags it to a place, without lifting.
 fn carry(edit pond: Pond, fish: Int, to: Vec2) {
@@ -98,7 +95,7 @@ test "a fish that's carried along in a shoal is alone under the touch, until Fee
     expect pond.fishes.swimmers[0].choice is none
   }
 
-  hand.apply(edit pond, Touch { tool: :feed, at: place_of(pond, 0), is_new: false }, long_step)
+  hand.apply(edit pond, :hold(:feed), place_of(pond, 0), long_step)
   expect shoal_sizes(pond) == [31]
 }
 
@@ -243,8 +240,8 @@ test "a lone fish that's let go beside a shoal joins it at once, as a change of 
     "lift" => lift(edit pond)
     "press" => put_down(edit pond, vec2(-2, 0))
     else => {
-      touch = Touch { tool: each(Tool.pour, :lead, :feed), at: vec2(50, 30), is_new: false }
-      hand.apply(edit pond, touch, 0)
+      stream = each(Stream.pour(Bucket {}), :lead, :feed)
+      hand.apply(edit pond, :hold(stream), vec2(50, 30), 0)
     }
   }
 

@@ -7,21 +7,27 @@ import ./geometry { random_place_near }
 import ./pond { Pond }
 import ./population { keeps_every_fish }
 
-pub type Tool = pour | lead | feed | follow
+// What goes on for as long as a touch is held.
+pub type Stream = pour(Bucket) | lead | feed
 
-// `is_new` is true only for the first step of a press.
-pub data Touch { tool: Tool, at: Vec2, is_new: Bool, bucket: Bucket = Bucket {} }
+// A stream has one gesture for each step, and a touch with Follow has one for each thing it does.
+pub type Gesture =
+  | tap(Stream)   // A stream has just been pressed.
+  | hold(Stream)  // It's still held.
+  | pick          // Follow has just been pressed.
+  | drag          // It has moved.
+  | lift          // It has just been lifted, or any touch has changed its tool.
+  | idle          // Nothing is touching the water, or a pause has stopped the stream.
 
-// Call this before each step, with none if the viewer isn't touching the water. A touch with Follow
-// needs a call for each of its moves instead.
-pub fn apply(edit pond: Pond, touching: Touch?, seconds: F32) {
+// `at` is the place that the viewer is aiming at, and `seconds` is the length of a step.
+pub fn apply(edit pond: Pond, gesture: Gesture, at: Vec2, seconds: F32) {
   // No touch removes a fish, changes the pike's mark or its record, or overfills the pond.
   claim keeps_every_fish(old pond.fishes.roster, pond.fishes.roster)
   claim identical(pond.hunt.jaws, old pond.hunt.jaws) and pond.hunt.record == old pond.hunt.record
   claim if old pond.fishes.size() <= 900 { pond.fishes.size() <= 900 }
 
   // Only pouring adds one.
-  claim if touching is not some(Touch { tool: :pour, .. }) {
+  claim if gesture is not :tap(:pour(_)) | :hold(:pour(_)) {
     pond.fishes.size() == old pond.fishes.size()
   }
 
@@ -32,13 +38,13 @@ pub fn apply(edit pond: Pond, touching: Touch?, seconds: F32) {
 
   // A grip that isn't carrying yet has the place where its own touch began.
   claim if pond.grip is :pressing(began) {
-    touching is some(Touch { tool: :follow, is_new, at, .. })
-      and if is_new { identical(began, at) } else { identical(pond.grip, old pond.grip) }
+    (gesture == :pick and identical(began, at))
+      or (gesture == :drag and identical(pond.grip, old pond.grip))
   }
 
   // Carrying only starts as a touch with Follow gets 3 units from where it began, and ends with it.
   claim (pond.grip is :carrying)
-    == (touching is some(Touch { tool: :follow, is_new: false, at, .. })
+    == (gesture == :drag
       and (old pond.grip is :carrying
         or (old pond.grip is :pressing(began) and (at - began).length() >= 3)))
 
@@ -46,43 +52,45 @@ pub fn apply(edit pond: Pond, touching: Touch?, seconds: F32) {
 
   // No touch moves any fish but one that it carries, which is under it or at the shore.
   claim every fish, body in old pond.fishes.swimmers {
-    at = pond.fishes.swimmers[fish].at
-    if is_carried(pond, fish) and touching is some(touch) {
-      identical(at, pond.shore.keep_inside(touch.at, 0)) and not pond.shore.is_land(at)
+    now_at = pond.fishes.swimmers[fish].at
+    if is_carried(pond, fish) {
+      identical(now_at, pond.shore.keep_inside(at, 0)) and not pond.shore.is_land(now_at)
     } else {
-      identical(at, body.at)
+      identical(now_at, body.at)
     }
   }
 
   pond.hunt.pike.lead_to(none)
-
-  // Anything but more of the same touch with Follow lets go of a fish.
-  if touching is not some(Touch { tool: :follow, is_new: false, .. }) {
-    following.let_go(edit pond)
+  if gesture != :drag { following.let_go(edit pond) }
+  match gesture {
+    :tap(stream) => run(edit pond, stream, at, seconds, is_tap: true)
+    :hold(stream) => run(edit pond, stream, at, seconds)
+    :pick => following.press(edit pond, at)
+    :drag => following.drag_to(edit pond, at)
+    :lift | :idle => {}
   }
+}
 
-  touch = touching else return
-  match touch.tool {
-    :lead => pond.hunt.pike.lead_to(touch.at)
-    :follow if touch.is_new => following.press(edit pond, touch.at)
-    :follow => following.drag_to(edit pond, touch.at)
-    :pour => for _ in 0..handful(touch, edit pond.rng, seconds) {
-      at = random_place_near(touch.at, 3, edit pond.rng)
-      look = touch.bucket.scoop(edit pond.rng)
-      pond.pour(look, at)
+fn run(edit pond: Pond, stream: Stream, at: Vec2, seconds: F32, is_tap: Bool = false) {
+  match stream {
+    :lead => pond.hunt.pike.lead_to(at)
+    :pour(bucket) => for _ in 0..handful(is_tap, edit pond.rng, seconds) {
+      near = random_place_near(at, 3, edit pond.rng)
+      look = bucket.scoop(edit pond.rng)
+      pond.pour(look, near)
     }
     :feed => {
       // No fish would eat with the pike about.
       pond.hunt.pike.send_to_rest()
-      for _ in 0..handful(touch, edit pond.rng, seconds) {
-        at = random_place_near(touch.at, 7, edit pond.rng)
-        pond.drop_crumb(at)
+      for _ in 0..handful(is_tap, edit pond.rng, seconds) {
+        near = random_place_near(at, 7, edit pond.rng)
+        pond.drop_crumb(near)
       }
     }
   }
 }
 
-// A tap lets go of a few things at once, and holding on lets go of a stream.
-fn handful(touch: Touch, edit rng: Rng, seconds: F32) -> Int {
-  if touch.is_new { 4 } else if rng.chance(30 * seconds) { 1 } else { 0 }
+// A tap drops a few things at once, and holding on drops them one by one.
+fn handful(is_tap: Bool, edit rng: Rng, seconds: F32) -> Int {
+  if is_tap { 4 } else if rng.chance(30 * seconds) { 1 } else { 0 }
 }

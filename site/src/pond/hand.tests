@@ -2,25 +2,26 @@ import shading { vec2 }
 import ../rules/looks { Build, Coat }
 import ./trials { keep_pike_resting, landscape, long_step, run_for, shoal_sizes }
 
-fn hold(edit pond: Pond, touch: Touch, steps: Int) {
+fn hold(edit pond: Pond, stream: Stream, at: Vec2, steps: Int) {
   for k in 0..steps {
-    apply(edit pond, Touch { ..touch, is_new: k == 0 }, long_step)
+    apply(edit pond, if k == 0 { :tap(stream) } else { :hold(stream) }, at, long_step)
     pond.step(long_step)
   }
 
-  apply(edit pond, none, long_step)
+  apply(edit pond, :idle, at, long_step)
 }
 
-const pouring = Touch { tool: :pour, at: vec2(20, 10), is_new: true }
+const assorted = Stream.pour(Bucket {})
+const spot = vec2(20, 10)
 
 test "poured fish come from the bucket, land alone, and then find each other" {
   var pond = Pond.empty(landscape, 1)
   keep_pike_resting(edit pond)
-  gold = Touch { ..pouring, bucket: Bucket { coat: :gold } }
-  apply(edit pond, gold, long_step)
-  expect shoal_sizes(pond) == [1, 1, 1, 1] and pond.fishes.within(3, gold.at).size == 4
+  gold = Stream.pour(Bucket { coat: :gold })
+  apply(edit pond, :tap(gold), spot, long_step)
+  expect shoal_sizes(pond) == [1, 1, 1, 1] and pond.fishes.within(3, spot).size == 4
 
-  hold(edit pond, gold, 45)
+  hold(edit pond, gold, spot, 45)
   run_for(edit pond, 10)
   members = pond.fishes.roster.members
   expect members.size > 30 and members.all(member => member.look.coat == :gold)
@@ -30,20 +31,20 @@ test "poured fish come from the bucket, land alone, and then find each other" {
 
 test "pouring stops when the pond is full" {
   var pond = Pond.stocked(landscape, 1)
-  hold(edit pond, pouring, 30)
-  for _ in 0..200 { apply(edit pond, pouring, long_step) }
+  hold(edit pond, assorted, spot, 30)
+  for _ in 0..200 { apply(edit pond, :tap(assorted), spot, long_step) }
   expect pond.fishes.size() == 900 and pond.fishes.roster.poured == 900
 }
 
 test "fish that are poured beyond the window land in the water" {
   var pond = Pond.empty(landscape, 1)
-  apply(edit pond, Touch { ..pouring, at: vec2(500, -500) }, long_step)
+  apply(edit pond, :tap(assorted), vec2(500, -500), long_step)
   expect pond.fishes.within(6, vec2(80, -50)).size == 4
 }
 
 test "leading wakes the pike, and it hunts on when it's let go" {
   var pond = Pond.empty(landscape, 1)
-  hold(edit pond, Touch { tool: :lead, at: vec2(50, -20), is_new: true }, 240)
+  hold(edit pond, :lead, vec2(50, -20), 240)
   expect (pond.hunt.pike.snout() - vec2(50, -20)).length() < 16
   expect pond.hunt.pike.is_hunting and pond.hunt.pike.lure is none
 }
@@ -52,16 +53,11 @@ test "the pike keeps to its prey, whatever the viewer does during the strike" {
   var pond = Pond.stocked(landscape, 1)
   while pond.hunt.jaws is not :striking(_, _, _) { pond.step(long_step) }
   number = prey_number(pond)
-  touch = Touch {
-    tool: each(Tool.pour, :lead, :feed),
-    at: pond.hunt.pike.reach_center(),
-    is_new: true,
-  }
-
+  (stream, at) = (each(assorted, :lead, :feed), pond.hunt.pike.reach_center())
   var steps = 0
   while pond.hunt.jaws is :striking(_, _, _) {
     expect prey_number(pond) == number
-    apply(edit pond, touch, long_step)
+    apply(edit pond, :tap(stream), at, long_step)
     pond.step(long_step)
     steps += 1
   }
@@ -75,7 +71,7 @@ fn prey_number(pond: Pond) -> Int? {
 
 test "feeding calls off the pike, and only so much food stays afloat" {
   var pond = Pond.empty(landscape, 1)
-  hold(edit pond, Touch { ..pouring, tool: :lead }, 1)
-  hold(edit pond, Touch { ..pouring, tool: :feed }, 300)
+  hold(edit pond, :lead, spot, 1)
+  hold(edit pond, :feed, spot, 300)
   expect not pond.hunt.pike.is_hunting and pond.crumbs.size == 240
 }

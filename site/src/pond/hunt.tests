@@ -5,7 +5,7 @@ import ../rules/samples {
   large_azure, large_coral, large_gold, medium_gold, medium_pearl, small_azure, small_coral,
   small_gold,
 }
-import ./hand { Touch }
+import ./hand
 import ./pond { Pond }
 import ./trials {
   finish_stalk, hunt_for, hunt_until, landscape, long_step, page_step, pike_among, place, run_for,
@@ -140,7 +140,7 @@ test "food, the end of the hunt or an empty reach drops a stalk, and the next ta
   var pond = a_second_into_a_stalk()
   place(edit pond, 2, 0, 4)
   match each("food", "the end of the hunt", "an empty reach") {
-    "food" => hand.apply(edit pond, Touch { tool: :feed, at: vec2(0, 0), is_new: true }, 0)
+    "food" => hand.apply(edit pond, :tap(:feed), vec2(0, 0), 0)
     "the end of the hunt" => pond.hunt.pike.mood_seconds_left = 0
     else => for fish in [1, 2] { place(edit pond, fish, 40, 0) }
   }
@@ -176,7 +176,7 @@ test "a stalk keeps the row and the oddness that it had when its time was up" {
 
 test "food in mid-strike lets that strike end and be counted" {
   var pond = striking(1)
-  hand.apply(edit pond, Touch { tool: :feed, at: vec2(0, 0), is_new: true }, 0)
+  hand.apply(edit pond, :tap(:feed), vec2(0, 0), 0)
   _ = hunt_until(edit pond, jaws => jaws is :recovering(_))
   expect pond.hunt.record.stood_out == Row { eaten: 1 } and pond.fishes.size() == 3
 }

@@ -1,6 +1,6 @@
 import shading { vec2 }
 import ../rules/samples { large_coral, small_coral, tally_of }
-import ./hand { Tool, Touch }
+import ./hand { Gesture }
 import ./swimmer { Choice, length_of }
 import ./trials { landscape, long_step, page_pond, run_as_page, run_for }
 
@@ -41,7 +41,7 @@ fn after_pouring_and_a_hunt(count: Int, seed: Int) -> Pond {
   var pond = Pond.empty(landscape, seed)
   pond.hunt.pike.send_to_rest()
   while pond.fishes.size() < count {
-    hand.apply(edit pond, Touch { tool: :pour, at: vec2(10, 0), is_new: false }, long_step)
+    hand.apply(edit pond, :hold(:pour(Bucket {})), vec2(10, 0), long_step)
     pond.step(long_step)
   }
 
@@ -107,14 +107,25 @@ test "turning the phone back puts each fish where it was" {
   }
 }
 
+type Tool = pour | lead | feed | follow
+
 // A press somewhere in or around the window, or a change in the window's shape.
 type Meddling = press(tool: Tool, x: i8, y: i8, steps: u8) | reshape(width: u8, height: u8)
+
+// What a touch with this tool does at its first step, and at each one after.
+table gestures_of(tool: Tool) -> (Gesture, Gesture) {
+  :pour   => (:tap(:pour(Bucket {})), :hold(:pour(Bucket {})))
+  :lead   => (:tap(:lead), :hold(:lead))
+  :feed   => (:tap(:feed), :hold(:feed))
+  :follow => (:pick, :drag)
+}
 
 fn meddle(edit pond: Pond, meddling: Meddling) {
   match meddling {
     :reshape(width, height) => pond.reshape(Shore((F32(width) + 1) / (F32(height) + 1)))
     :press(tool, x, y, steps) => for k in 0..steps {
-      hand.apply(edit pond, Touch { tool, at: vec2(F32(x), F32(y)), is_new: k == 0 }, long_step)
+      (first, later) = gestures_of(tool)
+      hand.apply(edit pond, if k == 0 { first } else { later }, vec2(F32(x), F32(y)), long_step)
       pond.step(long_step)
     }
   }
