@@ -19,7 +19,7 @@ view Figures(latest: Report) {
       <b>"{latest.shoals.size}"</b>if latest.shoals.size == 1 { " shoal" } else { " shoals" }
     </span>
     <span><b>"{latest.eaten}"</b>" eaten"</span>
-    <span><b>"{latest.misses}"</b>" got away"</span>
+    <span><b>"{latest.record.got_away()}"</b>" got away"</span>
   </p>
   <HistoryChart history={latest.history}/>
   <p class="figures moods">

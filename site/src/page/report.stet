@@ -17,7 +17,6 @@ pub data Reading { second: Int = 0, sorted: Int? = none, fear: Int = 0 }
 pub data Report {
   fish: Int = 0,
   eaten: Int = 0,
-  misses: Int = 0,
   record: Record = Record {},
   shoals: List<Tally> = [],
   now: Reading = Reading {},
@@ -29,9 +28,8 @@ pub data Report {
 }
 
 pub fn Report.update(edit self, pond: Pond) {
-  // The record is the pond's own, and its rows add up to the figures beside it.
+  // The record is the pond's own, and its rows add up to the count of fish eaten.
   claim @record == pond.hunt.record
-  claim @record.stood_out.got_away + @record.blended_in.got_away == @misses
   claim if pond.records_all_eaten() { @record.stood_out.eaten + @record.blended_in.eaten == @eaten }
 
   // All is calm just when the pike rests, and there are fish, and none has any fear on its card.
@@ -41,8 +39,7 @@ pub fn Report.update(edit self, pond: Pond) {
   claim (@story() == fading_story) == (is_resting and is_any_afraid)
 
   roster = pond.fishes.roster
-  (@fish, @eaten, @misses) = (roster.members.size, roster.eaten, pond.hunt.misses)
-  @record = pond.hunt.record
+  (@fish, @eaten, @record) = (roster.members.size, roster.eaten, pond.hunt.record)
   (@is_hunting, @is_calm, @is_full) = (pond.hunt.pike.is_hunting, pond.is_calm(), pond.is_full())
   @shoals = roster.shoals.filter(shoal => shoal.size > 0).sorted_by(shoal => -shoal.size)
   @followed = followed_in(pond)

@@ -12,6 +12,8 @@ import ./splits
 
 pub const stalk_seconds: F32 = 1.5
 const longest_strike: F32 = 0.6
+const recovery_after_catch: F32 = 4.5
+const recovery_after_miss: F32 = 3.5
 const bite_radius: F32 = 2.2
 
 // This many fish that look just like its mark make the pike lose track, for this long.
@@ -29,11 +31,8 @@ pub type Jaws =
 pub type Hunt {
   pub pike: Pike,
   pub readonly jaws: Jaws = :ready,
-  pub readonly misses: Int = 0,
   pub readonly record: Record = Record {},
 }
-  // The rows of the record add up to all the misses.
-  claim @record.stood_out.got_away + @record.blended_in.got_away == @misses
 
 pub fn Hunt.new(shore: Shore) -> Hunt { Hunt { pike: Pike(shore) } }
 
@@ -129,9 +128,9 @@ pub fn Hunt.step(
 
   // A miss is counted for each strike that ends with no fish eaten, and for nothing else.
   claim if result is not none and fishes.size() == old fishes.size() {
-    @misses == old @misses + 1
+    @record.got_away() == old @record.got_away() + 1
   } else {
-    @misses == old @misses
+    @record.got_away() == old @record.got_away()
   }
 
   // Whether or not it's eaten, its shoal is cut along the pike's path.
@@ -336,11 +335,10 @@ fn Hunt.snap(edit self, edit fishes: Population, prey: Int, marked: Mark, edit r
     splash.caught = fishes.roster.members[prey].look
     fishes.remove_eaten(prey)
     @record.add(marked, :eaten)
-    @jaws = :recovering(4.5)
+    @jaws = :recovering(recovery_after_catch)
   } else {
-    @misses += 1
     @record.add(marked, :got_away)
-    @jaws = :recovering(3.5)
+    @jaws = :recovering(recovery_after_miss)
   }
 
   splits.cut(edit fishes, shoal, @pike.snout(), @pike.heading, edit rng)

@@ -63,7 +63,7 @@ test "two look-alikes make the pike lose track, which cuts the shoal and costs i
   var pond = ten_golds(3)
   hunt_for(edit pond, 1)
   expect pond.hunt.jaws == :confused([1, 2], 2)
-  expect shoal_sizes(pond) == [4, 6] and pond.hunt.misses == 0
+  expect shoal_sizes(pond) == [4, 6] and pond.hunt.record.got_away() == 0
   expect pond.fishes.shoal_of(0) == pond.fishes.shoal_of(3)
   mark = Mark { number: 1, look: medium_gold, oddness: 0 }
   latest = Outcome { mark, ending: :lost_track(2) }
@@ -246,12 +246,12 @@ test "in a whole hunt, each strike ends a stalk of the oddest in reach, and no o
     }
   }
 
-  expect strikes + losses >= 8 and strikes == pond.fishes.roster.eaten + pond.hunt.misses
+  expect strikes + losses >= 8 and strikes == pond.fishes.roster.eaten + pond.hunt.record.got_away()
   Record { stood_out, blended_in, .. } = pond.hunt.record
   expect stood_out.eaten + blended_in.eaten == pond.fishes.roster.eaten
-  expect stood_out.got_away + blended_in.got_away == pond.hunt.misses
+  expect stood_out.got_away + blended_in.got_away == pond.hunt.record.got_away()
   expect stood_out.lost_track + blended_in.lost_track == losses
-  expect pond.fishes.roster.eaten > 0 and pond.hunt.misses > 0
+  expect pond.fishes.roster.eaten > 0 and pond.hunt.record.got_away() > 0
   expect pond.percent_sorted() is some(85..=100)
 }
 
@@ -293,7 +293,7 @@ test "a strike only catches prey that it has reached, and cuts the shoal either 
   splash = pond.hunt.step(edit pond.fishes, landscape, edit pond.rng, 0)
   expect splash is some(ring) and (ring.caught == large_azure) == is_caught
   expect shoal_sizes(pond) == sizes
-  expect pond.hunt.misses + pond.fishes.roster.eaten == 1
+  expect pond.hunt.record.got_away() + pond.fishes.roster.eaten == 1
 }
 
 // The pike has just begun a strike at fish 3, the odd one, which is across its path from the rest.
@@ -324,7 +324,7 @@ test "the pike soon gives up on prey that has got away, and takes no other in it
   var pond = striking(1)
   pond.fishes.body(3).at = vec2(70, -40)
   expect 0.55 < seconds_until(edit pond, jaws => jaws is :recovering(_)) < 0.7
-  expect pond.fishes.size() == 4 and pond.hunt.misses == 1
+  expect pond.fishes.size() == 4 and pond.hunt.record.got_away() == 1
   expect 3.4 < seconds_until(edit pond, jaws => jaws is :ready) < 3.6
 }
 
@@ -356,5 +356,5 @@ test "a pike that's led along the shore stays in the pond, even after a strike" 
     expect pond.hunt.pike.snout().x.abs() <= 80 and pond.hunt.pike.snout().y.abs() <= 50
   }
 
-  expect pond.hunt.misses > 0 or count == 40
+  expect pond.hunt.record.got_away() > 0 or count == 40
 }

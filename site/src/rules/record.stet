@@ -16,6 +16,13 @@ pub fn Row.total(self) -> Int { @eaten + @got_away + @lost_track }
 
 pub data Record { stood_out: Row = Row {}, blended_in: Row = Row {}, latest: Outcome? = none }
 
+pub fn Record.got_away(self) -> Int {
+  // The panel's total is that of its two rows.
+  claim result == @stood_out.got_away + @blended_in.got_away
+
+  @stood_out.got_away + @blended_in.got_away
+}
+
 pub fn Record.add(edit self, mark: Mark, ending: Ending) {
   claim adds_only(old self, self, Outcome { mark, ending })
 
