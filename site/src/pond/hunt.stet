@@ -1,12 +1,15 @@
 // The pike stalks the shoals, and strikes at the most conspicuous fish in reach.
 import random { Rng }
 import shading { Vec2, mix }
-import ../rules/record { Mark, Outcome, Record, adds_only }
+import ../rules/record { Mark, Record }
 import ../rules/roster { Member }
 import ../rules/tally { max_oddness }
 import ./geometry { Shore }
+import ./hunt_rules as rules {
+  has_quarry, has_two_look_alikes, is_look_alike, is_oddest_in_reach, keeps_to,
+}
 import ./pike { Pike }
-import ./population { Population, keeps_every_fish, loses_only }
+import ./population { Population }
 import ./splash { Splash }
 import ./splits
 
@@ -36,7 +39,7 @@ pub type Hunt {
 
 pub fn Hunt.new(shore: Shore) -> Hunt { Hunt { pike: Pike(shore) } }
 
-// Returns a splash if a strike has just ended.
+// Returns a splash if a strike has just ended. hunt_rules.stet spells out its rules.
 pub fn Hunt.step(
   edit self,
   edit fishes: Population,
@@ -44,96 +47,21 @@ pub fn Hunt.step(
   edit rng: Rng,
   seconds: F32,
 ) -> Splash? {
-  // A pike that's ready and hunting marks a fish as soon as any is in reach.
-  claim if old @jaws is :ready { (@jaws is :stalking(_, _)) == has_quarry(@pike, fishes) }
+  // The stalk
+  claim rules.marks_at_once(old self, self, fishes)
+  claim rules.stalks_the_oddest(old self, self, fishes, seconds)
+  claim rules.runs_its_time(old self, self, old fishes, seconds)
+  claim rules.is_only_confused_by_look_alikes(old self, self, old fishes)
 
-  // A stalk starts with 1.5 seconds, and its clock runs on whichever fish is the mark. That's
-  // always one of the oddest in reach, and it doesn't move while it's still one of them.
-  claim if @jaws is :stalking(mark, left) {
-    @pike.is_hunting and is_oddest_in_reach(@pike, fishes, mark) and match old @jaws {
-      :ready => left == 1.5
-      :stalking(last_mark, last_left) =>
-        left == last_left - seconds and keeps_to(last_mark, mark, @pike, fishes)
-      else => false
-    }
-  }
+  // The strike
+  claim rules.strikes_at_its_mark(old self, self, fishes, seconds)
+  claim rules.ends_strike(old @jaws, @jaws) == (result is not none)
+  claim rules.eats_only_its_prey(old self, self, old fishes, fishes, result)
+  claim rules.moves_no_survivor(old self, old fishes, fishes)
 
-  // It's dropped just when the reach empties or the hunt stops, and otherwise runs its time.
-  claim if old @jaws is :stalking(_, left) {
-    if not has_quarry(@pike, old fishes) {
-      @jaws is :ready
-    } else if left - seconds > 0 {
-      @jaws is :stalking(_, _)
-    } else {
-      @jaws is :striking(_, _, _) | :confused(_, _)
-    }
-  }
-
-  // A strike only starts as a stalk's time runs out, and at a mark that has few look-alikes.
-  // It notes how that fish is then, and keeps to both the fish and the note.
-  claim if @jaws is :striking(prey, marked, _) {
-    match old @jaws {
-      :stalking(mark, left) => not (left - seconds > 0)
-        and is_oddest_in_reach(@pike, fishes, prey)
-        and keeps_to(mark, prey, @pike, fishes)
-        and not has_two_look_alikes(@pike, fishes, prey)
-        and describes(marked, fishes, prey)
-      :striking(first_prey, first_marked, _) => prey == first_prey and marked == first_marked
-      else => false
-    }
-  }
-
-  // Nothing happens to the fish until a strike ends, or the pike loses track.
-  claim (result is not none)
-    == (old @jaws is :striking(_, _, _) and @jaws is not :striking(_, _, _))
-  claim if result is none and not loses_track(old @jaws, @jaws) { identical(fishes, old fishes) }
-
-  // It only loses track as a stalk's time runs out, and of a mark that has two look-alikes or more.
-  // That's counted, and cuts the mark's shoal along the pike's path, but takes no fish.
-  claim if loses_track(old @jaws, @jaws) {
-    old @jaws is :stalking(last_mark, _)
-      and @jaws is :confused(look_alikes, left)
-      and left == 2
-      and @record.latest is some(outcome)
-      and outcome.ending == :lost_track(look_alikes.size)
-      and adds_only(old @record, @record, outcome)
-      and any mark in 0..old fishes.size() {
-        is_oddest_in_reach(@pike, old fishes, mark)
-          and keeps_to(last_mark, mark, @pike, old fishes)
-          and describes(outcome.mark, old fishes, mark)
-          and has_two_look_alikes(@pike, old fishes, mark)
-          and splits.is_cut(
-            old fishes,
-            fishes,
-            (old fishes).shoal_of(mark),
-            @pike.spine[0],
-            @pike.heading,
-          )
-          and every fish: Int {
-            look_alikes.has(fish) == is_look_alike(@pike, old fishes, mark, fish)
-          }
-      }
-  }
-
-  // Only a strike's prey can be eaten, and only if the pike's snout has got to it.
-  claim if old @jaws is :striking(prey, _, _) and result is some(splash) {
-    if splash.caught is some(look) {
-      loses_only(old fishes.roster, fishes.roster, prey)
-        and look == (old fishes).roster.members[prey].look
-        and ((old fishes).swimmers[prey].at - @pike.spine[0]).length() < 2.2
-    } else {
-      keeps_every_fish(old fishes.roster, fishes.roster) and fishes.size() == old fishes.size()
-    }
-  }
-
-  // A miss is counted for each strike that ends with no fish eaten, and for nothing else.
-  claim if result is not none and fishes.size() == old fishes.size() {
-    @record.got_away() == old @record.got_away() + 1
-  } else {
-    @record.got_away() == old @record.got_away()
-  }
-
-  // Whether or not it's eaten, its shoal is cut along the pike's path.
+  // The cut, which comes as the pike loses track or its strike ends. Nothing happens to the fish at
+  // any other step.
+  claim rules.cuts_if_confused(old self, self, old fishes, fishes)
   claim if old @jaws is :striking(prey, _, _) and result is not none {
     any splits.cut(_, shoal, through, along, _) returned _ {
       shoal == (old fishes).shoal_of(prey)
@@ -141,22 +69,11 @@ pub fn Hunt.step(
     }
   }
 
-  // A stalk is counted as the pike loses track or its strike ends, and at no other step.
-  claim if old @jaws is :striking(_, marked, _) and result is not none {
-    adds_only(old @record, @record, Outcome {
-      mark: marked,
-      ending: if fishes.size() < old fishes.size() { :eaten } else { :got_away },
-    })
-  } else {
-    loses_track(old @jaws, @jaws) or @record == old @record
-  }
+  claim result is not none or rules.loses_track(old @jaws, @jaws) or identical(fishes, old fishes)
 
-  // It moves no fish, though the last may take the position of one that's eaten.
-  claim every fish, body in fishes.swimmers {
-    is_freed =
-      fishes.size() < old fishes.size() and old @jaws is :striking(prey, _, _) and prey == fish
-    identical(body.at, (old fishes).swimmers[if is_freed { fishes.size() } else { fish }].at)
-  }
+  // The record
+  claim rules.counts_each_stalk(old self, self, old fishes, fishes)
+  claim rules.counts_each_miss(old self, self, old fishes, fishes)
 
   // No move takes the pike out of the water.
   claim not shore.is_land(@pike.spine[0])
@@ -179,56 +96,6 @@ pub fn Hunt.step(
   }
 
   none
-}
-
-// The reach is a circle of 9 units, around a point that's 8 ahead of the snout.
-pub spec fn is_in_reach(hunter: Pike, at: Vec2) -> Bool {
-  (at - (hunter.spine[0] + hunter.heading * 8)).length() <= 9
-}
-
-pub spec fn is_oddest_in_reach(hunter: Pike, fishes: Population, prey: Int) -> Bool {
-  0 <= prey < fishes.size()
-    and is_in_reach(hunter, fishes.swimmers[prey].at)
-    and every fish, body in fishes.swimmers {
-      if is_in_reach(hunter, body.at) {
-        fishes.roster.oddness_of(fish) <= fishes.roster.oddness_of(prey)
-      }
-    }
-}
-
-pub spec fn has_quarry(hunter: Pike, fishes: Population) -> Bool {
-  hunter.is_hunting and any body in fishes.swimmers { is_in_reach(hunter, body.at) }
-}
-
-spec fn loses_track(before: Jaws, after: Jaws) -> Bool {
-  before is not :confused(_, _) and after is :confused(_, _)
-}
-
-spec fn keeps_to(last_mark: Int, mark: Int, hunter: Pike, fishes: Population) -> Bool {
-  mark == last_mark or not is_oddest_in_reach(hunter, fishes, last_mark)
-}
-
-spec fn is_look_alike(hunter: Pike, fishes: Population, mark: Int, fish: Int) -> Bool {
-  0 <= mark < fishes.size()
-    and 0 <= fish < fishes.size()
-    and fish != mark
-    and is_in_reach(hunter, fishes.swimmers[fish].at)
-    and fishes.roster.members[fish].look == fishes.roster.members[mark].look
-}
-
-spec fn has_two_look_alikes(hunter: Pike, fishes: Population, mark: Int) -> Bool {
-  any one in 0..fishes.size() {
-    any other in 0..one {
-      is_look_alike(hunter, fishes, mark, one) and is_look_alike(hunter, fishes, mark, other)
-    }
-  }
-}
-
-spec fn describes(marked: Mark, fishes: Population, fish: Int) -> Bool {
-  0 <= fish < fishes.size()
-    and marked.number == fishes.roster.members[fish].number
-    and marked.look == fishes.roster.members[fish].look
-    and marked.oddness == fishes.roster.oddness_of(fish)
 }
 
 // The fish that the pike is stalking or striking at.

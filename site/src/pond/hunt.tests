@@ -1,6 +1,6 @@
 import math { tau }
 import shading { direction, vec2 }
-import ../rules/record { Row }
+import ../rules/record { Outcome, Row }
 import ../rules/samples {
   large_azure, large_coral, large_gold, medium_gold, medium_pearl, small_azure, small_coral,
   small_gold,

@@ -10,7 +10,8 @@ import ./feeding { Crumb }
 import ./following { Grip, carried_position, is_carried }
 import ./fright
 import ./geometry { Shore, random_heading, random_place_near }
-import ./hunt { Hunt, has_quarry, is_oddest_in_reach }
+import ./hunt { Hunt }
+import ./hunt_rules { has_quarry, is_oddest_in_reach }
 import ./meetings
 import ./nursery { Nursery }
 import ./population { Population, keeps_every_fish, moves_no_fish }
