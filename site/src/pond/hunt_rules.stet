@@ -1,5 +1,5 @@
-// The rules that `Hunt.step` claims, each about one step. `before` and `after` are the hunt on
-// either side of that step, and `was` and `now` are the fish.
+// The pike's rules, which `Hunt.step` and `Pond.step` claim. Each is about one step: `before` and
+// `after` are the hunt on either side of it, and `was` and `now` are the fish.
 //
 // The numbers are written out here, so that a slip in one of the code's constants breaks a proof.
 import shading { Vec2 }
@@ -31,7 +31,13 @@ pub spec fn stalks_the_oddest(before: Hunt, after: Hunt, now: Population, second
   }
 }
 
-// It's dropped just when the reach empties or the hunt stops, and otherwise runs its time.
+// Those 1.5 seconds run down with the pond's time.
+pub spec fn keeps_time(before: Hunt, after: Hunt, seconds: F32) -> Bool {
+  :stalking(_, left) = after.jaws else return true
+  left == (if before.jaws is :stalking(_, last_left) { last_left - seconds } else { 1.5 })
+}
+
+// A stalk is dropped just when the reach empties or the hunt stops, and otherwise runs its time.
 pub spec fn runs_its_time(before: Hunt, after: Hunt, was: Population, seconds: F32) -> Bool {
   :stalking(_, left) = before.jaws else return true
   if not has_quarry(after.pike, was) {
@@ -75,6 +81,31 @@ pub spec fn strikes_at_its_mark(before: Hunt, after: Hunt, now: Population, seco
       and describes(marked, now, prey)
     :striking(first_prey, first_marked, _) => prey == first_prey and marked == first_marked
     else => false
+  }
+}
+
+// It starts at one of the oddest fish in reach, and `prey` names that same fish until it ends,
+// whatever the other fish do.
+pub spec fn keeps_to_oddest_prey(
+  before: Hunt,
+  after: Hunt,
+  was: Population,
+  now: Population,
+  seconds: F32,
+) -> Bool {
+  :striking(prey, _, _) = after.jaws else return true
+  match before.jaws {
+    :stalking(_, left) => not (left - seconds > 0) and is_oddest_in_reach(after.pike, now, prey)
+    :striking(first_prey, _, _) => prey == first_prey and keeps_every_fish(was.roster, now.roster)
+    else => false
+  }
+}
+
+// No fish but that one ever leaves the pond.
+pub spec fn takes_no_other_fish(before: Hunt, was: Population, now: Population) -> Bool {
+  every fish, member in was.roster.members {
+    (before.jaws is :striking(prey, _, _) and prey == fish)
+      or any survivor in now.roster.members { survivor.number == member.number }
   }
 }
 

@@ -11,7 +11,7 @@ import ./following { Grip, carried_position, is_carried }
 import ./fright
 import ./geometry { Shore, random_heading, random_place_near }
 import ./hunt { Hunt }
-import ./hunt_rules { has_quarry, is_oddest_in_reach }
+import ./hunt_rules
 import ./meetings
 import ./nursery { Nursery }
 import ./population { Population, keeps_every_fish, moves_no_fish }
@@ -121,34 +121,14 @@ pub fn Pond.percent_sorted(self) -> Int? { sorting.percent_sorted(@fishes.roster
 
 // Moves everything on by one short step. The page uses 1/60 of a second.
 pub fn Pond.step(edit self, seconds: F32) {
-  // A pike that's ready and hunting starts a stalk as soon as any fish is in reach.
-  claim if old @hunt.jaws is :ready {
-    (@hunt.jaws is :stalking(_, _)) == has_quarry(@hunt.pike, @fishes)
-  }
+  // The pike's rules hold of the pond as a whole step leaves it, which is how it's drawn.
+  claim hunt_rules.marks_at_once(old @hunt, @hunt, @fishes)
+  claim hunt_rules.keeps_time(old @hunt, @hunt, seconds)
+  claim hunt_rules.keeps_to_oddest_prey(old @hunt, @hunt, old @fishes, @fishes, seconds)
+  claim hunt_rules.takes_no_other_fish(old @hunt, old @fishes, @fishes)
+  claim not @shore.is_land(@hunt.pike.spine[0])
 
-  // Each stalk has 1.5 seconds, which run down with the pond's time.
-  claim if @hunt.jaws is :stalking(_, left) {
-    left == (if old @hunt.jaws is :stalking(_, last_left) { last_left - seconds } else { 1.5 })
-  }
-
-  // A strike starts when they've run out, at the oddest fish in reach. Its `prey` names that fish
-  // until it ends.
-  claim if @hunt.jaws is :striking(prey, _, _) {
-    match old @hunt.jaws {
-      :stalking(_, left) =>
-        not (left - seconds > 0) and is_oddest_in_reach(@hunt.pike, @fishes, prey)
-      :striking(first_prey, _, _) =>
-        prey == first_prey and keeps_every_fish(old @fishes.roster, @fishes.roster)
-      else => false
-    }
-  }
-
-  // No fish but that one ever leaves the pond.
-  claim every fish, member in old @fishes.roster.members {
-    (old @hunt.jaws is :striking(prey, _, _) and prey == fish)
-      or any survivor in @fishes.roster.members { survivor.number == member.number }
-  }
-
+  // The pond isn't overfilled, and the record misses no fish that's eaten.
   claim if old @fishes.size() <= 900 { @fishes.size() <= 900 }
   claim if old @records_all_eaten() { @records_all_eaten() }
 
@@ -168,13 +148,22 @@ pub fn Pond.step(edit self, seconds: F32) {
     }
   }
 
-  // Whatever the pike is doing, it stays in the water.
-  claim not @shore.is_land(@hunt.pike.spine[0])
-
   @pass_time(seconds)
   if not @hunt.pike.is_hunting {
     @drop_windfall(seconds)
     @hatch(seconds)
+  }
+
+  @let_fish_act(seconds)
+
+  // This comes last, since eating a fish changes another's position.
+  @let_pike_act(seconds)
+}
+
+fn Pond.let_fish_act(edit self, seconds: F32) {
+  claim keeps_every_fish(old @fishes.roster, @fishes.roster)
+  claim if carried_position(old self) is some(fish) {
+    identical(@fishes.swimmers[fish].at, (old @fishes).swimmers[fish].at)
   }
 
   (nearby, carried) = (@fishes.neighbors(), carried_position(self))
@@ -185,25 +174,25 @@ pub fn Pond.step(edit self, seconds: F32) {
   around = Surroundings { nearby, shore: @shore, hunter: @hunt.pike, crumbs: @crumbs }
   swimming.steer_shoals(edit @fishes, around, seconds)
   swimming.move_fish(edit @fishes, around, seconds, carried: carried)
+}
 
-  // No fish has left so far, so only the hunt can lose one.
-  prove keeps_every_fish(old @fishes.roster, @fishes.roster)
-  prove if carried_position(old self) is some(fish) {
-    carried == fish and identical(@fishes.swimmers[fish].at, (old @fishes).swimmers[fish].at)
+fn Pond.let_pike_act(edit self, seconds: F32) {
+  claim if old @records_all_eaten() { @records_all_eaten() }
+  claim hunt_rules.takes_no_other_fish(old @hunt, old @fishes, @fishes)
+
+  // Each fish but the prey keeps its position, unless it was last and has taken the prey's.
+  claim every fish, member in old @fishes.roster.members {
+    if old @hunt.jaws is :striking(prey, _, _) {
+      now_at = if fish == @fishes.size() { prey } else { fish }
+      fish == prey or @fishes.roster.members[now_at].number == member.number
+    } else {
+      @fishes.roster.members[fish].number == member.number
+    }
   }
 
-  // This comes last, since eating a fish leaves `nearby` out of date.
-  if @hunt.step(edit @fishes, @shore, edit @rng, seconds) is some(ring) {
-    @splashes.push(ring)
-    if ring.caught is some(look) { @fry.note_loss(look) }
-  }
-
-  // Each survivor is where it was in the roster, unless it has taken the prey's position.
-  spec freed = if old @hunt.jaws is :striking(prey, _, _) { prey } else { -1 }
-  prove every fish, member in old @fishes.roster.members {
-    now_at = if fish == @fishes.size() { freed } else { fish }
-    fish == freed or @fishes.roster.members[now_at].number == member.number
-  }
+  ring = @hunt.step(edit @fishes, @shore, edit @rng, seconds) else return
+  @splashes.push(ring)
+  if ring.caught is some(look) { @fry.note_loss(look) }
 }
 
 fn Pond.pass_time(edit self, seconds: F32) {
