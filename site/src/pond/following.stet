@@ -42,6 +42,13 @@ pub spec fn is_carried(pond: Pond, fish: Int) -> Bool {
     and pond.followed_number == pond.fishes.roster.members[fish].number
 }
 
+// A fish that's still being carried is in the same place.
+pub spec fn leaves_carried_fish(before: Pond, after: Pond) -> Bool {
+  if carried_position(after) is some(fish) and carried_position(before) is some(was_at) {
+    identical(after.fishes.swimmers[fish].at, before.fishes.swimmers[was_at].at)
+  }
+}
+
 // Picks out the fish at a place, or nobody if it's open water.
 pub fn press(edit pond: Pond, at: Vec2) {
   claim identical(pond.fishes, old pond.fishes) and identical(pond.grip, Grip.pressing(at))

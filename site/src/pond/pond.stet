@@ -7,7 +7,7 @@ import ../rules/record { Record }
 import ../rules/sorting
 import ./bucket { Bucket }
 import ./feeding { Crumb }
-import ./following { Grip, carried_position, is_carried }
+import ./following { Grip, carried_position, is_carried, leaves_carried_fish }
 import ./fright
 import ./geometry { Shore, random_heading, random_place_near }
 import ./hunt { Hunt }
@@ -135,9 +135,7 @@ pub fn Pond.step(edit self, seconds: F32) {
   // A carried fish stays where it's held, and weighs up no shoal.
   claim identical(@grip, old @grip) and @followed_number == old @followed_number
   claim before Population.consider(_, fish, _) { not is_carried(old self, fish) }
-  claim if carried_position(self) is some(fish) and carried_position(old self) is some(was_at) {
-    identical(@fishes.swimmers[fish].at, (old @fishes).swimmers[was_at].at)
-  }
+  claim leaves_carried_fish(old self, self)
 
   // Nor does any fish weigh up a shoal by way of it.
   claim before Population.consider(now, fish, shoal) {
@@ -156,15 +154,13 @@ pub fn Pond.step(edit self, seconds: F32) {
 
   @let_fish_act(seconds)
 
-  // This comes last, since eating a fish changes another's position.
+  // This comes last, so that the pike goes by where the fish have got to.
   @let_pike_act(seconds)
 }
 
 fn Pond.let_fish_act(edit self, seconds: F32) {
   claim keeps_every_fish(old @fishes.roster, @fishes.roster)
-  claim if carried_position(old self) is some(fish) {
-    identical(@fishes.swimmers[fish].at, (old @fishes).swimmers[fish].at)
-  }
+  claim leaves_carried_fish(old self, self)
 
   (nearby, carried) = (@fishes.neighbors(), carried_position(self))
   feeding.nibble(edit @fishes, nearby, edit @crumbs, edit @splashes)
@@ -179,6 +175,7 @@ fn Pond.let_fish_act(edit self, seconds: F32) {
 fn Pond.let_pike_act(edit self, seconds: F32) {
   claim if old @records_all_eaten() { @records_all_eaten() }
   claim hunt_rules.takes_no_other_fish(old @hunt, old @fishes, @fishes)
+  claim leaves_carried_fish(old self, self)
 
   // Each fish but the prey keeps its position, unless it was last and has taken the prey's.
   claim every fish, member in old @fishes.roster.members {
