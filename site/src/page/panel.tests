@@ -91,7 +91,7 @@ test "each line ends at this pond's last reading, and a new pond has new lines" 
 
   tab.click("Empty the pond")
   wait(300ms)
-  expect tab.count(sorted_line) == 0
+  expect tab.count(sorted_line) == 0 and tab.attribute(fear_line, "points") == "0,100 0,100"
 }
 
 test "a strike that catches counts as eaten, and only one that misses got away" with test_tabs {

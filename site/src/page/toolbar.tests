@@ -97,3 +97,15 @@ test "on a phone, every button is in the window and clear of the panel" {
     expect box.x >= 0.0 and box.x + box.width <= 360.0 and not box.overlaps(panel)
   }
 }
+
+test "the note on the pike's view shows for as long as that view does" {
+  set_time_limit(12m)
+  tab = open_empty_pond()
+  tab.click("See as the pike does")
+  tap_at(tab, vec2(0, 0))
+  wait(1s)
+  expect tab.texts(css(".hint"))
+    == ["To the pike, the brightest fish are those least like their shoal."]
+  tab.click("See as the pike does")
+  expect tab.count(css(".hint")) == 0
+}

@@ -2,7 +2,7 @@ import shading { vec2 }
 import ../rules/samples { large_coral, small_coral, tally_of }
 import ./hand { Gesture }
 import ./swimmer { Choice, length_of }
-import ./trials { landscape, long_step, page_pond, run_as_page, run_for }
+import ./trials { calm_pond, landscape, long_step, page_pond, run_as_page, run_for }
 
 test "left alone, the pond sorts and blends by turns, and makes up its losses" {
   set_time_limit(2m)
@@ -15,6 +15,17 @@ test "left alone, the pond sorts and blends by turns, and makes up its losses" {
     expect pond.percent_sorted() is some(0..=15)
     expect tally_of(pond.fishes.roster.members.map(member => member.look)) == stock
   }
+}
+
+test "a fish that's due out of the weeds while the pond is full never comes" {
+  (count, hatched) = each((899, 1), (900, 0))
+  var pond = calm_pond()
+  pond.add_shoal(List.filled(count, small_coral), vec2(0, 0), vec2(1, 0))
+  pond.fry.note_loss(large_coral)
+  run_for(edit pond, 3)
+  pond.fishes.remove_eaten(0)
+  run_for(edit pond, 3)
+  expect pond.fishes.roster.members.count(member => member.look == large_coral) == hatched
 }
 
 test "a hunt sorts the stocked pond at the page's own step, in a wide window or a tall one" {
