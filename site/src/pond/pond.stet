@@ -173,10 +173,6 @@ fn Pond.let_fish_act(edit self, seconds: F32) {
 }
 
 fn Pond.let_pike_act(edit self, seconds: F32) {
-  claim if old @records_all_eaten() { @records_all_eaten() }
-  claim hunt_rules.takes_no_other_fish(old @hunt, old @fishes, @fishes)
-  claim leaves_carried_fish(old self, self)
-
   // Each fish but the prey keeps its position, unless it was last and has taken the prey's.
   claim every fish, member in old @fishes.roster.members {
     if old @hunt.jaws is :striking(prey, _, _) {
@@ -186,6 +182,10 @@ fn Pond.let_pike_act(edit self, seconds: F32) {
       @fishes.roster.members[fish].number == member.number
     }
   }
+
+  claim if old @records_all_eaten() { @records_all_eaten() }
+  claim hunt_rules.takes_no_other_fish(old @hunt, old @fishes, @fishes)
+  claim leaves_carried_fish(old self, self)
 
   ring = @hunt.step(edit @fishes, @shore, edit @rng, seconds) else return
   @splashes.push(ring)
